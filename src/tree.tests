@@ -86,3 +86,95 @@ test "a layer that can't be applied is refused" {
 
   expect listing([[file("." + "/a".repeat(2048), 1)]]) fails Conflict { reason: :too_long, .. }
 }
+
+// A plain model, from the words of the OCI layer format: a layer's whiteouts are applied to the
+// layers below, and then its entries are unpacked. Paths are few, so that changes often collide.
+type Part = a | ab
+type ModelPath = List<Part> where 1 <= it.size <= 3
+type Whiteout = delete(ModelPath) | empty(ModelPath)
+type ModelEntry = file(ModelPath) | folder(ModelPath) | link(ModelPath, choice: u8)
+data ModelLayer { whiteouts: List<Whiteout>, entries: List<ModelEntry> }
+data Item { path: List<Part>, file: Int? }  // A folder has no file.
+
+fn name_of(path: [Part]) -> Text { "./{path.map(part => part.name).join("/")}" }
+
+fn is_inside(path: [Part], above: [Part]) -> Bool {
+  path.size > above.size and path[..above.size] == above
+}
+
+// Returns false, and changes nothing, if a file is in the way.
+fn unpack(edit items: List<Item>, path: ModelPath, content: Int?) -> Bool {
+  if items.any(item => item.file is not none and is_inside(path, item.path)) { return false }
+  items.retain(item => item.path != path and (content is none or not is_inside(item.path, path)))
+  for size in 1..path.size { items.push_unique(Item { path: path[..size], file: none }) }
+  items.push(Item { path, file: content })
+  true
+}
+
+// Applies a layer to the model. Returns its whiteouts, and those entries that could be unpacked.
+fn apply_to_model(
+  edit items: List<Item>,
+  edit label: Int,
+  drawn: ModelLayer,
+) -> (List<Change>, List<Change>) {
+  var whiteouts = List<Change>(), entries = List<Change>()
+  for whiteout in drawn.whiteouts {
+    match whiteout {
+      :delete(path) => {
+        items.retain(item => item.path != path and not is_inside(item.path, path))
+        whiteouts.push(:delete(name_of(path)))
+      }
+      :empty(path) => {
+        items.retain(item => not is_inside(item.path, path))
+        whiteouts.push(:empty(name_of(path)))
+      }
+    }
+  }
+
+  for entry in drawn.entries {
+    label += 1
+    match entry {
+      :file(path) => if unpack(edit items, path, label) { entries.push(file(name_of(path), label)) }
+      :folder(path) => if unpack(edit items, path, none) { entries.push(folder(name_of(path), 0)) }
+      :link(path, choice) => {
+        files = items.filter(item => item.file is not none)
+        if files.is_empty() { continue }
+        target = files[choice % files.size]
+        if unpack(edit items, path, target.file) {
+          entries.push(:link(name_of(path), name_of(target.path)))
+        }
+      }
+    }
+  }
+
+  (whiteouts, entries)
+}
+
+fn contents(tree: Tree) -> Map<Text, Int?> {
+  var found = Map<Text, Int?>()
+  for survivor in tree.survivors() {
+    content: Int? = if survivor.node.kind is :folder { none } else { survivor.node.attributes.user }
+    for name in survivor.names { found[name] = content }
+  }
+
+  found
+}
+
+test "the tree matches the model after every layer" (layers: List<ModelLayer>) {
+  var tree = Tree.new(), items = List<Item>(), label = 0
+  for drawn in layers {
+    (whiteouts, entries) = apply_to_model(edit items, edit label, drawn)
+    var expected = Map.of(items, item => (name_of(item.path), item.file)), reordered = copy tree
+    expected[top] = none
+
+    tree.apply_layer(whiteouts + entries)
+    expect contents(tree) == expected
+
+    // Late whiteouts give the same tree, unless a file that they delete was in an entry's way.
+    reordered.apply_layer(entries + whiteouts) catch Conflict { reason: :not_folder, .. } {
+      continue
+    }
+
+    expect contents(reordered) == expected
+  }
+}
