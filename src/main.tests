@@ -1,5 +1,6 @@
 // These tests run the real main on a simulated network, disk and clock.
-import server/scenarios { checkpoint, send_sigterm, write_bytes, write_file }
+import server/scenarios { checkpoint, run_command, send_sigterm, write_bytes, write_file }
+import ./archives { archive, file, hard_link }
 import ./digest { Digest }
 import ./protocol
 
@@ -14,13 +15,38 @@ fn ask(connection: Str, line: Str) -> Text {
 
 fn refusal(name: Str) -> Text { "\{\"refused\":\"{name}\"}\n" }
 
+fn layers_line(layers: [List<u8>]) -> Text {
+  protocol.Reply.layers(layers.map(bytes => Digest.of(bytes))).line()
+}
+
+// Puts the layers on the server's disk, and returns the command that adds them.
+fn add_command(name: Str, layers: [List<u8>]) -> Text {
+  for bytes in layers { write_file("{Digest.of(bytes)}.tar", bytes) }
+  "add --store store {name} " + layers.map(bytes => "{Digest.of(bytes)}.tar").join(" ")
+}
+
+fn add(name: Str, layers: [List<u8>]) {
+  added = run_command(add_command(name, layers))
+  expect added.exit_code == 0
+  expect added.stdout == layers.map(bytes => "{Digest.of(bytes)}\n").join("")
+}
+
+const base = archive([file("etc/key", "SECRET"), file("bin/tool", "TOOL"), file("etc/motd", "OLD")])
+
+const update = archive([
+  file("etc/.wh.key"),
+  hard_link("bin/alias", "bin/tool"),
+  file("bin/.wh.tool"),
+  file("etc/motd", "HELLO"),
+  file("etc/issue", "HELLO"),
+])
+
 const plan_of_app = `{"plan":{"image":"app"}}`
 
 test "a host is told an image's layers" with scenarios {
   with_server(() => {
-    layers = "\{\"layers\":[\"{Digest.of("base")}\"]}"
-    write_file("store/images/app", layers)
-    expect ask("host", plan_of_app) == "{layers}\n"
+    add("app", [base])
+    expect ask("host", plan_of_app).starts_with(layers_line([base]))
 
     // A shutdown doesn't wait for the host, which is still connected.
     since = checkpoint()
@@ -48,6 +74,29 @@ test "a bad request is refused, and ends the connection" with scenarios {
     for index, line in lines {
       reply = write_bytes("host-{index}", "{line}\n{plan_of_app}\n", 5s)
       expect reply.bytes() == refusal("bad_request") and reply.is_closed()
+    }
+  })
+}
+
+test "an image that can't be applied doesn't replace the one that has its name" with scenarios {
+  with_server(() => {
+    add("app", [base])
+    refused = run_command(add_command("app", [update]))
+    expect refused.exit_code == 1
+      and refused.stderr.contains("hard link to something that isn't there")
+    expect run_command(add_command("app", [base[..1024]])).exit_code == 1
+    expect ask("host", plan_of_app).starts_with(layers_line([base]))
+  })
+}
+
+test "images that are added at the same time keep their own layers" with scenarios {
+  with_server(() => {
+    layers = [base, archive([file("other", "OTHER")])]
+    commands = [add_command("a", [layers[0]]), add_command("b", [layers[1]])]
+    results = simulate(only: [], () => tasks.map(commands, command => run_command(command)))
+    expect results.all(result => result.exit_code == 0)
+    for bytes in layers {
+      expect scenarios.read_file_bytes("store/layers/{Digest.of(bytes)}") == bytes
     }
   })
 }

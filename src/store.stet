@@ -1,9 +1,18 @@
 // The server's folder of images.
 //
-//     images/NAME    an image's layers, lowest first
+//     images/NAME             an image's layers, lowest first
+//     layers/DIGEST           a layer's archive
+//     index/DIGEST.changes    what the layer does to those below it
+//     index/DIGEST.offsets    where its pieces are in the archive
+//
+// Only an image's file ever changes, and it's saved last, so a server needs no lock to read.
+import bytes { Bytes }
 import io
 import json { Json }
+import sha256 { Sha256 }
 import ./digest { Digest }
+import ./layer { Change, Layer }
+import ./piece { Offsets }
 
 pub type ImageName = Text
   where is_image_name(it), "must be up to 200 letters, digits and ._-:/@, led by a letter or digit"
@@ -28,6 +37,13 @@ pub Damaged is Shown {
 data Manifest { layers: List<Digest> }
 Manifest is Json { is_saved = true }
 
+data SavedChanges is Bytes { changes: List<Change> }
+data SavedOffsets is Bytes { offsets: Offsets }
+
+pub fn Store.archive_path(self, id: Digest) -> Path { "{@folder}/layers/{id}" }
+fn Store.changes_path(self, id: Digest) -> Path { "{@folder}/index/{id}.changes" }
+fn Store.offsets_path(self, id: Digest) -> Path { "{@folder}/index/{id}.offsets" }
+
 // No image's name has a plus, so two names never share a file.
 fn Store.manifest_path(self, name: ImageName) -> Path {
   "{@folder}/images/{name.replace("/", "+")}"
@@ -39,6 +55,65 @@ pub fn Store.layers_of(self, name: ImageName) -> List<Digest>? {
   saved = io.read(path) catch io.Error { reason: :missing, .. } { return none }
   manifest = json.decode<Manifest>(saved) catch _ { fail Damaged { file: path.display() } }
   manifest.layers
+}
+
+pub fn Store.changes_of(self, id: Digest) -> List<Change> {
+  load<SavedChanges>(@changes_path(id)).changes
+}
+
+pub fn Store.offsets_of(self, id: Digest) -> Offsets {
+  load<SavedOffsets>(@offsets_path(id)).offsets
+}
+
+// An index begins with the digest of the rest, since a damaged name would still read as a name.
+fn save<T: Bytes<bytes.Anywhere>>(path: Path, index: T) {
+  encoded = bytes.encode(index)
+  io.save(path, concat([Digest.of(encoded).bytes, encoded]))
+}
+
+fn load<T: Bytes<bytes.Anywhere> + Owned>(path: Path) -> T {
+  decode<T>(io.read(path)) else fail Damaged { file: path.display() }
+}
+
+fn decode<T: Bytes<bytes.Anywhere> + Owned>(saved: [u8]) -> T? {
+  encoded = try saved.slice(32, saved.size)
+  if saved.starts_with(Digest.of(encoded).bytes) { bytes.try_decode<T>(encoded) } else { none }
+}
+
+// Only one Writer of a store exists at a time, across all processes.
+pub unique type Writer { store: Store, lock: io.Lock }
+
+// Creates the store if it's missing, and waits for any other Writer to finish.
+pub fn Store.writer(self) -> Writer {
+  for name in ["images", "layers", "index"] { io.make_folders("{@folder}/{name}") }
+  Writer { store: self, lock: io.lock("{@folder}/") }
+}
+
+// The archive is read just once, so it may be a pipe. A layer that's here already is written again,
+// which repairs any damage to it.
+pub fn Writer.add_layer(self, archive: Path) -> Digest {
+  var input = io.reader(archive), hash = Sha256.new()
+  var scanned = Layer { changes: [], offsets: Offsets() }
+  incoming: Path = "{@store.folder}/incoming"
+  io.save_with(incoming, add => {
+    scanned = layer.scan(() => {
+      chunk = try input.next()
+      hash.add(chunk)
+      add(chunk)
+      chunk
+    })
+  })
+
+  id = Digest { bytes: hash.digest() }
+  Layer { changes, offsets } = take scanned
+  io.rename(incoming, @store.archive_path(id))
+  save(@store.changes_path(id), SavedChanges { changes })
+  save(@store.offsets_path(id), SavedOffsets { offsets })
+  id
+}
+
+pub fn Writer.name_image(self, name: ImageName, layers: [Digest]) {
+  io.save(@store.manifest_path(name), json.encode(Manifest { layers }))
 }
 
 expect is_image_name("library/app:1.2")

@@ -1,0 +1,24 @@
+// Adds an image to the store.
+import error
+import ./digest { Digest }
+import ./store { ImageName, Store }
+import ./tree { Tree }
+
+// Returns the digests of the layers. The image only gets its name once all of them have been
+// applied, so one that conflicts with itself is never served.
+pub fn add_image(images: Store, name: ImageName, archives: [Path]) -> List<Digest> {
+  writer = images.writer()
+  var stack = Tree.new(), layers = List<Digest>()
+  for archive in archives {
+    {
+      id = writer.add_layer(archive)
+      stack.apply_layer(images.changes_of(id))
+      layers.push(id)
+    } catch e {
+      fail error.other("can't add {archive.display()}: {e}")
+    }
+  }
+
+  writer.name_image(name, layers)
+  layers
+}
