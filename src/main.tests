@@ -1,8 +1,10 @@
 // These tests run the real main on a simulated network, disk and clock.
+import json
 import server/scenarios { checkpoint, run_command, send_sigterm, write_bytes, write_file }
 import ./archives { archive, file, hard_link }
 import ./digest { Digest }
-import ./protocol
+import ./piece { Piece }
+import ./protocol { PlanRequest, Reply, Request }
 
 fn with_server(scene: fn()) {
   scenarios.run(main, settings: ["serve", "--store", "store", "--listen", "0.0.0.0:8090"], scene)
@@ -16,7 +18,7 @@ fn ask(connection: Str, line: Str) -> Text {
 fn refusal(name: Str) -> Text { "\{\"refused\":\"{name}\"}\n" }
 
 fn layers_line(layers: [List<u8>]) -> Text {
-  protocol.Reply.layers(layers.map(bytes => Digest.of(bytes))).line()
+  Reply.layers(layers.map(bytes => Digest.of(bytes))).line()
 }
 
 // Puts the layers on the server's disk, and returns the command that adds them.
@@ -98,5 +100,55 @@ test "images that are added at the same time keep their own layers" with scenari
     for bytes in layers {
       expect scenarios.read_file_bytes("store/layers/{Digest.of(bytes)}") == bytes
     }
+  })
+}
+
+fn plan(image: Str, held: [List<u8>]) -> List<Reply> {
+  request = Request.plan(PlanRequest { image, held: held.map(bytes => Digest.of(bytes)) })
+  ask("planner", json.encode(request)).lines().map(line => json.decode<Reply>(line))
+}
+
+fn remote_pieces(replies: [Reply]) -> List<Piece> {
+  replies.filter_map(reply => if reply is :remote(lacking) { lacking } else { none })
+}
+
+test "a plan has the surviving names, and each surviving piece once" with scenarios {
+  with_server(() => {
+    add("app", [base, update])
+    replies = plan("app", [])
+    expect remote_pieces(replies) == [Piece.of("TOOL"), Piece.of("HELLO")]
+    expect replies.flat_map(reply => if reply is :make(survivor) { survivor.names } else { [] })
+      == [".", "./bin", "./bin/alias", "./etc", "./etc/issue", "./etc/motd"]
+  })
+}
+
+test "a plan copies from held layers, even those of another image" with scenarios {
+  with_server(() => {
+    other = archive([file("greeting", "HELLO")])
+    add("app", [base, update])
+    expect remote_pieces(plan("app", [base, other])) == [Piece.of("HELLO")]
+
+    add("other", [other])
+    replies = plan("app", [base, other])
+    expect remote_pieces(replies).is_empty()
+    expect replies[2] is :local(local)
+      and local.piece == Piece.of("HELLO")
+      and local.from.layer == Digest.of(other)
+      and local.from.offset == 512
+  })
+}
+
+test "a damaged index gives no plan, until the image is added again" with scenarios {
+  with_server(() => {
+    add("app", [base])
+    path = "store/index/{Digest.of(base)}.changes"
+    write_file(
+      path,
+      (scenarios.read_file_bytes(path) else panic("no index")).replace("motd", "mode"),
+    )
+    expect ask("host", plan_of_app) == refusal("store_fault")
+
+    add("app", [base])
+    expect plan("app", []).last() is some(:end(_))
   })
 }

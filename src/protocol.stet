@@ -1,20 +1,30 @@
 // The messages that hosts and the server exchange. Each is one line of JSON.
 import json { Json }
 import ./digest { Digest }
+import ./piece { Piece }
+import ./sources { Place }
 import ./store { ImageName }
+import ./tree { Survivor }
 
 pub const max_request_size = 1 << 20
 
 pub type Request = plan(PlanRequest)
 pub Request is Json
 
-pub data PlanRequest { image: ImageName }
+pub data PlanRequest { image: ImageName, held: List<Digest> = [] }
 
+// A plan is `layers`, a `local` or a `remote` for each piece, a `make` for each node, and `end`.
 pub type Reply =
-  | layers(List<Digest>)  // begins a plan, and says what the image's name stands for now
+  | layers(List<Digest>)  // what the image's name stands for now
+  | local(LocalCopy)
+  | remote(Piece)
+  | make(Survivor)
+  | end(Digest)  // the digest of the plan's other lines
   | refused(Refusal)
 
 pub Reply is Json
+
+pub data LocalCopy { piece: Piece, from: Place }
 
 pub table Refusal | meaning: Str {
   bad_request     | "the server didn't understand the request"

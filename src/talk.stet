@@ -2,8 +2,12 @@
 import io
 import json
 import net
+import sha256 { Sha256 }
 import server/listener { Connection }
-import ./protocol { PlanRequest, Refusal, Reply, Request }
+import ./digest { Digest }
+import ./image { Image }
+import ./tree { Conflict }
+import ./protocol { LocalCopy, PlanRequest, Refusal, Reply, Request }
 import ./store { Damaged, Store }
 
 pub const options: listener.Options = listener.Options { shutdown_timeout: 4s }
@@ -26,7 +30,7 @@ fn answer(edit connection: Connection, images: Store, line: [u8]) {
     :plan(asked) => send_plan(edit connection, images, asked)
   } catch e {
     match e {
-      io.Error(_) | Damaged(_) => {
+      io.Error(_) | Damaged(_) | Conflict(_) => {
         Log.line("can't read the store: {e}")
         fail Refusal.store_fault
       }
@@ -38,7 +42,34 @@ fn answer(edit connection: Connection, images: Store, line: [u8]) {
 
 fn send_plan(edit connection: Connection, images: Store, request: PlanRequest) {
   layers = images.layers_of(request.image) else fail Refusal.unknown_image
-  connection.send(Reply.layers(layers).line())
+  wanted = Image.load(images, layers)
+  on_host = wanted.sources_on_host(images, request.held)
+
+  var plan = PlanSender {}
+  plan.send(edit connection, :layers(wanted.layers))
+  for piece, place in on_host.places {
+    plan.send(
+      edit connection,
+      if place is some(from) { :local(LocalCopy { piece, from }) } else { :remote(piece) },
+    )
+  }
+
+  for survivor in wanted.survivors { plan.send(edit connection, :make(survivor)) }
+  plan.finish(edit connection)
+}
+
+// Sends a plan's lines in batches, and keeps their digest.
+type PlanSender { unsent: Text = "", hash: Sha256 = Sha256.new() }
+
+fn PlanSender.send(edit self, edit connection: Connection, reply: Reply) {
+  line = reply.line()
+  @hash.add(line)
+  @unsent.add(line)
+  if @unsent.size >= 64 << 10 { connection.send(replace(edit @unsent, "")) }
+}
+
+fn PlanSender.finish(take self, edit connection: Connection) {
+  connection.send(@unsent + Reply.end(Digest { bytes: @hash.digest() }).line())
 }
 
 pub fn send_goodbye(socket: net.Conn, reason: listener.EndReason) {
