@@ -5,12 +5,20 @@ import ./sources { Sources }
 import ./store { Store }
 import ./tree { Survivor, Tree }
 
-pub type Image { pub readonly layers: List<Digest>, pub readonly survivors: List<Survivor> }
+pub type Image {
+  pub readonly layers: List<Digest>,
+  pub readonly survivors: List<Survivor>,
+  pub readonly in_store: Sources,
+}
 
 pub fn Image.load(images: Store, layers: [Digest]) -> Image {
   var stack = Tree.new()
   for id in layers { stack.apply_layer(images.changes_of(id)) }
-  Image { layers, survivors: stack.survivors() }
+  survivors = stack.survivors()
+
+  var in_store = Sources.of(survivors)
+  for id in layers { in_store.search(id, images.offsets_of(id)) }
+  Image { layers, survivors, in_store }
 }
 
 // Finds the pieces that a host can copy from its own layers. Those needn't belong to this image,

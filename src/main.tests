@@ -1,10 +1,12 @@
 // These tests run the real main on a simulated network, disk and clock.
 import json
-import server/scenarios { checkpoint, run_command, send_sigterm, write_bytes, write_file }
+import server/scenarios {
+  checkpoint, main_host, run_command, send_sigterm, write_bytes, write_file,
+}
 import ./archives { archive, file, hard_link }
 import ./digest { Digest }
 import ./piece { Piece }
-import ./protocol { PlanRequest, Reply, Request }
+import ./protocol { FetchRequest, PlanRequest, Reply, Request }
 
 fn with_server(scene: fn()) {
   scenarios.run(main, settings: ["serve", "--store", "store", "--listen", "0.0.0.0:8090"], scene)
@@ -138,17 +140,52 @@ test "a plan copies from held layers, even those of another image" with scenario
   })
 }
 
+fn damage(machine: scenarios.TestHost, path: Str, from: Str, to: Str) {
+  saved = machine.read_file_bytes(path) else panic("there's no such file")
+  expect saved.contains(from)
+  machine.write_file(path, saved.replace(from, to))
+}
+
 test "a damaged index gives no plan, until the image is added again" with scenarios {
   with_server(() => {
     add("app", [base])
-    path = "store/index/{Digest.of(base)}.changes"
-    write_file(
-      path,
-      (scenarios.read_file_bytes(path) else panic("no index")).replace("motd", "mode"),
-    )
+    damage(main_host(), "store/index/{Digest.of(base)}.changes", "motd", "mode")
     expect ask("host", plan_of_app) == refusal("store_fault")
 
     add("app", [base])
     expect plan("app", []).last() is some(:end(_))
+  })
+}
+
+fn fetch(connection: Str, image: Str, contents: [Str]) -> Text {
+  request = Request.fetch(FetchRequest { image, pieces: contents.map(text => Piece.of(text)) })
+  ask(connection, json.encode(request))
+}
+
+fn piece_reply(content: Str) -> Text { Reply.piece(Piece.of(content)).line() + content }
+
+test "surviving pieces are sent, and deleted or replaced ones are refused" with scenarios {
+  with_server(() => {
+    add("app", [base, update])
+    expect fetch("host", "app", ["HELLO", "TOOL"]) == piece_reply("HELLO") + piece_reply("TOOL")
+    expect fetch("host", "app", [each("SECRET", "OLD", "never stored")]) == refusal("not_surviving")
+  })
+}
+
+test "a piece is refused as soon as its image deletes it, even on an open connection"
+    with scenarios {
+  with_server(() => {
+    add("app", [base])
+    expect fetch("host", "app", ["SECRET"]) == piece_reply("SECRET")
+    add("app", [base, update])
+    expect fetch("host", "app", ["SECRET"]) == refusal("not_surviving")
+  })
+}
+
+test "a piece that was damaged in the store isn't sent" with scenarios {
+  with_server(() => {
+    add("app", [base, update])
+    damage(main_host(), "store/layers/{Digest.of(base)}", "TOOL", "FOOL")
+    expect fetch("host", "app", ["TOOL"]) == refusal("store_fault")
   })
 }

@@ -8,10 +8,11 @@ import ./tree { Survivor }
 
 pub const max_request_size = 1 << 20
 
-pub type Request = plan(PlanRequest)
+pub type Request = plan(PlanRequest) | fetch(FetchRequest)
 pub Request is Json
 
 pub data PlanRequest { image: ImageName, held: List<Digest> = [] }
+pub data FetchRequest { image: ImageName, pieces: List<Piece> }
 
 // A plan is `layers`, a `local` or a `remote` for each piece, a `make` for each node, and `end`.
 pub type Reply =
@@ -19,7 +20,8 @@ pub type Reply =
   | local(LocalCopy)
   | remote(Piece)
   | make(Survivor)
-  | end(Digest)  // the digest of the plan's other lines
+  | end(Digest)   // the digest of the plan's other lines
+  | piece(Piece)  // answers part of a fetch, and is followed by the bytes
   | refused(Refusal)
 
 pub Reply is Json
@@ -29,6 +31,7 @@ pub data LocalCopy { piece: Piece, from: Place }
 pub table Refusal | meaning: Str {
   bad_request     | "the server didn't understand the request"
   unknown_image   | "the server has no image of that name"
+  not_surviving   | "the image has no such piece, so it may have changed since the plan"
   store_fault     | "the server can't read its copy of the image"
   busy            | "the server is busy"
 }

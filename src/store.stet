@@ -40,7 +40,7 @@ Manifest is Json { is_saved = true }
 data SavedChanges is Bytes { changes: List<Change> }
 data SavedOffsets is Bytes { offsets: Offsets }
 
-pub fn Store.archive_path(self, id: Digest) -> Path { "{@folder}/layers/{id}" }
+pub fn Store.archives(self) -> Path { "{@folder}/layers" }
 fn Store.changes_path(self, id: Digest) -> Path { "{@folder}/index/{id}.changes" }
 fn Store.offsets_path(self, id: Digest) -> Path { "{@folder}/index/{id}.offsets" }
 
@@ -106,7 +106,7 @@ pub fn Writer.add_layer(self, archive: Path) -> Digest {
 
   id = Digest { bytes: hash.digest() }
   Layer { changes, offsets } = take scanned
-  io.rename(incoming, @store.archive_path(id))
+  io.rename(incoming, "{@store.archives()}/{id}")
   save(@store.changes_path(id), SavedChanges { changes })
   save(@store.offsets_path(id), SavedOffsets { offsets })
   id

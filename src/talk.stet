@@ -7,8 +7,10 @@ import server/listener { Connection }
 import ./digest { Digest }
 import ./image { Image }
 import ./tree { Conflict }
-import ./protocol { LocalCopy, PlanRequest, Refusal, Reply, Request }
-import ./store { Damaged, Store }
+import ./layer_folder { LayerFolder }
+import ./piece { Checked, Piece }
+import ./protocol { LocalCopy, Refusal, Reply, Request }
+import ./store { Damaged, ImageName, Store }
 
 pub const options: listener.Options = listener.Options { shutdown_timeout: 4s }
 
@@ -27,7 +29,8 @@ pub fn handle_connection(edit connection: Connection, images: Store) {
 fn answer(edit connection: Connection, images: Store, line: [u8]) {
   request = json.decode_strict<Request>(line) catch _ { fail Refusal.bad_request }
   match request {
-    :plan(asked) => send_plan(edit connection, images, asked)
+    :plan(asked) => send_plan(edit connection, images, find(images, asked.image), asked.held)
+    :fetch(asked) => send_pieces(edit connection, images, find(images, asked.image), asked.pieces)
   } catch e {
     match e {
       io.Error(_) | Damaged(_) | Conflict(_) => {
@@ -40,11 +43,12 @@ fn answer(edit connection: Connection, images: Store, line: [u8]) {
   }
 }
 
-fn send_plan(edit connection: Connection, images: Store, request: PlanRequest) {
-  layers = images.layers_of(request.image) else fail Refusal.unknown_image
-  wanted = Image.load(images, layers)
-  on_host = wanted.sources_on_host(images, request.held)
+fn find(images: Store, name: ImageName) -> Image {
+  Image.load(images, images.layers_of(name) else fail Refusal.unknown_image)
+}
 
+fn send_plan(edit connection: Connection, images: Store, wanted: Image, held: [Digest]) {
+  on_host = wanted.sources_on_host(images, held)
   var plan = PlanSender {}
   plan.send(edit connection, :layers(wanted.layers))
   for piece, place in on_host.places {
@@ -70,6 +74,19 @@ fn PlanSender.send(edit self, edit connection: Connection, reply: Reply) {
 
 fn PlanSender.finish(take self, edit connection: Connection) {
   connection.send(@unsent + Reply.end(Digest { bytes: @hash.digest() }).line())
+}
+
+fn send_pieces(edit connection: Connection, images: Store, wanted: Image, pieces: [Piece]) {
+  var archives = LayerFolder.new(images.archives())
+  for asked in pieces {
+    place = wanted.in_store.place_of(asked) else fail Refusal.not_surviving
+    found = archives.read(asked, place) else fail Damaged { file: "layers/{place.layer}" }
+    send_piece(edit connection, found)
+  }
+}
+
+fn send_piece(edit connection: Connection, content: Checked) {
+  connection.send(concat([Reply.piece(content.piece).line(), content.bytes]))
 }
 
 pub fn send_goodbye(socket: net.Conn, reason: listener.EndReason) {
