@@ -1,0 +1,146 @@
+// Makes the files, folders and links of a plan on the host's disk.
+import file_details
+import io
+import system
+import unix { FileControl }
+import ./attributes { Extended }
+import ./layer
+import ./node { Node }
+import ./piece { Checked, Piece }
+import ./tree { Survivor }
+
+// The ways in which a user may let the tree differ from the image.
+pub data Leeway { unprivileged: Bool = false, skip_unsupported: Bool = false }
+
+// The runtime can't make a device, and only sets the extended attributes of what it can open.
+fn is_supported(wanted: Node) -> Bool {
+  match wanted.kind {
+    :file(_) | :folder => true
+    :symlink(_) | :pipe => wanted.attributes.extended.is_empty()
+    :char_device(_, _) | :block_device(_, _) => false
+  }
+}
+
+pub data Unsupported { name: Text }
+
+pub Unsupported is Shown {
+  fn text(self) -> LogLine {
+    "can't make the device or extended attributes of {@name} (see --skip-unsupported)"
+  }
+}
+
+pub data NotPrivileged { path: Text }
+
+pub NotPrivileged is Shown {
+  fn text(self) -> LogLine {
+    "this user may not set the owner of {@path} (see --unprivileged)"
+  }
+}
+
+pub fn Leeway.check_supported(self, survivors: [Survivor]) {
+  if @skip_unsupported { return }
+  for survivor in survivors {
+    if not is_supported(survivor.node) { fail Unsupported { name: survivor.names[0] } }
+  }
+}
+
+// Fills the empty folder `top`, and doesn't sync it. Every name goes through `top`, which refuses
+// `..` and follows no link, so the plan needn't be trusted.
+pub fn build<E>(
+  top: io.Folder,
+  survivors: [Survivor],
+  leeway: Leeway,
+  read_piece: fn(Piece) -> Checked fails E,
+) {
+  leeway.check_supported(survivors)
+  folders = survivors.filter(survivor => survivor.node.kind is :folder)
+  for folder in folders {
+    if folder.names[0] != layer.top { top.make_folders(below_top(folder.names[0]), durable: false) }
+  }
+
+  for survivor in survivors {
+    path = below_top(survivor.names[0])
+    match survivor.node.kind {
+      :folder | :char_device(_, _) | :block_device(_, _) => continue
+      :file(pieces) => {
+        file = top.create_new(path, replacing: none)
+        for next in pieces { file.add(read_piece(next).bytes) }
+        file.close()
+      }
+      :symlink(target) => make_symlink(top, path, target)
+      :pipe => make_pipe(top, path)
+    }
+
+    set_attributes(top, path, survivor.node, leeway)
+    for name in survivor.names[1..] { file_details.make_hard_link_in(top, path, below_top(name)) }
+  }
+
+  // Folders come last and innermost first, since a mode may shut us out and a write changes a time.
+  for folder in reverse folders {
+    set_attributes(top, below_top(folder.names[0]), folder.node, leeway)
+  }
+}
+
+fn below_top(name: Str) -> Str {
+  if name == layer.top { "" } else { name.trim_prefix("./") }
+}
+
+// An image's links lead anywhere in its own root, so their targets are kept byte for byte.
+fn make_symlink(top: io.Folder, path: Str, target: Str) {
+  top.with_parent(path, (parent, name) => {
+    made = FileControl.any_link_in(
+      system.raw_name_bytes(target),
+      parent.handle,
+      system.raw_name_bytes(name),
+    )
+    if made is :failed(reason) { fail reason }
+  })
+}
+
+fn make_pipe(top: io.Folder, path: Str) {
+  top.with_parent(path, (parent, name) => {
+    made = FileControl.make_pipe_in(parent.handle, system.raw_name_bytes(name), 0o600)
+    if made is :failed(reason) { fail reason }
+  })
+}
+
+// The owner comes first, since changing it clears set-ID bits and capabilities. The mode comes
+// last, since it may forbid the other changes.
+fn set_attributes(top: io.Folder, path: Str, made: Node, leeway: Leeway) {
+  wanted = made.attributes
+  if not leeway.unprivileged {
+    file_details.set_metadata(
+      top,
+      path,
+      user: wanted.user,
+      group: wanted.group,
+    ) catch io.Error { reason: :denied, .. } {
+      fail NotPrivileged { path: top.name_of(path) }
+    }
+  }
+
+  for extended in wanted.extended {
+    is_allowed = not leeway.unprivileged or extended.name.starts_with("user.")
+    if is_allowed and is_supported(made) { set_extended(top, path, made, extended) }
+  }
+
+  // With the wrong owner, a set-ID bit would lend the rights of whoever pulled the image.
+  mode = if leeway.unprivileged { wanted.mode & 0o1777 } else { wanted.mode }
+  file_details.set_metadata(
+    top,
+    path,
+    mode: if made.kind is :symlink(_) { none } else { mode },
+    modified: wanted.modified,
+  )
+}
+
+fn set_extended(top: io.Folder, path: Str, made: Node, extended: Extended) {
+  handle = if made.kind is :folder {
+    top.subfolder(path).into_handle()
+  } else {
+    top.open_to_write(path, create: false, durable: false).into_handle()
+  }
+
+  stored = FileControl.set_attribute(handle, extended.name, extended.value)
+  if stored is :failed(reason) { fail top.error(path, reason) }
+}

@@ -1,0 +1,69 @@
+import system { FakeDisk, FileTime }
+import unix { Metadata }
+import ./attributes { Attributes }
+
+with Fs, Disk, FileInfo, FileControl = FakeDisk.new()
+
+fn survivor(names: [Text], kind: node.Kind, mode: attributes.Mode = 0o755) -> Survivor {
+  modified = FileTime.from_seconds(1234, 5)
+  Survivor {
+    names,
+    node: Node { kind, attributes: Attributes { mode, user: 7, group: 8, modified } },
+  }
+}
+
+fn built(survivors: [Survivor], leeway: Leeway = Leeway {}) {
+  build(io.Folder.open_or_create("out/top"), survivors, leeway, wanted => {
+    wanted.check(copy "ab".bytes) else panic("these tests have one piece")
+  })
+}
+
+fn found(path: Path) -> Metadata {
+  file_details.metadata(path, follow: false) else panic("it wasn't made")
+}
+
+test "each kind of node is made, with its names and attributes" {
+  built([
+    survivor(["."], :folder),
+    survivor(["./a", "./d/b"], :file([Piece.of("ab"), Piece.of("ab")]), 0o4711),
+    survivor(["./d"], :folder, 0o555),
+    survivor(["./link"], :symlink("/etc/./x")),
+    survivor(["./pipe"], :pipe),
+  ])
+
+  expect io.read("out/top/d/b") == "abab"
+  expect found("out/top/a").is_same_file(found("out/top/d/b"))
+  expect found("out/top/a") is Metadata { mode: 0o4711, user: 7, group: 8, .. }
+  expect found("out/top/d").mode == 0o555
+  expect found("out/top/d").modified == FileTime.from_seconds(1234, 5)
+  expect file_details.link_target("out/top/link") == "/etc/./x"
+  expect found("out/top/pipe").kind == :pipe
+}
+
+test "an unprivileged build keeps neither owners nor set-ID bits" {
+  built([survivor(["./a"], :file([]), 0o6755)], Leeway { unprivileged: true })
+  expect found("out/top/a").mode == 0o755 and found("out/top/a").user != 7
+}
+
+test "a device is only left out on request" {
+  device = [survivor(["./null", "./void"], :char_device(1, 3))]
+  expect built(device) fails Unsupported { name: "./null" }
+  built(device, Leeway { skip_unsupported: true })
+  expect io.list_names("out/top").is_empty()
+}
+
+test "a hostile plan changes nothing outside the tree" {
+  io.make_folders("out")
+  before = found("out").mode
+  name = each("./../x", "../x", "/x", "./up/x", "./up/.", "./up/", "./up", "..")
+  hostile = each(
+    survivor([name], :file([]), 0o777),
+    survivor([name], :folder, 0o777),
+    survivor([name], :symlink("y")),
+    survivor([name], :pipe, 0o777),
+    survivor(["./a", name], :file([])),
+  )
+
+  expect built([survivor(["./up"], :symlink("..")), hostile]) fails io.Error { .. }
+  expect io.list_names("out") == ["top"] and found("out").mode == before
+}
