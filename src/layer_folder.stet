@@ -11,6 +11,11 @@ type OpenLayer { id: Digest, file: io.File }
 
 pub fn LayerFolder.new(folder: Path) -> LayerFolder { LayerFolder { folder } }
 
+// Files with other names are ignored.
+pub fn LayerFolder.list(self) -> List<Digest> {
+  io.list_names(@folder).filter_map(name => Digest.read(name))
+}
+
 // Returns none if the archive is damaged at that place.
 pub fn LayerFolder.read(edit self, wanted: Piece, place: Place) -> Checked? {
   if @latest is some(open) and open.id == place.layer {

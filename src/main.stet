@@ -1,16 +1,20 @@
 import cli
 import net
+import settings
 import system
 import tasks
 import server/listener
 import ./adding
+import ./building { Leeway }
+import ./pulling
 import ./store { ImageName, Store }
 import ./talk
 
 // Delivers container images, sending only the surviving bytes that a host lacks.
 type Command =
   | add(image: ImageName, layers: Archives, Add)  // store an image, from tar files, lowest first
-  | serve(Serve)                                  // answer hosts
+  | serve(Serve)  // answer hosts
+  | pull(image: ImageName, Pull)  // build an image's tree on this host, or resume that
 
 Command is cli.Cli
 
@@ -25,6 +29,14 @@ data Serve {
   listen: net.Address,  // where hosts connect
 }
 
+data Pull {
+  server: settings.Peer,   // the server to ask
+  into: cli.File,          // the folder in which to make rootfs
+  held: cli.File?,         // a folder of layers that this host has, each named by its SHA-256
+  unprivileged: Bool,      // leave out owners, set-ID bits and privileged extended attributes
+  skip_unsupported: Bool,  // leave out devices, and the extended attributes of links and pipes
+}
+
 fn main() {
   system.private_file_modes()  // A store's layers hold whatever their images deleted.
   match cli.read<Command>("layers") {
@@ -34,6 +46,18 @@ fn main() {
       for id in layers { Console.print("{id}") }
     }
     :serve(options) => serve(Store { folder: options.store.path() }, options.listen)
+    :pull(image, options) => {
+      Pull { server, unprivileged, skip_unsupported, .. } = options
+      summary = pulling.pull(pulling.Job {
+        server,
+        image,
+        held: options.held?.path(),
+        into: options.into.path(),
+        leeway: Leeway { unprivileged, skip_unsupported },
+      })
+
+      Console.print("{summary}")
+    }
   }
 }
 

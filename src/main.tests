@@ -1,7 +1,8 @@
 // These tests run the real main on a simulated network, disk and clock.
+import io
 import json
 import server/scenarios {
-  checkpoint, main_host, run_command, send_sigterm, write_bytes, write_file,
+  CommandResult, checkpoint, host, main_host, run_command, send_sigterm, write_bytes, write_file,
 }
 import ./archives { archive, file, hard_link }
 import ./digest { Digest }
@@ -187,5 +188,54 @@ test "a piece that was damaged in the store isn't sent" with scenarios {
     add("app", [base, update])
     damage(main_host(), "store/layers/{Digest.of(base)}", "TOOL", "FOOL")
     expect fetch("host", "app", ["TOOL"]) == refusal("store_fault")
+  })
+}
+
+const pull_app = "pull app --server server:8090 --into out"
+
+fn pull(machine: Str, options: Str = "") -> CommandResult {
+  host(machine).run_command("{pull_app} {options}")
+}
+
+fn pulled(fetched: Int, copied: Int, resumed: Int) -> CommandResult {
+  CommandResult { stdout: "6 names: {fetched} bytes fetched, {copied} copied, {resumed} resumed\n" }
+}
+
+// Checks for the tree that `base` and `update` give.
+fn expect_app(machine: Str) {
+  files = host(machine).run_function(() => {
+    top = io.Folder.open_to_read("out/rootfs")
+    top
+      .walk(_ => true)
+      .filter(entry => entry.stat.kind is :file)
+      .map(entry => "{entry.name}={top.read_text(entry.name)}")
+  })
+
+  expect files == ["bin/alias=TOOL", "etc/issue=HELLO", "etc/motd=HELLO"]
+}
+
+test "a pull builds the tree, and never replaces a finished one" with scenarios {
+  with_server(() => {
+    expect pull("desk").stderr == "error: the server has no image of that name\n"
+    add("app", [base, update])
+    expect pull("desk") == pulled(9, 0, 0)
+    expect host("desk").read_file_bytes("out/spool") is none
+
+    add("app", [base])
+    expect pull("desk")
+      == CommandResult { exit_code: 1, stderr: "error: the folder already has a rootfs\n" }
+    expect_app("desk")
+  })
+}
+
+test "a pull copies from a held layer, and fetches what's damaged there" with scenarios {
+  with_server(() => {
+    add("app", [base, update])
+    for machine in ["sound", "damaged"] { host(machine).write_file("held/{Digest.of(base)}", base) }
+    damage(host("damaged"), "held/{Digest.of(base)}", "TOOL", "FOOL")
+
+    expect pull("sound", "--held held") == pulled(5, 4, 0)
+    expect pull("damaged", "--held held") == pulled(9, 0, 0)
+    for machine in ["sound", "damaged"] { expect_app(machine) }
   })
 }

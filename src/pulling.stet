@@ -1,0 +1,96 @@
+// Pulls an image into a folder on a host.
+//
+//     spool             the pieces received so far
+//     rootfs.partial    the tree, while it's being built
+//     rootfs            the finished tree
+import io
+import settings { Peer }
+import ./building { Leeway }
+import ./client { Plan }
+import ./layer_folder { LayerFolder }
+import ./piece { Checked, Piece }
+import ./spool { Spool }
+import ./store { ImageName }
+
+pub data Job { server: Peer, image: ImageName, held: Path?, into: Path, leeway: Leeway }
+
+// The sizes count each distinct piece once.
+pub data Summary { names: Int, fetched: Int, copied: Int, resumed: Int }
+
+pub Summary is Shown {
+  fn text(self) -> Text {
+    "{@names} names: {@fetched} bytes fetched, {@copied} copied, {@resumed} resumed"
+  }
+}
+
+pub type Failure = finished_already | in_use | changed
+
+pub Failure is Shown {
+  fn text(self) -> LogLine {
+    match self {
+      :finished_already => "the folder already has a rootfs"
+      :in_use => "another pull is using the folder"
+      :changed => "a held layer or the spool changed during the pull, so pull again to resume"
+    }
+  }
+}
+
+pub fn pull(job: Job) -> Summary {
+  folder = io.Folder.open_or_create(job.into)
+  _lock = folder.lock(wait: 0s) catch io.Error { reason: :busy, .. } { fail Failure.in_use }
+  if folder.exists("rootfs") {
+    folder.remove("spool")  // The last run may have been stopped just before it did this.
+    fail Failure.finished_already
+  }
+
+  held = job.held.map(path => LayerFolder.new(path))
+  plan = client.request_plan(job.server, job.image, held?.list() else [])
+  var supply = Supply { held, spool: Spool.open("{job.into}/spool") }
+  summary = gather(job, plan, edit supply)
+
+  folder.remove_tree("rootfs.partial")
+  folder.make_folders("rootfs.partial")
+  top = folder.subfolder("rootfs.partial")
+  building.build(
+    top,
+    plan.survivors,
+    job.leeway,
+    wanted => supply.read(plan, wanted) else fail Failure.changed,
+  )
+  top.sync_tree()
+  folder.rename_new("rootfs.partial", "rootfs")
+  folder.remove("spool")
+  summary
+}
+
+// Fetches whatever the host can't supply, which includes any piece that's damaged in a held layer.
+fn gather(job: Job, plan: Plan, edit supply: Supply) -> Summary {
+  job.leeway.check_supported(plan.survivors)
+  var lacking = List<Piece>(), copied = 0, resumed = 0
+  for needed in plan.local.keys() + plan.remote {
+    if supply.spool.has(needed) {
+      resumed += needed.size
+    } else if supply.read(plan, needed) is not none {
+      copied += needed.size
+    } else {
+      lacking.push(needed)
+    }
+  }
+
+  client.fetch(job.server, job.image, lacking, content => supply.spool.add(content))
+  Summary {
+    names: plan.survivors.sum(survivor => survivor.names.size),
+    fetched: lacking.sum(each => each.size),
+    copied,
+    resumed,
+  }
+}
+
+// The pieces that are on this host.
+type Supply { held: LayerFolder?, spool: Spool }
+
+fn Supply.read(edit self, plan: Plan, wanted: Piece) -> Checked? {
+  if @spool.has(wanted) { return @spool.read(wanted) }
+  edit layers = @held else return none
+  layers.read(wanted, try plan.local.get(wanted))
+}
