@@ -239,3 +239,79 @@ test "a pull copies from a held layer, and fetches what's damaged there" with sc
     for machine in ["sound", "damaged"] { expect_app(machine) }
   })
 }
+
+// Starts a pull from a server that the test plays, and answers its request for a plan.
+fn start_pull_with_plan(plan_text: Str) -> scenarios.HostProcess {
+  scenarios.listen_at("plan", 9000)
+  process = host("desk").start_command("pull app --server server:9000 --into out")
+  _ = write_bytes("plan", "", 5s)
+  scenarios.listen_at("fetch", 9000)
+  _ = write_bytes("plan", plan_text, 5s)
+  process
+}
+
+test "a pull that's cut off or sent a damaged piece resumes with just the rest" with scenarios {
+  with_server(() => {
+    add("app", [base, update])
+    process = start_pull_with_plan(ask("host", plan_of_app))
+    second = Reply.piece(Piece.of("HELLO")).line() + each("", "HEL", "JELLO")
+    _ = write_bytes("fetch", piece_reply("TOOL") + second, 5s)
+    scenarios.close("fetch")
+    expect process.wait_for_exit(5s) == 1
+    expect process.stderr().contains("pull again to resume") and not has_rootfs("desk")
+
+    expect pull("desk") == pulled(5, 0, 4)
+    expect_app("desk")
+  })
+}
+
+test "a plan that was damaged on its way isn't followed" with scenarios {
+  with_server(() => {
+    add("app", [base, update])
+    process = start_pull_with_plan(ask("host", plan_of_app).replace("motd", "mode"))
+    expect process.wait_for_exit(5s) == 1
+    expect process.stderr().contains("answer was damaged") and not has_rootfs("desk")
+  })
+}
+
+fn has_rootfs(machine: Str) -> Bool { host(machine).run_function(() => io.exists("out/rootfs")) }
+
+test "whatever fails, the tree is whole or absent, and another pull finishes it" with scenarios {
+  with_server(() => {
+    add("app", [base, update])
+    first = simulate(() => pull("desk"))
+    if first.exit_code == 0 { expect has_rootfs("desk") }
+    if not has_rootfs("desk") {
+      expect pull("desk").exit_code == 0
+      host("desk").power_loss()
+    }
+
+    expect_app("desk")
+  })
+}
+
+test "whatever fails during an add, hosts get the old image or the new one" with scenarios {
+  with_server(() => {
+    add("app", [base])
+    command = add_command("app", [base, update])
+    added = simulate(() => run_command(command))
+
+    expect pull("desk").exit_code == 0
+    if added.exit_code != 0 and ask("host", plan_of_app).starts_with(layers_line([base])) {
+      expect host("desk").read_file("out/rootfs/etc/motd") == "OLD"
+    } else {
+      expect_app("desk")
+    }
+  })
+}
+
+test "hosts pull at the same time, and only one of two pulls gets a folder" with scenarios {
+  with_server(() => {
+    add("app", [base, update])
+    machines = ["desk", "desk", "laptop"]
+    results = simulate(only: [], () => tasks.map(machines, machine => pull(machine)))
+    expect results[..2].map(result => result.exit_code).sorted() == [0, 1]
+    expect results[2] == pulled(9, 0, 0)
+    for machine in machines { expect_app(machine) }
+  })
+}
