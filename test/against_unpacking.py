@@ -1,0 +1,230 @@
+#!/usr/bin/env python3
+"""Compares pulls of random images with applying their layers to a real folder, one by one.
+
+A relay records what the server sends, to check that it's exactly what the host lacks.
+"""
+import io
+import os
+import random
+import shutil
+import socket
+import socketserver
+import stat
+import tarfile
+import threading
+
+from harness import IS_ROOT, PIECE_SIZE, PORT, add, pull, server
+
+PARTS = ["a", "a.b", "c \"\n\u00e9" + os.fsdecode(b"\xff"), "long" * 30]
+ENTRY_KINDS = ["file"] * 4 + ["link"] * 4 + ["folder", "symlink"] * 2 + ["pipe"]
+ENTRY_TYPES = {"file": tarfile.REGTYPE, "folder": tarfile.DIRTYPE, "symlink": tarfile.SYMTYPE,
+               "pipe": tarfile.FIFOTYPE}
+sent = bytearray()
+
+
+class Relay(socketserver.StreamRequestHandler):
+    def handle(self):
+        with socket.create_connection(("127.0.0.1", PORT)) as upstream:
+            upstream.sendall(self.rfile.readline())
+            upstream.shutdown(socket.SHUT_WR)
+            while chunk := upstream.recv(1 << 16):
+                sent.extend(chunk)
+                self.wfile.write(chunk)
+
+
+class Unpacked:
+    """A real folder that entries are applied to. One that doesn't fit raises ValueError."""
+
+    def __init__(self, root):
+        self.root = root
+        self.folder_times = {}
+        self.make_folders(root)
+
+    def make_folders(self, path):
+        if not os.path.lexists(path):
+            self.make_folders(os.path.dirname(path) or ".")
+            os.mkdir(path)
+            os.chmod(path, 0o755)
+            self.folder_times[path] = 0
+        elif not os.path.isdir(path):
+            raise ValueError("not a folder")
+
+    def follow(self, at, path, depth=0):
+        if depth > 3:
+            raise ValueError("too many links")
+        at = self.root if path.startswith("/") else at
+        for part in filter(None, path.split("/")):
+            if part == "..":
+                at = at if at == self.root else os.path.dirname(at)
+            elif os.path.islink(f"{at}/{part}"):
+                at = self.follow(at, os.readlink(f"{at}/{part}"), depth + 1)
+            else:
+                at = f"{at}/{part}"
+        return at
+
+    def locate(self, name):
+        return f"{self.follow(self.root, os.path.dirname(name))}/{os.path.basename(name)}"
+
+    def empty(self, name):
+        path = self.locate(name)
+        for child in os.listdir(path) if is_folder(path) else []:
+            remove(f"{path}/{child}")
+
+    def link(self, name, target):
+        source, path = self.locate(target), self.locate(name)
+        if not os.path.lexists(source) or is_folder(source):
+            raise ValueError("can't be linked")
+        self.make_folders(os.path.dirname(path))
+        os.link(source, "aside", follow_symlinks=False)
+        remove(path)
+        os.rename("aside", path)
+
+    def put(self, entry, content):
+        path = self.locate(entry.name)
+        self.make_folders(os.path.dirname(path))
+        if not (entry.isdir() and is_folder(path)):
+            remove(path)
+        if entry.isdir():
+            os.makedirs(path, exist_ok=True)
+            self.folder_times[path] = entry.mtime
+        elif entry.issym():
+            os.symlink(entry.linkname, path)
+        elif entry.isfifo():
+            os.mkfifo(path)
+        else:
+            with open(path, "wb") as file:
+                file.write(content)
+        for key, value in entry.pax_headers.items():
+            os.setxattr(path, key.removeprefix("SCHILY.xattr."), value.encode())
+        if IS_ROOT:
+            os.lchown(path, entry.uid, entry.gid)
+        if not entry.issym():
+            os.chmod(path, entry.mode if IS_ROOT else entry.mode & 0o1777)
+        os.utime(path, (0, entry.mtime), follow_symlinks=False)
+
+    def set_folder_times(self):
+        for path in filter(is_folder, walk(self.root)):
+            os.utime(path, (0, self.folder_times[path]))
+
+
+def is_folder(path):
+    return os.path.isdir(path) and not os.path.islink(path)
+
+
+def remove(path):
+    if is_folder(path):
+        shutil.rmtree(path)
+    elif os.path.lexists(path):
+        os.remove(path)
+
+
+def walk(path):
+    yield path
+    for child in sorted(os.listdir(path)) if is_folder(path) else []:
+        yield from walk(f"{path}/{child}")
+
+
+def snapshot(root):
+    found, first_names = {}, {}
+    for path in walk(root):
+        name, info = os.path.relpath(path, root), os.lstat(path)
+        content = os.readlink(path) if os.path.islink(path) else None
+        if stat.S_ISREG(info.st_mode):
+            with open(path, "rb") as file:
+                content = file.read()
+        extended = {key: os.getxattr(path, key, follow_symlinks=False)
+                    for key in os.listxattr(path, follow_symlinks=False)}
+        first_name = first_names.setdefault(info.st_ino, name)
+        found[name] = (content, first_name, info.st_mode, info.st_uid, info.st_gid, info.st_mtime_ns, extended)
+    return found
+
+
+def has_extended_attributes():
+    try:
+        os.setxattr(".", "user.probe", b"")
+        return True
+    except OSError:
+        print("this disk has no extended attributes, so they aren't compared")
+        return False
+
+
+def apply_random_entry(rng, kind, unpacked, contents, is_pax):
+    """Changes the folder, and returns the entry and content that describe the change."""
+    def some_name():
+        existing = [os.path.relpath(path, unpacked.root) for path in walk(unpacked.root)][1:]
+        if existing and rng.random() < 0.7:
+            return rng.choice(existing) + rng.choice(["", "/" + rng.choice(PARTS)])
+        return "/".join(rng.choices(PARTS, k=rng.randint(1, 3)))
+
+    name, content = some_name(), b""
+    entry = tarfile.TarInfo(name)
+    entry.mode, entry.uid, entry.gid = rng.choice([0o700, 0o755, 0o4750]), rng.randrange(1 << 22), 5
+    entry.mtime = rng.randrange(1 << 30) + (0.5 if is_pax else 0)
+    if kind == "delete":
+        entry.name = os.path.join(os.path.dirname(name), ".wh." + os.path.basename(name))
+        remove(unpacked.locate(name))
+    elif kind == "empty":
+        entry.name = f"{name}/.wh..wh..opq"
+        unpacked.empty(name)
+    elif kind == "link":
+        entry.type, entry.linkname = tarfile.LNKTYPE, some_name()
+        unpacked.link(name, entry.linkname)
+    else:
+        entry.type = ENTRY_TYPES[kind]
+        if kind == "symlink":
+            entry.linkname = rng.choice(["", "/", "../", "../../../"]) + some_name()
+        if kind == "file":
+            content = rng.choice(contents)
+            if is_pax and HAS_EXTENDED:
+                entry.pax_headers = {"SCHILY.xattr.user.note": str(rng.random())}
+        unpacked.put(entry, content)
+    entry.size = len(content)
+    return entry, content
+
+
+def pieces_of(content):
+    return {content[at:at + PIECE_SIZE] for at in range(0, len(content), PIECE_SIZE)}
+
+
+def write_layer(rng, path, unpacked, contents):
+    """Returns the pieces that the layer has."""
+    is_pax, pieces = rng.random() < 0.5, set()
+    with tarfile.open(path, "w", format=tarfile.PAX_FORMAT if is_pax else tarfile.GNU_FORMAT) as archive:
+        # The whiteouts come first, since they only apply to the layers below.
+        for kind in rng.choices(["delete", "empty"], k=3) + rng.choices(ENTRY_KINDS, k=20):
+            try:
+                entry, content = apply_random_entry(rng, kind, unpacked, contents, is_pax)
+            except ValueError:
+                continue
+            archive.addfile(entry, io.BytesIO(content))
+            pieces |= pieces_of(content)
+    return pieces
+
+
+def check_image(seed, relay_port):
+    rng, unpacked = random.Random(seed), Unpacked(f"expected-{seed}")
+    shared = rng.randbytes(PIECE_SIZE)
+    contents = [b"", shared, shared + rng.randbytes(99)] + [rng.randbytes(16 + 50 * n) for n in range(20)]
+    archives = [f"{seed}-{index}.tar" for index in range(rng.randint(1, 5))]
+    layer_pieces = [write_layer(rng, path, unpacked, contents) for path in archives]
+    unpacked.set_folder_times()
+    expected = snapshot(unpacked.root)
+
+    layers = zip(add(f"random/{seed}", archives), layer_pieces)
+    held = {digest: pieces for digest, pieces in layers if rng.random() < 0.3}
+    sent.clear()
+    pull(f"random/{seed}", f"out-{seed}", held, relay_port)
+    assert snapshot(f"out-{seed}/rootfs") == expected, f"seed {seed}: the trees differ"
+
+    files = [found[0] for found in expected.values() if isinstance(found[0], bytes)]
+    lacking = set().union(*map(pieces_of, files)).difference(*held.values())
+    for piece in set().union(*layer_pieces):
+        assert sent.count(piece) == int(piece in lacking), f"seed {seed}: the wrong bytes were sent"
+
+
+HAS_EXTENDED = has_extended_attributes()
+with server(), socketserver.TCPServer(("127.0.0.1", 0), Relay) as relay:
+    threading.Thread(target=relay.serve_forever, daemon=True).start()
+    for seed in range(100):
+        check_image(seed, relay.server_address[1])
+    relay.shutdown()

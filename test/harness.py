@@ -1,0 +1,44 @@
+"""Runs the built program for the scripts beside this file."""
+import contextlib
+import os
+import re
+import subprocess
+
+PROGRAM = os.environ["PROGRAM"]
+PORT = int(os.environ["PORT"])
+PIECE_SIZE = 256 << 10
+IS_ROOT = os.geteuid() == 0
+
+
+def run(*arguments):
+    return subprocess.run([PROGRAM, *arguments], check=True, stdout=subprocess.PIPE, text=True).stdout
+
+
+def add(image, archives):
+    """Returns the digests of the layers."""
+    return run("add", "--store", "store", image, *archives).split()
+
+
+def pull_arguments(image, into, held=(), port=PORT):
+    os.makedirs(f"{into}.held", exist_ok=True)
+    for digest in set(held):
+        os.link(f"store/layers/{digest}", f"{into}.held/{digest}")
+    arguments = ["pull", image, "--server", f"127.0.0.1:{port}", "--into", into, "--held", f"{into}.held"]
+    return arguments if IS_ROOT else arguments + ["--unprivileged"]
+
+
+def pull(image, into, held=(), port=PORT):
+    """Returns the number of names, and the bytes fetched, copied and resumed."""
+    return tuple(map(int, re.findall(r"\d+", run(*pull_arguments(image, into, held, port)))))
+
+
+@contextlib.contextmanager
+def server():
+    command = [PROGRAM, "serve", "--store", "store", "--listen", f"127.0.0.1:{PORT}"]
+    with subprocess.Popen(command, stdout=subprocess.PIPE) as process:
+        try:
+            assert process.stdout.readline().startswith(b"listening on")
+            yield process
+        finally:
+            process.terminate()
+    assert process.returncode == 0
