@@ -12,7 +12,7 @@ pub fn add_image(images: Store, name: ImageName, archives: [Path]) -> List<Diges
   for archive in archives {
     {
       id = writer.add_layer(archive)
-      stack.apply_layer(images.changes_of(id))
+      stack.apply_layer(images.changes_of(id).decode().changes)
       layers.push(id)
     } catch e {
       fail error.other("can't add {archive.display()}: {e}")

@@ -1,8 +1,7 @@
 // An image whose layers have been applied.
-import io
 import ./digest { Digest }
 import ./sources { Sources }
-import ./store { Store }
+import ./store { Index, SavedChanges, SavedOffsets }
 import ./tree { Survivor, Tree }
 
 pub type Image {
@@ -11,24 +10,14 @@ pub type Image {
   pub readonly in_store: Sources,
 }
 
-pub fn Image.load(images: Store, layers: [Digest]) -> Image {
+pub data IndexedLayer { id: Digest, changes: Index<SavedChanges>, offsets: Index<SavedOffsets> }
+
+pub fn Image.of(layers: [IndexedLayer]) -> Image {
   var stack = Tree.new()
-  for id in layers { stack.apply_layer(images.changes_of(id)) }
+  for layer in layers { stack.apply_layer(layer.changes.decode().changes) }
   survivors = stack.survivors()
 
   var in_store = Sources.of(survivors)
-  for id in layers { in_store.search(id, images.offsets_of(id)) }
-  Image { layers, survivors, in_store }
-}
-
-// Finds the pieces that a host can copy from its own layers. Those needn't belong to this image,
-// but nothing can be said of one that the store has never had.
-pub fn Image.sources_on_host(self, images: Store, held: [Digest]) -> Sources {
-  var on_host = Sources.of(@survivors)
-  for id in Set.of(held) {
-    offsets = images.offsets_of(id) catch io.Error { reason: :missing, .. } { continue }
-    on_host.search(id, offsets)
-  }
-
-  on_host
+  for layer in layers { in_store.search(layer.id, layer.offsets.decode().offsets) }
+  Image { layers: layers.map(layer => layer.id), survivors, in_store }
 }

@@ -6,6 +6,7 @@ import tasks
 import server/listener
 import ./adding
 import ./building { Leeway }
+import ./catalog { Loaded }
 import ./pulling
 import ./store { ImageName, Store }
 import ./talk
@@ -62,13 +63,15 @@ fn main() {
 }
 
 fn serve(images: Store, address: net.Address) {
-  has_listened = listener.serve(
-    address.host,
-    address.port,
-    talk.options,
-    port => Console.line("listening on {address.line_with_port(port)}"),
-    connection => talk.handle_connection(edit connection, images),
-    talk.send_goodbye,
-  )
-  if not has_listened { tasks.quit(1) }
+  with Loaded = catalog.Cache.new() {
+    has_listened = listener.serve(
+      address.host,
+      address.port,
+      talk.options,
+      port => Console.line("listening on {address.line_with_port(port)}"),
+      connection => talk.handle_connection(edit connection, images),
+      talk.send_goodbye,
+    )
+    if not has_listened { tasks.quit(1) }
+  }
 }

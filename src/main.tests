@@ -158,6 +158,15 @@ test "a damaged index gives no plan, until the image is added again" with scenar
   })
 }
 
+test "an image is loaded once, for all of the hosts that ask for it" with scenarios {
+  with_server(() => {
+    add("app", [base])
+    first = ask("first", plan_of_app)
+    write_file("store/index/{Digest.of(base)}.changes", "not read again")
+    expect ask("second", plan_of_app) == first
+  })
+}
+
 fn fetch(connection: Str, image: Str, contents: [Str]) -> Text {
   request = Request.fetch(FetchRequest { image, pieces: contents.map(text => Piece.of(text)) })
   ask(connection, json.encode(request))

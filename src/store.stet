@@ -37,8 +37,8 @@ pub Damaged is Shown {
 data Manifest { layers: List<Digest> }
 Manifest is Json { is_saved = true }
 
-data SavedChanges is Bytes { changes: List<Change> }
-data SavedOffsets is Bytes { offsets: Offsets }
+pub data SavedChanges is Bytes { changes: List<Change> }
+pub data SavedOffsets is Bytes { offsets: Offsets }
 
 pub fn Store.archives(self) -> Path { "{@folder}/layers" }
 fn Store.changes_path(self, id: Digest) -> Path { "{@folder}/index/{id}.changes" }
@@ -57,27 +57,24 @@ pub fn Store.layers_of(self, name: ImageName) -> List<Digest>? {
   manifest.layers
 }
 
-pub fn Store.changes_of(self, id: Digest) -> List<Change> {
-  load<SavedChanges>(@changes_path(id)).changes
-}
+pub fn Store.changes_of(self, id: Digest) -> Index<SavedChanges> { read_index(@changes_path(id)) }
+pub fn Store.offsets_of(self, id: Digest) -> Index<SavedOffsets> { read_index(@offsets_path(id)) }
 
-pub fn Store.offsets_of(self, id: Digest) -> Offsets {
-  load<SavedOffsets>(@offsets_path(id)).offsets
-}
+// A T as it was saved. Decoding is a step of its own, so that another thread can do it. The bytes
+// begin with the digest of the rest, since a damaged name would still read as a name.
+pub type Index<T> { file: Text, saved: List<u8> }
 
-// An index begins with the digest of the rest, since a damaged name would still read as a name.
-fn save<T: Bytes<bytes.Anywhere>>(path: Path, index: T) {
-  encoded = bytes.encode(index)
+fn save_index<T: Bytes<bytes.Anywhere>>(path: Path, value: T) {
+  encoded = bytes.encode(value)
   io.save(path, concat([Digest.of(encoded).bytes, encoded]))
 }
 
-fn load<T: Bytes<bytes.Anywhere> + Owned>(path: Path) -> T {
-  decode<T>(io.read(path)) else fail Damaged { file: path.display() }
-}
+fn read_index<T>(path: Path) -> Index<T> { Index { file: path.display(), saved: io.read(path) } }
 
-fn decode<T: Bytes<bytes.Anywhere> + Owned>(saved: [u8]) -> T? {
-  encoded = try saved.slice(32, saved.size)
-  if saved.starts_with(Digest.of(encoded).bytes) { bytes.try_decode<T>(encoded) } else { none }
+pub fn Index.decode<T: Bytes<bytes.Anywhere> + Owned>(self) -> T {
+  encoded = @saved.slice(32, @saved.size) else fail Damaged { file: @file }
+  if not @saved.starts_with(Digest.of(encoded).bytes) { fail Damaged { file: @file } }
+  bytes.try_decode<T>(encoded) else fail Damaged { file: @file }
 }
 
 // Only one Writer of a store exists at a time, across all processes.
@@ -107,8 +104,8 @@ pub fn Writer.add_layer(self, archive: Path) -> Digest {
   id = Digest { bytes: hash.digest() }
   Layer { changes, offsets } = take scanned
   io.rename(incoming, "{@store.archives()}/{id}")
-  save(@store.changes_path(id), SavedChanges { changes })
-  save(@store.offsets_path(id), SavedOffsets { offsets })
+  save_index(@store.changes_path(id), SavedChanges { changes })
+  save_index(@store.offsets_path(id), SavedOffsets { offsets })
   id
 }
 

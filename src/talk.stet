@@ -3,24 +3,46 @@ import io
 import json
 import net
 import sha256 { Sha256 }
-import server/listener { Connection }
+import tasks
+import server/listener { Connection, EndReason }
+import server/slots
+import ./catalog
 import ./digest { Digest }
 import ./image { Image }
-import ./tree { Conflict }
 import ./layer_folder { LayerFolder }
 import ./piece { Checked, Piece }
 import ./protocol { LocalCopy, Refusal, Reply, Request }
-import ./store { Damaged, ImageName, Store }
+import ./store { Damaged, Store }
+import ./tree { Conflict }
 
-pub const options: listener.Options = listener.Options { shutdown_timeout: 4s }
+// A connection holds one piece, in a few copies, and one request.
+pub const options: listener.Options = listener.Options {
+  shutdown_timeout: 4s,
+  memory_per_connection: 2 << 20,
+}
+
+// A plan takes memory for each of its image's pieces, for as long as its host takes to read it.
+const plan_memory_per_piece = 128
+const max_plan_memory = 1 << 30
+const max_plan_wait = 1m
+const max_plan_time = 30m
 
 pub fn handle_connection(edit connection: Connection, images: Store) {
   loop {
     connection.mark_idle()
     line = connection.read_line(protocol.max_request_size)
 
-    // A refusal closes the connection, since the caller may be speaking some other protocol.
-    answer(edit connection, images, line) catch Refusal(refusal) {
+    answer(edit connection, images, line) catch e {
+      refusal: Refusal = match e {
+        EndReason(reason) => fail reason
+        Refusal(reason) => reason
+        io.Error(_) | Damaged(_) | Conflict(_) => {
+          Log.line("can't read the store: {e}")
+          :store_fault
+        }
+      }
+
+      // A refusal closes the connection, since the caller may be speaking some other protocol.
       return connection.send(Reply.refused(refusal).line())
     }
   }
@@ -29,26 +51,33 @@ pub fn handle_connection(edit connection: Connection, images: Store) {
 fn answer(edit connection: Connection, images: Store, line: [u8]) {
   request = json.decode_strict<Request>(line) catch _ { fail Refusal.bad_request }
   match request {
-    :plan(asked) => send_plan(edit connection, images, find(images, asked.image), asked.held)
-    :fetch(asked) => send_pieces(edit connection, images, find(images, asked.image), asked.pieces)
-  } catch e {
-    match e {
-      io.Error(_) | Damaged(_) | Conflict(_) => {
-        Log.line("can't read the store: {e}")
-        fail Refusal.store_fault
-      }
-      Refusal(refusal) => fail refusal
-      listener.EndReason(reason) => fail reason
+    :plan(asked) => {
+      wanted = catalog.find(images, asked.image)
+      with_room_for_plan(wanted.value, () => {
+        send_plan(edit connection, images, wanted.value, asked.held)
+      })
+    }
+    :fetch(asked) => {
+      wanted = catalog.find(images, asked.image)
+      send_pieces(edit connection, images, wanted.value, asked.pieces)
     }
   }
 }
 
-fn find(images: Store, name: ImageName) -> Image {
-  Image.load(images, images.layers_of(name) else fail Refusal.unknown_image)
+fn with_room_for_plan<E>(wanted: Image, work: fn() fails E) {
+  memory = wanted.in_store.places.size * plan_memory_per_piece
+  slots.run_when_free_by_size(
+    "plans",
+    memory,
+    max_plan_memory,
+    max_plan_wait,
+    max_per_tenant: max_plan_memory / 2,
+    () => tasks.limit_waits(max_plan_time, work),
+  ) else fail Refusal.busy
 }
 
 fn send_plan(edit connection: Connection, images: Store, wanted: Image, held: [Digest]) {
-  on_host = wanted.sources_on_host(images, held)
+  on_host = catalog.sources_on_host(images, wanted, held)
   var plan = PlanSender {}
   plan.send(edit connection, :layers(wanted.layers))
   for piece, place in on_host.places {
@@ -69,7 +98,10 @@ fn PlanSender.send(edit self, edit connection: Connection, reply: Reply) {
   line = reply.line()
   @hash.add(line)
   @unsent.add(line)
-  if @unsent.size >= 64 << 10 { connection.send(replace(edit @unsent, "")) }
+  if @unsent.size < 64 << 10 { return }
+
+  connection.send(replace(edit @unsent, ""))
+  if not tasks.yield_now() { fail EndReason.aborted }
 }
 
 fn PlanSender.finish(take self, edit connection: Connection) {

@@ -1,0 +1,69 @@
+// Loads images for the server, and keeps the latest in memory, since a whole fleet tends to pull
+// the same one. Long work runs on other threads, so that transfers carry on meanwhile.
+import cores
+import io
+import lru { Lru }
+import server/slots
+import ./digest { Digest }
+import ./image { Image, IndexedLayer }
+import ./protocol { Refusal }
+import ./sources { Sources }
+import ./store { ImageName, Store }
+
+const max_images = 256
+const max_weight = 2_000_000  // in nodes and pieces, which take about 500 MB together
+const max_loads_at_once = 2
+const max_wait = 1m
+
+pub shared port Loaded = Cache { get, put }
+
+// An image is kept under its layers and not its name, so an entry is never out of date.
+pub type Cache { images: Lru<List<Digest>, Frozen<Image>> }
+
+pub fn Cache.new() -> Cache { Cache { images: Lru.new(max_images, max_weight) } }
+
+pub fn Cache.get(edit self, layers: List<Digest>) -> Frozen<Image>? { @images.get(layers) }
+
+// An image that's over the limit is kept by itself, or each fetch would have to load it again.
+pub fn Cache.put(edit self, loaded: Frozen<Image>) {
+  weight = loaded.survivors.size + loaded.in_store.places.size
+  _ = @images.put(loaded.layers, loaded, min(weight, max_weight))
+}
+
+// Returns what the name stands for now.
+pub fn find(images: Store, name: ImageName) -> Frozen<Image> {
+  layers = images.layers_of(name) else fail Refusal.unknown_image
+
+  // Hosts that ask together wait for the first one's load.
+  slots.run_when_free("image {name}", () => 1, max_wait, () => {
+    Loaded.get(layers) else load(images, layers)
+  }) else fail Refusal.busy
+}
+
+fn load(images: Store, layers: [Digest]) -> Frozen<Image> {
+  loaded = slots.run_when_free("loads", () => max_loads_at_once, max_wait, () => {
+    indexed = layers.map(id => IndexedLayer {
+      id,
+      changes: images.changes_of(id),
+      offsets: images.offsets_of(id),
+    })
+
+    cores.compute(() => Frozen.of(Image.of(indexed))) else fail Refusal.busy
+  }) else fail Refusal.busy
+
+  Loaded.put(loaded)
+  loaded
+}
+
+// Finds the pieces that a host can copy from its own layers. Those needn't belong to this image,
+// but nothing can be said of one that the store has never had.
+pub fn sources_on_host(images: Store, wanted: Image, held: [Digest]) -> Sources {
+  var on_host = Sources.of(wanted.survivors)
+  for id in Set.of(held) {
+    index = images.offsets_of(id) catch io.Error { reason: :missing, .. } { continue }
+    decoded = cores.compute(() => Frozen.of(index.decode())) else fail Refusal.busy
+    on_host.search(id, decoded.offsets)
+  }
+
+  on_host
+}
