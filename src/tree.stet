@@ -26,6 +26,7 @@ pub type Tree {
   nodes: List<Node>,  // including those that have lost all of their names
   layer: Size = 0,    // the number of the latest layer, counting from 1
 }
+  claim @names.is_valid()
 
 table Reason    | meaning: Str {
   no_target     | "is a hard link to something that isn't there"
@@ -58,13 +59,13 @@ pub fn Tree.apply_layer(edit self, take changes: List<Change>) {
         @write(name, @nodes.size - 1)
       }
       :link(name, target) => {
-        linked = @node_at(@resolve(target, :all_links))
+        linked = @node_at(@resolve(target, :all_layers))
           else fail Conflict { name, reason: :no_target }
         if @is_folder(linked) { fail Conflict { name, reason: :linked_folder } }
         @write(name, linked)
       }
-      :delete(name) => @delete(@resolve(name, :lower_links))
-      :empty(folder) => @remove_below(@resolve(folder, :lower_links), up_to_layer: @layer - 1)
+      :delete(name) => @delete(@resolve(name, :lower_layers))
+      :empty(folder) => @remove_below(@resolve(folder, :lower_layers), :lower_layers)
     }
   }
 }
@@ -76,12 +77,17 @@ fn parent_of(name: Str) -> Str {
   if name == top { top } else { name.cut_last('/').0 }
 }
 
-// A whiteout speaks of the layers below it, so a link from its own layer mustn't redirect it.
-type Follow = all_links | lower_links
+// A whiteout speaks of the layers below it. It neither removes its own layer's names nor follows
+// that layer's links.
+type Scope = all_layers | lower_layers
+
+fn Tree.is_in(self, scope: Scope, binding: Binding) -> Bool {
+  scope is :all_layers or binding.layer < @layer
+}
 
 // Follows the symbolic links on the way to a name, as if the tree were the root of a file system.
 // A link at the name itself isn't followed.
-fn Tree.resolve(self, name: Str, follow: Follow) -> Text {
+fn Tree.resolve(self, name: Str, scope: Scope) -> Text {
   var resolved: Text = top, ahead = name.split('/').list().reversed(), links_followed = 0
   while ahead.pop() is some(part) {
     if part is "" | "." { continue }
@@ -90,7 +96,7 @@ fn Tree.resolve(self, name: Str, follow: Follow) -> Text {
 
     binding = @names.get(resolved) else continue
     :symlink(target) = @nodes[binding.node].kind else continue
-    if ahead.is_empty() or (follow is :lower_links and binding.layer == @layer) { continue }
+    if ahead.is_empty() or not @is_in(scope, binding) { continue }
 
     links_followed += 1
     if links_followed > max_links_followed { fail Conflict { name, reason: :link_loop } }
@@ -103,7 +109,7 @@ fn Tree.resolve(self, name: Str, follow: Follow) -> Text {
 
 fn Tree.write(edit self, name: Str, index: Size) {
   if name == top and not @is_folder(index) { fail Conflict { name, reason: :not_folder } }
-  resolved = @resolve(name, :all_links)
+  resolved = @resolve(name, :all_layers)
   @make_folders_above(resolved)
   @bind(resolved, index)
 }
@@ -129,24 +135,104 @@ fn Tree.make_folders_above(edit self, name: Str) {
   }
 }
 
-// A folder keeps the contents of one that it replaces, and anything else removes them.
+spec fn is_below(name: Str, folder: Str) -> Bool { name.starts_with(folder + "/") }
+
+spec fn Tree.is_from_lower_layer(self, name: Text) -> Bool {
+  @names.value_of(name) is some(binding) and binding.layer < @layer
+}
+
 fn Tree.bind(edit self, name: Text, index: Size) {
-  if not @is_folder(index) { @remove_below(name, up_to_layer: @layer) }
+  claim @names.value_of(name) == Binding { node: index, layer: @layer }
+
+  // A folder keeps the contents of one that it replaces, and anything else removes them. Every
+  // other name keeps its node, even if that's the one which this name had.
+  claim every other: Text {
+    if other != name {
+      is_lost = is_below(other, name) and @nodes[index].kind is not :folder
+      @names.value_of(other) == if is_lost { none } else { (old @names).value_of(other) }
+    }
+  }
+
+  claim identical(@nodes, old @nodes)
+
+  if not @is_folder(index) { @remove_below(name, :all_layers) }
   _ = @names.put(name, Binding { node: index, layer: @layer })
 }
 
 fn Tree.delete(edit self, name: Text) {
-  @remove_below(name, up_to_layer: @layer - 1)
-  if @names.get(name) is some(binding) and binding.layer < @layer { _ = @names.remove(name) }
-}
-
-fn Tree.remove_below(edit self, folder: Str, up_to_layer: Int) {
-  var doomed = List<Text>()
-  for entry in sorted.with_prefix(@names.iter(), folder + "/") {
-    if entry.value.layer <= up_to_layer { doomed.push(entry.key) }
+  // Just the lower layers' names at or below this one go. Every other name keeps its node.
+  claim every other: Text {
+    is_lost = (other == name or is_below(other, name)) and (old self).is_from_lower_layer(other)
+    @names.value_of(other) == if is_lost { none } else { (old @names).value_of(other) }
   }
 
-  for name in doomed { _ = @names.remove(name) }
+  claim identical(@nodes, old @nodes)
+
+  @remove_below(name, :lower_layers)
+  if @names.get(name) is some(binding) and @is_in(:lower_layers, binding) {
+    _ = @names.remove(name)
+  }
+}
+
+fn Tree.remove_below(edit self, folder: Str, scope: Scope) {
+  claim every name: Text {
+    is_lost =
+      is_below(name, folder) and (scope is :all_layers or (old self).is_from_lower_layer(name))
+    @names.value_of(name) == if is_lost { none } else { (old @names).value_of(name) }
+  }
+
+  claim identical(@nodes, old @nodes) and @layer == old @layer
+
+  doomed = @names_below(folder, scope)
+  for at, name in doomed {
+    invariant @names.is_valid()
+    invariant every other: Text {
+      @names.value_of(other)
+        == if doomed[..at].has(other) { none } else { (old @names).value_of(other) }
+    }
+
+    _ = @names.remove(name)
+  }
+}
+
+fn Tree.names_below(self, folder: Str, scope: Scope) -> List<Text> {
+  claim every name in result {
+    is_below(name, folder) and @names.value_of(name) is some(binding) and @is_in(scope, binding)
+  }
+
+  claim every entry in @names.entries() {
+    if is_below(entry.key, folder) and @is_in(scope, entry.value) { result.has(entry.key) }
+  }
+
+  prefix = folder + "/"
+  proof prefix_picks_entries(@names.entries(), prefix)
+  below = sorted.with_prefix(@names.iter(), prefix)
+  var found = List<Text>()
+  spec var done = 0
+  for entry in below {
+    invariant _rest.is_valid() and 0 <= done <= below.entries().size
+    invariant identical(_rest.remaining(), below.entries()[done..])
+    invariant every seen in below.entries()[..done] {
+      if @is_in(scope, seen.value) { found.has(seen.key) }
+    }
+
+    if @is_in(scope, entry.value) { found.push(entry.key) }
+    spec done += 1
+  }
+
+  found
+}
+
+proof fn prefix_picks_entries(entries: [sorted.Entry<Text, Binding>], prefix: Str) {
+  claim every entry in sorted.entries_with_prefix(entries, prefix) {
+    entry.key.starts_with(prefix) and entries.has(entry)
+  }
+
+  claim every entry in entries {
+    if entry.key.starts_with(prefix) { sorted.entries_with_prefix(entries, prefix).has(entry) }
+  }
+
+  if not entries.is_empty() { prefix_picks_entries(entries[1..], prefix) }
 }
 
 // A node with every name that it still has.
@@ -154,10 +240,51 @@ pub data Survivor { names: List<Text>, node: Node } where not names.is_empty()
 
 // Returns the nodes that have a name, in the order of their first names.
 pub fn Tree.survivors(self) -> List<Survivor> {
-  var names_by_node = Map<Size, List<Text>>()
-  for entry in @names.iter() {
-    names_by_node.get_or_insert(entry.value.node, []).push(entry.key)
+  // A node is listed only under names that it has now, and no name is left out.
+  claim every survivor in result {
+    every name in survivor.names {
+      @names.value_of(name) is some(binding) and @nodes.get(binding.node) == survivor.node
+    }
   }
 
-  names_by_node.map((index, names) => Survivor { names, node: @nodes[index] })
+  claim every entry in @names.entries() {
+    any survivor in result { survivor.names.has(entry.key) }
+  }
+
+  @names_by_node().map((index, names) => Survivor { names, node: @nodes[index] })
+}
+
+fn Tree.names_by_node(self) -> Map<Size, List<Text>> {
+  claim every index, names in result {
+    every name in names {
+      @names.value_of(name) is some(binding) and binding.node == index
+    }
+  }
+
+  claim every entry in @names.entries() {
+    result.get(entry.value.node) is some(names) and names.has(entry.key)
+  }
+
+  var groups = Map<Size, List<Text>>()
+  spec var done = 0
+  for entry in @names.iter() {
+    invariant _rest.is_valid() and 0 <= done <= @names.entries().size
+    invariant identical(_rest.remaining(), @names.entries()[done..])
+    invariant every index, names in groups {
+      every name in names {
+        @names.value_of(name) is some(binding) and binding.node == index
+      }
+    }
+
+    invariant every seen in @names.entries()[..done] {
+      groups.get(seen.value.node) is some(names) and names.has(seen.key)
+    }
+
+    prove entry == @names.entries()[done]
+    prove @names.value_of(entry.key) == entry.value
+    groups.get_or_insert(entry.value.node, []).push(entry.key)
+    spec done += 1
+  }
+
+  groups
 }
