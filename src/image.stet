@@ -9,6 +9,7 @@ pub type Image {
   pub readonly survivors: List<Survivor>,
   pub readonly in_store: Sources,
 }
+  claim every part, _ in @in_store.places { sources.survives(part, @survivors) }
 
 pub data IndexedLayer { id: Digest, changes: Index<SavedChanges>, offsets: Index<SavedOffsets> }
 

@@ -18,12 +18,14 @@ pub fn LayerFolder.list(self) -> List<Digest> {
 
 // Returns none if the archive is damaged at that place.
 pub fn LayerFolder.read(edit self, wanted: Piece, place: Place) -> Checked? {
+  claim if succeeds and result is some(found) { found.piece == wanted }
+
   if @latest is some(open) and open.id == place.layer {
     return wanted.read_from(open.file, place.offset)
   }
 
   file = io.open("{@folder}/{place.layer}")
-  found = wanted.read_from(file, place.offset)
+  content = wanted.read_from(file, place.offset)
   @latest = OpenLayer { id: place.layer, file }
-  found
+  content
 }

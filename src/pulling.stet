@@ -36,6 +36,11 @@ pub Failure is Shown {
 }
 
 pub fn pull(job: Job) -> Summary {
+  // The tree only gets its final name after all of it has been built, and then synced.
+  claim before io.Folder.sync_tree(_, _) { building.build returned _ }
+  claim before io.Folder.rename_new(_, _, _, _, _) { io.Folder.sync_tree returned _ }
+  claim if succeeds { io.Folder.rename_new returned _ }
+
   folder = io.Folder.open_or_create(job.into)
   _lock = folder.lock(wait: 0s) catch io.Error { reason: :busy, .. } { fail Failure.in_use }
   if folder.exists("rootfs") {
@@ -90,6 +95,8 @@ fn gather(job: Job, plan: Plan, edit supply: Supply) -> Summary {
 type Supply { held: LayerFolder?, spool: Spool }
 
 fn Supply.read(edit self, plan: Plan, wanted: Piece) -> Checked? {
+  claim if succeeds and result is some(found) { found.piece == wanted }
+
   if @spool.has(wanted) { return @spool.read(wanted) }
   edit layers = @held else return none
   layers.read(wanted, try plan.local.get(wanted))

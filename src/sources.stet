@@ -9,7 +9,15 @@ pub data Place { layer: Digest, offset: Size }
 // Has each surviving piece once, with no place until a layer is found to have it.
 pub type Sources { pub readonly places: Map<Piece, Place?> }
 
+// Whether the piece is part of a file that has a name.
+pub spec fn survives(part: Piece, survivors: [Survivor]) -> Bool {
+  any survivor in survivors { survivor.node.kind is :file(pieces) and pieces.has(part) }
+}
+
 pub fn Sources.of(survivors: [Survivor]) -> Sources {
+  claim every part: Piece { result.places.has(part) == survives(part, survivors) }
+  claim every _, place in result.places { place is none }
+
   var places = Map<Piece, Place?>()
   for survivor in survivors {
     for needed in survivor.node.pieces() { places[needed] = none }
@@ -19,7 +27,25 @@ pub fn Sources.of(survivors: [Survivor]) -> Sources {
 }
 
 pub fn Sources.search(edit self, layer: Digest, offsets: Offsets) {
+  // A layer's dead content never gets in, and every surviving piece that it has is found.
+  claim every part: Piece { @places.has(part) == (old @places).has(part) }
+  claim every part, place in @places {
+    match offsets.get(part) {
+      some(offset) => place == Place { layer, offset }
+      none => place == (old self).place_of(part)
+    }
+  }
+
   for found, offset in offsets {
+    invariant every part: Piece { @places.has(part) == (old @places).has(part) }
+    invariant every part, place in @places {
+      if offsets.get(part) is some(at) and not _rest.has(part) {
+        place == Place { layer, offset: at }
+      } else {
+        place == (old self).place_of(part)
+      }
+    }
+
     if @places.has(found) { @places[found] = Place { layer, offset } }
   }
 }

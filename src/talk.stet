@@ -12,6 +12,7 @@ import ./image { Image }
 import ./layer_folder { LayerFolder }
 import ./piece { Checked, Piece }
 import ./protocol { LocalCopy, Refusal, Reply, Request }
+import ./sources
 import ./store { Damaged, Store }
 import ./tree { Conflict }
 
@@ -28,6 +29,8 @@ const max_plan_wait = 1m
 const max_plan_time = 30m
 
 pub fn handle_connection(edit connection: Connection, images: Store) {
+  claim never uses LayerFolder.read except [send_pieces]
+
   loop {
     connection.mark_idle()
     line = connection.read_line(protocol.max_request_size)
@@ -109,6 +112,10 @@ fn PlanSender.finish(take self, edit connection: Connection) {
 }
 
 fn send_pieces(edit connection: Connection, images: Store, wanted: Image, pieces: [Piece]) {
+  // Content with no surviving name is never sent, whatever was asked for and whatever is on disk.
+  claim before send_piece(_, content) { sources.survives(content.piece, wanted.survivors) }
+  claim never uses Connection.send except [send_piece]
+
   var archives = LayerFolder.new(images.archives())
   for asked in pieces {
     place = wanted.in_store.place_of(asked) else fail Refusal.not_surviving
