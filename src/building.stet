@@ -81,6 +81,20 @@ pub fn build<E>(
   }
 }
 
+// Removes what an earlier build left, whose folders may already have modes that forbid that.
+pub fn discard(parent: io.Folder, name: Str) {
+  if not parent.exists(name) { return }
+
+  file_details.set_metadata(parent, name, mode: 0o700)
+  top = parent.subfolder(name)
+  _ = top.walk(folder => {
+    file_details.set_metadata(top, folder, mode: 0o700)
+    true
+  })
+
+  parent.remove_tree(name)
+}
+
 fn below_top(name: Str) -> Str {
   if name == layer.top { "" } else { name.trim_prefix("./") }
 }

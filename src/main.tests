@@ -4,7 +4,7 @@ import json
 import server/scenarios {
   CommandResult, checkpoint, host, main_host, run_command, send_sigterm, write_bytes, write_file,
 }
-import ./archives { archive, file, hard_link }
+import ./archives { archive, file, folder, hard_link, patched }
 import ./digest { Digest }
 import ./piece { Piece }
 import ./protocol { FetchRequest, PlanRequest, Reply, Request }
@@ -287,7 +287,9 @@ fn has_rootfs(machine: Str) -> Bool { host(machine).run_function(() => io.exists
 
 test "whatever fails, the tree is whole or absent, and another pull finishes it" with scenarios {
   with_server(() => {
-    add("app", [base, update])
+    read_only =
+      archive([patched(folder("bin"), 100, "0000555"), patched(folder("."), 100, "0000555")])
+    add("app", [base, update, read_only])
     first = simulate(() => pull("desk"))
     if first.exit_code == 0 { expect has_rootfs("desk") }
     if not has_rootfs("desk") {

@@ -53,7 +53,7 @@ pub fn pull(job: Job) -> Summary {
   var supply = Supply { held, spool: Spool.open("{job.into}/spool") }
   summary = gather(job, plan, edit supply)
 
-  folder.remove_tree("rootfs.partial")
+  building.discard(folder, "rootfs.partial")
   folder.make_folders("rootfs.partial")
   top = folder.subfolder("rootfs.partial")
   building.build(
