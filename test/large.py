@@ -1,0 +1,62 @@
+#!/usr/bin/env python3
+"""Tries many files, a large file whose pull is killed, and many hosts at once."""
+import concurrent.futures
+import os
+import pathlib
+import subprocess
+import tarfile
+import time
+
+from harness import PIECE_SIZE, PROGRAM, add, pull, pull_arguments, server
+
+
+def write_layer(path, files):
+    with open(path, "wb") as archive:
+        for name, content in files:
+            header = tarfile.TarInfo(name)
+            header.size = len(content)
+            archive.writelines([header.tobuf(), content, bytes(-len(content) % 512)])
+        archive.write(bytes(1024))
+    return path
+
+
+def check_many_files():
+    """The survivors take several fetches."""
+    base = write_layer("base.tar", ((f"usr/p{n // 10}/f{n}", b"%08d" % n) for n in range(60_000)))
+    trim = write_layer("trim.tar", ((f"usr/.wh.p{n}", b"") for n in range(0, 6000, 2)))
+    add("many", [base, trim])
+    assert pull("many", "many") == (2 + 3000 + 30_000, 30_000 * 8, 0, 0)
+    for n in range(60_000):
+        path = pathlib.Path(f"many/rootfs/usr/p{n // 10}/f{n}")
+        assert path.read_bytes() == b"%08d" % n if n // 10 % 2 else not path.exists()
+
+
+def check_killed_pull():
+    content = os.urandom(256 << 20)
+    add("large", [write_layer("large.tar", [("model", content)])])
+    spool = pathlib.Path("large/spool")
+    with subprocess.Popen([PROGRAM, *pull_arguments("large", "large")]) as first:
+        while not spool.exists() or spool.stat().st_size < 101 * PIECE_SIZE:
+            assert first.poll() is None
+            time.sleep(0.001)
+        first.kill()
+
+    assert not os.path.exists("large/rootfs")
+    _, fetched, _, resumed = pull("large", "large")
+    assert resumed >= 100 * PIECE_SIZE and fetched + resumed == len(content)
+    assert pathlib.Path("large/rootfs/model").read_bytes() == content
+
+
+def check_many_hosts():
+    content = os.urandom(1 << 20)
+    add("fleet", [write_layer("fleet.tar", [("app", content)])])
+    with concurrent.futures.ThreadPoolExecutor(64) as pool:
+        for n, counts in enumerate(pool.map(lambda n: pull("fleet", f"host-{n}"), range(64))):
+            assert counts == (2, len(content), 0, 0)
+            assert pathlib.Path(f"host-{n}/rootfs/app").read_bytes() == content
+
+
+with server():
+    check_many_files()
+    check_killed_pull()
+    check_many_hosts()
