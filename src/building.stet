@@ -149,12 +149,15 @@ fn set_attributes(top: io.Folder, path: Str, made: Node, leeway: Leeway) {
 }
 
 fn set_extended(top: io.Folder, path: Str, made: Node, extended: Extended) {
-  handle = if made.kind is :folder {
-    top.subfolder(path).into_handle()
+  Extended { name, value } = extended
+  stored = if path.is_empty() {
+    FileControl.set_attribute(top.handle, name, value)
+  } else if made.kind is :folder {
+    FileControl.set_attribute(top.subfolder(path).into_handle(), name, value)
   } else {
-    top.open_to_write(path, create: false, durable: false).into_handle()
+    file = top.open_to_write(path, create: false, durable: false)
+    FileControl.set_attribute(file.into_handle(), name, value)
   }
 
-  stored = FileControl.set_attribute(handle, extended.name, extended.value)
   if stored is :failed(reason) { fail top.error(path, reason) }
 }

@@ -16,9 +16,10 @@ import threading
 from harness import IS_ROOT, PIECE_SIZE, PORT, add, pull, server
 
 PARTS = ["a", "a.b", "c \"\n\u00e9" + os.fsdecode(b"\xff"), "long" * 30]
-ENTRY_KINDS = ["file"] * 4 + ["link"] * 4 + ["folder", "symlink"] * 2 + ["pipe"]
+ENTRY_KINDS = ["file"] * 4 + ["link"] * 4 + ["folder", "symlink"] * 2 + ["pipe", "top"]
 ENTRY_TYPES = {"file": tarfile.REGTYPE, "folder": tarfile.DIRTYPE, "symlink": tarfile.SYMTYPE,
-               "pipe": tarfile.FIFOTYPE}
+               "pipe": tarfile.FIFOTYPE, "top": tarfile.DIRTYPE}
+NOTE = "user.note"
 sent = bytearray()
 
 
@@ -36,13 +37,13 @@ class Unpacked:
     """A real folder that entries are applied to. One that doesn't fit raises ValueError."""
 
     def __init__(self, root):
-        self.root = root
+        self.root = os.path.abspath(root)
         self.folder_times = {}
-        self.make_folders(root)
+        self.make_folders(self.root)
 
     def make_folders(self, path):
         if not os.path.lexists(path):
-            self.make_folders(os.path.dirname(path) or ".")
+            self.make_folders(os.path.dirname(path))
             os.mkdir(path)
             os.chmod(path, 0o755)
             self.folder_times[path] = 0
@@ -63,6 +64,8 @@ class Unpacked:
         return at
 
     def locate(self, name):
+        if name == ".":
+            return self.root
         return f"{self.follow(self.root, os.path.dirname(name))}/{os.path.basename(name)}"
 
     def empty(self, name):
@@ -87,6 +90,8 @@ class Unpacked:
         if entry.isdir():
             os.makedirs(path, exist_ok=True)
             self.folder_times[path] = entry.mtime
+            if NOTE in os.listxattr(path):  # A folder's attributes are replaced, and not merged.
+                os.removexattr(path, NOTE)
         elif entry.issym():
             os.symlink(entry.linkname, path)
         elif entry.isfifo():
@@ -156,7 +161,7 @@ def apply_random_entry(rng, kind, unpacked, contents, is_pax):
             return rng.choice(existing) + rng.choice(["", "/" + rng.choice(PARTS)])
         return "/".join(rng.choices(PARTS, k=rng.randint(1, 3)))
 
-    name, content = some_name(), b""
+    name, content = "." if kind == "top" else some_name(), b""
     entry = tarfile.TarInfo(name)
     entry.mode, entry.uid, entry.gid = rng.choice([0o700, 0o755, 0o4750]), rng.randrange(1 << 22), 5
     entry.mtime = rng.randrange(1 << 30) + (0.5 if is_pax else 0)
@@ -175,8 +180,8 @@ def apply_random_entry(rng, kind, unpacked, contents, is_pax):
             entry.linkname = rng.choice(["", "/", "../", "../../../"]) + some_name()
         if kind == "file":
             content = rng.choice(contents)
-            if is_pax and HAS_EXTENDED:
-                entry.pax_headers = {"SCHILY.xattr.user.note": str(rng.random())}
+        if kind in ("file", "folder", "top") and is_pax and HAS_EXTENDED:
+            entry.pax_headers = {f"SCHILY.xattr.{NOTE}": str(rng.random())}
         unpacked.put(entry, content)
     entry.size = len(content)
     return entry, content
