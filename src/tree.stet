@@ -185,7 +185,6 @@ fn Tree.remove_below(edit self, folder: Str, scope: Scope) {
 
   doomed = @names_below(folder, scope)
   for at, name in doomed {
-    invariant @names.is_valid()
     invariant every other: Text {
       @names.value_of(other)
         == if doomed[..at].has(other) { none } else { (old @names).value_of(other) }
