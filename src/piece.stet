@@ -23,6 +23,7 @@ pub type Checked { pub readonly piece: Piece, pub readonly bytes: List<u8> }
   claim @bytes.size == @piece.size and sha256.sha256(@bytes) == @piece.digest.bytes
 
 pub fn Piece.check(self, take bytes: List<u8>) -> Checked? {
+  claim (result is not none) == (bytes.size == @size and sha256.sha256(bytes) == @digest.bytes)
   claim if result is some(checked) { checked.piece == self }
 
   if bytes.size == @size and Digest.of(bytes) == @digest {

@@ -125,7 +125,11 @@ fn send_pieces(edit connection: Connection, images: Store, wanted: Image, pieces
 }
 
 fn send_piece(edit connection: Connection, content: Checked) {
-  connection.send(concat([Reply.piece(content.piece).line(), content.bytes]))
+  claim before Connection.send(_, sent) {
+    any Reply.line(_) returned header { sent == header.bytes + content.bytes }
+  }
+
+  connection.send(Reply.piece(content.piece).line().into_bytes() + content.bytes)
 }
 
 pub fn send_goodbye(socket: net.Conn, reason: listener.EndReason) {
