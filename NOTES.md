@@ -17,3 +17,32 @@
 5. A damaged piece never gets into my tree, whether the server, the network or my own disk damaged it.
 6. My tree appears whole or not at all, and pulling again finishes the job.
 7. No image and no server can make a pull write outside the folder that I named.
+
+## Other rules
+Applying layers:
+- A whiteout never removes what its own layer wrote, and follows only the links of lower layers.
+- Emptying a name that's a symbolic link leaves the link's target alone.
+- A folder that's written into but never listed gets mode 755, owner 0 and time 0. If a lower layer
+  has it, it keeps that layer's attributes, even if a whiteout for it comes later in the archive.
+- A hard link names the file that its target has at that moment, which may be a lower layer's. The
+  attributes in the link's own entry are ignored.
+- `add` refuses a name with `..`, a name below a whiteout or a file, a hard link to a folder or to
+  nothing, a sparse file, and an archive that lacks its end marker or has data after it.
+- It also refuses a name of over 4,094 bytes, one that leads through over 40 links, and an extension
+  header of over 1 MiB.
+
+Serving:
+- Nothing is ever removed from a store, not even the layers of an image that was refused or replaced.
+- A request is answered for the image as it was when the request came. If that changes during a pull,
+  the pull either delivers the old tree or fails, and the next one reuses what it fetched.
+- A request may be up to 1 MiB, which is about 15,000 held layers.
+- A host gets `busy` after waiting a minute for its turn, and has 30 minutes to read a plan.
+- A held layer that the store has never had is ignored.
+- Adding an image again repairs any damage to its files in the store.
+
+Pulling:
+- A piece that's damaged in a held layer is fetched. A held layer that can't be read fails the pull.
+- Fetched pieces are on the disk twice until the pull ends. A power cut may lose the latest of them,
+  which are then fetched again.
+- A pull fails if its folder has a rootfs already, or if another pull is using it.
+- A store, and a folder that `--into` creates, are private to the user who made them.
