@@ -28,12 +28,12 @@ pub type Tree {
 }
   claim @names.is_valid()
 
-table Reason    | meaning: Str {
-  no_target     | "is a hard link to something that isn't there"
-  linked_folder | "is a hard link to a folder"
-  not_folder    | "has to be a folder, but isn't"
-  link_loop     | "leads through too many symbolic links"
-  too_long      | "is too long a name"
+pub table Reason | meaning: Str {
+  no_target      | "is a hard link to something that isn't there"
+  linked_folder  | "is a hard link to a folder"
+  not_folder     | "has to be a folder, but isn't"
+  link_loop      | "leads through too many symbolic links"
+  too_long       | "is too long a name"
 }
 
 // A change that can't be applied to the layers below it.

@@ -37,8 +37,9 @@ class Unpacked:
     """A real folder that entries are applied to. One that doesn't fit raises ValueError."""
 
     def __init__(self, root):
-        self.root = os.path.abspath(root)
+        self.root = os.path.realpath(root)
         self.folder_times = {}
+        self.written = set()  # what this layer has written, and the folders above that
         self.make_folders(self.root)
 
     def make_folders(self, path):
@@ -50,28 +51,35 @@ class Unpacked:
         elif not os.path.isdir(path):
             raise ValueError("not a folder")
 
-    def follow(self, at, path, depth=0):
+    def follow(self, at, path, unfollowed, depth=0):
         if depth > 3:
             raise ValueError("too many links")
         at = self.root if path.startswith("/") else at
         for part in filter(None, path.split("/")):
             if part == "..":
                 at = at if at == self.root else os.path.dirname(at)
-            elif os.path.islink(f"{at}/{part}"):
-                at = self.follow(at, os.readlink(f"{at}/{part}"), depth + 1)
+            elif os.path.islink(f"{at}/{part}") and f"{at}/{part}" not in unfollowed:
+                at = self.follow(at, os.readlink(f"{at}/{part}"), unfollowed, depth + 1)
             else:
                 at = f"{at}/{part}"
         return at
 
-    def locate(self, name):
+    def locate(self, name, unfollowed=()):
         if name == ".":
             return self.root
-        return f"{self.follow(self.root, os.path.dirname(name))}/{os.path.basename(name)}"
+        return f"{self.follow(self.root, os.path.dirname(name), unfollowed)}/{os.path.basename(name)}"
 
-    def empty(self, name):
-        path = self.locate(name)
-        for child in os.listdir(path) if is_folder(path) else []:
-            remove(f"{path}/{child}")
+    def note_written(self, path):
+        while path != self.root:
+            self.written.add(path)
+            path = os.path.dirname(path)
+
+    def white_out(self, name, keeps_name):
+        # The disk isn't asked what's at `place`, since it would follow this layer's links too.
+        place = self.locate(name, self.written)
+        for path in set(walk(self.root)) - self.written:
+            if path.startswith(f"{place}/") or (path == place and not keeps_name):
+                remove(path)
 
     def link(self, name, target):
         source, path = self.locate(target), self.locate(name)
@@ -81,6 +89,7 @@ class Unpacked:
         os.link(source, "aside", follow_symlinks=False)
         remove(path)
         os.rename("aside", path)
+        self.note_written(path)
 
     def put(self, entry, content):
         path = self.locate(entry.name)
@@ -106,6 +115,7 @@ class Unpacked:
         if not entry.issym():
             os.chmod(path, entry.mode if IS_ROOT else entry.mode & 0o1777)
         os.utime(path, (0, entry.mtime), follow_symlinks=False)
+        self.note_written(path)
 
     def set_folder_times(self):
         for path in filter(is_folder, walk(self.root)):
@@ -167,10 +177,10 @@ def apply_random_entry(rng, kind, unpacked, contents, is_pax):
     entry.mtime = rng.randrange(1 << 30) + (0.5 if is_pax else 0)
     if kind == "delete":
         entry.name = os.path.join(os.path.dirname(name), ".wh." + os.path.basename(name))
-        remove(unpacked.locate(name))
+        unpacked.white_out(name, keeps_name=False)
     elif kind == "empty":
         entry.name = f"{name}/.wh..wh..opq"
-        unpacked.empty(name)
+        unpacked.white_out(name, keeps_name=True)
     elif kind == "link":
         entry.type, entry.linkname = tarfile.LNKTYPE, some_name()
         unpacked.link(name, entry.linkname)
@@ -191,12 +201,16 @@ def pieces_of(content):
     return {content[at:at + PIECE_SIZE] for at in range(0, len(content), PIECE_SIZE)}
 
 
-def write_layer(rng, path, unpacked, contents):
+def write_layer(rng, path, unpacked, contents, is_shuffled):
     """Returns the pieces that the layer has."""
     is_pax, pieces = rng.random() < 0.5, set()
+    kinds = rng.choices(["delete", "empty"], k=3) + rng.choices(ENTRY_KINDS, k=20)
+    if is_shuffled:
+        kinds += ["delete", "empty", "symlink"] * 3
+        rng.shuffle(kinds)
+    unpacked.written.clear()
     with tarfile.open(path, "w", format=tarfile.PAX_FORMAT if is_pax else tarfile.GNU_FORMAT) as archive:
-        # The whiteouts come first, since they only apply to the layers below.
-        for kind in rng.choices(["delete", "empty"], k=3) + rng.choices(ENTRY_KINDS, k=20):
+        for kind in kinds:
             try:
                 entry, content = apply_random_entry(rng, kind, unpacked, contents, is_pax)
             except ValueError:
@@ -206,12 +220,12 @@ def write_layer(rng, path, unpacked, contents):
     return pieces
 
 
-def check_image(seed, relay_port):
+def check_image(seed, relay_port, is_shuffled):
     rng, unpacked = random.Random(seed), Unpacked(f"expected-{seed}")
     shared = rng.randbytes(PIECE_SIZE)
     contents = [b"", shared, shared + rng.randbytes(99)] + [rng.randbytes(16 + 50 * n) for n in range(20)]
     archives = [f"{seed}-{index}.tar" for index in range(rng.randint(1, 5))]
-    layer_pieces = [write_layer(rng, path, unpacked, contents) for path in archives]
+    layer_pieces = [write_layer(rng, path, unpacked, contents, is_shuffled) for path in archives]
     unpacked.set_folder_times()
     expected = snapshot(unpacked.root)
 
@@ -230,6 +244,7 @@ def check_image(seed, relay_port):
 HAS_EXTENDED = has_extended_attributes()
 with server(), socketserver.TCPServer(("127.0.0.1", 0), Relay) as relay:
     threading.Thread(target=relay.serve_forever, daemon=True).start()
-    for seed in range(100):
-        check_image(seed, relay.server_address[1])
+    # Half of the images have their whiteouts first, as the format advises.
+    for seed in range(200):
+        check_image(seed, relay.server_address[1], is_shuffled=seed >= 100)
     relay.shutdown()
