@@ -83,6 +83,15 @@ test "a bad request is refused, and ends the connection" with scenarios {
   })
 }
 
+test "a request may have 1 MiB and no more" with scenarios {
+  with_server(() => {
+    add("app", [base])
+    largest = plan_of_app.pad_start(1 << 20)
+    expect ask("first", largest).starts_with(layers_line([base]))
+    expect ask("second", " {largest}") == refusal("bad_request")
+  })
+}
+
 test "an image that can't be applied doesn't replace the one that has its name" with scenarios {
   with_server(() => {
     add("app", [base])

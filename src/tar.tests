@@ -75,6 +75,12 @@ test "what can't be read exactly is refused" {
   expect headers([entry('x', "", "22 GNU.sparse.major=1\n"), file("a")]) fails Invalid.unsupported
 }
 
+test "an extension header may have 1 MiB and no more" {
+  largest = concat(["name", List.filled((1 << 20) - 4, u8(0))])
+  expect headers([entry('L', "", largest), file("cut")]).map(header => header.name) == ["name"]
+  expect headers([entry('L', "", largest + [0]), file("cut")]) fails Invalid.bad_header
+}
+
 type HeaderOffset = Int where 0 <= it < 500
 
 test "no header makes the reader panic" (at: HeaderOffset, damage: [u8; 12], records: List<u8>) {

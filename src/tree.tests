@@ -87,6 +87,22 @@ test "a layer that can't be applied is refused" {
   expect listing([[file("." + "/a".repeat(2048), 1)]]) fails Conflict { reason: :too_long, .. }
 }
 
+test "a name may have 4,094 bytes and no more, even once its links are followed" {
+  parent = "./" + each("a/".repeat(2045) + "bc", "a".repeat(4092))
+  base = [symlink("./link", parent)]
+  way = each(parent, "./link")
+  expect stacked([base, [file("{way}/x", 1)]]).any(found => found.names == ["{parent}/x"])
+  expect stacked([base, [file("{way}/xy", 1)]]) fails Conflict { reason: :too_long, .. }
+}
+
+// Each link leads to the next, from "./0" on.
+fn chain(links: Size) -> List<Change> { List.filled_by(links, at => symlink("./{at}", "{at + 1}")) }
+
+test "a name may lead through 40 links and no more" {
+  expect stacked([chain(40), [file("./0/x", 1)]]).any(found => found.names == ["./40/x"])
+  expect stacked([chain(41), [file("./0/x", 1)]]) fails Conflict { reason: :link_loop, .. }
+}
+
 // A plain model, from the words of the OCI layer format: a layer's whiteouts are applied to the
 // layers below, and then its entries are unpacked. Paths are few, so that changes often collide.
 type Part = a | ab

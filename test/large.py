@@ -1,5 +1,5 @@
 #!/usr/bin/env python3
-"""Tries many files, a large file whose pull is killed, and many hosts at once."""
+"""Tries the deepest name, many files, a large file whose pull is killed, and many hosts at once."""
 import concurrent.futures
 import os
 import pathlib
@@ -56,7 +56,16 @@ def check_many_hosts():
             assert pathlib.Path(f"host-{n}/rootfs/app").read_bytes() == content
 
 
+def check_deepest_name():
+    name = "a/" * 2046 + "bc"
+    add("deep", [write_layer("deep.tar", [(name, b"content")])])
+    assert len(name) == 4094 and pull("deep", "deep") == (2048, 7, 0, 0)
+    assert subprocess.check_output(["cat", name], cwd="deep/rootfs") == b"content"
+    subprocess.run(["rm", "-r", "deep"], check=True)  # It's too deep for many tools to clear away.
+
+
 with server():
+    check_deepest_name()
     check_many_files()
     check_killed_pull()
     check_many_hosts()
