@@ -3,6 +3,7 @@ import sorted { SortedMap }
 import system { FileTime }
 import ./attributes { Attributes }
 import ./layer { Change, top }
+import ./nesting { is_below, is_rooted, parent_of }
 import ./node { Node }
 
 // These are Linux's limits.
@@ -27,6 +28,25 @@ pub type Tree {
   layer: Size = 0,    // the number of the latest layer, counting from 1
 }
   claim @names.is_valid()
+  claim every name: Text {
+    if @names.value_of(name) is some(binding) {
+      is_rooted(name) and binding.node < @nodes.size and binding.layer <= @layer
+    }
+  }
+  // Every name lies in a folder. That's as new as all that it holds, so no whiteout can part them.
+  claim every name: Text {
+    every folder: Text {
+      if @names.value_of(name) is some(inner) and is_below(name, folder) {
+        @names.value_of(folder) is some(outer)
+          and is_folder_in(@nodes, outer.node)
+          and outer.layer >= inner.layer
+      }
+    }
+  }
+
+spec fn is_folder_in(nodes: [Node], index: Int) -> Bool {
+  0 <= index < nodes.size and nodes[index].kind is :folder
+}
 
 pub table Reason | meaning: Str {
   no_target      | "is a hard link to something that isn't there"
@@ -73,10 +93,6 @@ pub fn Tree.apply_layer(edit self, take changes: List<Change>) {
 fn Tree.node_at(self, name: Text) -> Size? { @names.get(name)?.node }
 fn Tree.is_folder(self, index: Size) -> Bool { @nodes[index].kind is :folder }
 
-fn parent_of(name: Str) -> Str {
-  if name == top { top } else { name.cut_last('/').0 }
-}
-
 // A whiteout speaks of the layers below it. It neither removes its own layer's names nor follows
 // that layer's links.
 type Scope = all_layers | lower_layers
@@ -88,8 +104,12 @@ fn Tree.is_in(self, scope: Scope, binding: Binding) -> Bool {
 // Follows the symbolic links on the way to a name, as if the tree were the root of a file system.
 // A link at the name itself isn't followed.
 fn Tree.resolve(self, name: Str, scope: Scope) -> Text {
+  claim if succeeds { is_rooted(result) }
+
   var resolved: Text = top, ahead = name.split('/').list().reversed(), links_followed = 0
   while ahead.pop() is some(part) {
+    invariant is_rooted(resolved)
+
     if part is "" | "." { continue }
     resolved = if part == ".." { parent_of(resolved) } else { "{resolved}/{part}" }
     if resolved.size > max_name_size { fail Conflict { name, reason: :too_long } }
@@ -108,40 +128,76 @@ fn Tree.resolve(self, name: Str, scope: Scope) -> Text {
 }
 
 fn Tree.write(edit self, name: Str, index: Size) {
+  proved require index < @nodes.size
+
   if name == top and not @is_folder(index) { fail Conflict { name, reason: :not_folder } }
   resolved = @resolve(name, :all_layers)
   @make_folders_above(resolved)
   @bind(resolved, index)
 }
 
-// The folders count as this layer's from now on, so its whiteouts can't leave the name without
-// them.
-fn Tree.make_folders_above(edit self, name: Str) {
-  var folder = name
-  while folder != top {
-    folder = parent_of(folder)
-    edit binding = @names.get(folder) else {
-      @nodes.push(implied_folder)
-      _ = @names.put(folder, Binding { node: @nodes.size - 1, layer: @layer })
-      continue
-    }
+spec fn Tree.is_own_folder(self, name: Text) -> Bool {
+  @names.value_of(name) is some(binding)
+    and binding.layer == @layer
+    and is_folder_in(@nodes, binding.node)
+}
 
-    if @nodes[binding.node].kind is not :folder {
-      fail Conflict { name: folder, reason: :not_folder }
-    }
-
-    if binding.layer == @layer { return }
-    binding.layer = @layer
+spec fn Tree.is_blocked(self, name: Str) -> Bool {
+  any above: Text {
+    is_below(name, above)
+      and @names.value_of(above) is some(binding)
+      and not is_folder_in(@nodes, binding.node)
   }
 }
 
-spec fn is_below(name: Str, folder: Str) -> Bool { name.starts_with(folder + "/") }
+spec fn is_kept_or_implied(was: Tree, now: Tree, folder: Text) -> Bool {
+  binding = now.names.value_of(folder) else return false
+  match was.names.value_of(folder) {
+    some(earlier) => binding.node == earlier.node
+    none => binding.node >= was.nodes.size and now.nodes.get(binding.node) == implied_folder
+  }
+}
+
+// The folders count as this layer's from now on, so its whiteouts can't leave the name without
+// them. The outermost comes first, so that none is made below a file.
+fn Tree.make_folders_above(edit self, name: Str) fails Conflict {
+  proved require is_rooted(name)
+  claim terminates
+  claim fails == (old self).is_blocked(name)
+  claim every other: Text {
+    if succeeds and is_below(name, other) {
+      @is_own_folder(other) and is_kept_or_implied(old self, self, other)
+    } else {
+      @names.value_of(other) == (old @names).value_of(other)
+    }
+  }
+
+  claim (old @nodes).is_prefix_of(@nodes) and @layer == old @layer
+
+  if name == top { return }
+  folder: Text = parent_of(name)
+  found = copy @names.get(folder)
+  if found is some(binding) {
+    if not @is_folder(binding.node) { fail Conflict { name: folder, reason: :not_folder } }
+    if binding.layer == @layer { return }
+  }
+
+  // allow(deep-input): `resolve` limits a name's size, so it has at most 2,047 folders above it.
+  @make_folders_above(folder)
+  if found is none { @nodes.push(implied_folder) }
+  @bind(folder, found?.node else (@nodes.size - 1))
+}
 
 spec fn Tree.is_from_lower_layer(self, name: Text) -> Bool {
   @names.value_of(name) is some(binding) and binding.layer < @layer
 }
 
 fn Tree.bind(edit self, name: Text, index: Size) {
+  proved require is_rooted(name) and index < @nodes.size
+  proved require every folder: Text {
+    if is_below(name, folder) { @is_own_folder(folder) }
+  }
+
   claim @names.value_of(name) == Binding { node: index, layer: @layer }
 
   // A folder keeps the contents of one that it replaces, and anything else removes them. Every
