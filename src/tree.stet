@@ -1,4 +1,6 @@
 // Applies layers to a tree of names, without touching any file's content.
+part tree_rules
+
 import sorted { SortedMap }
 import system { FileTime }
 import ./attributes { Attributes }
@@ -44,10 +46,6 @@ pub type Tree {
     }
   }
 
-spec fn is_folder_in(nodes: [Node], index: Int) -> Bool {
-  0 <= index < nodes.size and nodes[index].kind is :folder
-}
-
 pub table Reason | meaning: Str {
   no_target      | "is a hard link to something that isn't there"
   linked_folder  | "is a hard link to a folder"
@@ -71,22 +69,43 @@ pub fn Tree.new() -> Tree {
 
 // After a Conflict, the layer is only partly applied.
 pub fn Tree.apply_layer(edit self, take changes: List<Change>) {
+  claim if succeeds { is_layer_applied(old self, old changes, self) }
+  claim if fails { has_conflict(old self, old changes) }
+
   @layer += 1
-  for change in take changes {
-    match take change {
-      :put(name, node) => {
-        @nodes.push(node)
-        @write(name, @nodes.size - 1)
-      }
-      :link(name, target) => {
-        linked = @node_at(@resolve(target, :all_layers))
-          else fail Conflict { name, reason: :no_target }
-        if @is_folder(linked) { fail Conflict { name, reason: :linked_folder } }
-        @write(name, linked)
-      }
-      :delete(name) => @delete(@resolve(name, :lower_layers))
-      :empty(folder) => @remove_below(@resolve(folder, :lower_layers), :lower_layers)
+  for at, change in take changes {
+    invariant is_layer_applied(old self, (old changes)[..at], self)
+
+    @apply(change)
+  }
+}
+
+fn Tree.apply(edit self, take change: Change) {
+  claim succeeds == (old self).can_apply(old change)
+  claim if succeeds { is_applied(old self, old change, self) }
+
+  // No change alters a file, or takes it from a name that the change isn't aimed at.
+  claim every name: Text {
+    if succeeds and (old self).has_file(name) and (old @names).value_of(name) is some(binding) {
+      @nodes.get(binding.node) == (old @nodes).get(binding.node)
+        and (@names.value_of(name) == binding or (old self).is_aimed_at(old change, name))
     }
+  }
+
+  match take change {
+    :put(name, node) => {
+      place = @resolve(name, :all_layers)
+      @nodes.push(node)
+      @write(place, @nodes.size - 1)
+    }
+    :link(name, target) => {
+      linked = @node_at(@resolve(target, :all_layers))
+        else fail Conflict { name, reason: :no_target }
+      if @is_folder(linked) { fail Conflict { name, reason: :linked_folder } }
+      @write(@resolve(name, :all_layers), linked)
+    }
+    :delete(name) => @delete(@resolve(name, :lower_layers))
+    :empty(folder) => @remove_below(@resolve(folder, :lower_layers), :lower_layers)
   }
 }
 
@@ -127,35 +146,16 @@ fn Tree.resolve(self, name: Str, scope: Scope) -> Text {
   resolved
 }
 
-fn Tree.write(edit self, name: Str, index: Size) {
-  proved require index < @nodes.size
+fn Tree.write(edit self, name: Text, index: Size) {
+  proved require is_rooted(name) and index < @nodes.size
+  claim fails
+    == ((old self).has_file_above(name) or (name == top and not is_folder_in(old @nodes, index)))
+  claim if succeeds { is_written(old self, self, name, index) }
+  claim (old @nodes).is_prefix_of(@nodes) and @layer == old @layer
 
   if name == top and not @is_folder(index) { fail Conflict { name, reason: :not_folder } }
-  resolved = @resolve(name, :all_layers)
-  @make_folders_above(resolved)
-  @bind(resolved, index)
-}
-
-spec fn Tree.is_own_folder(self, name: Text) -> Bool {
-  @names.value_of(name) is some(binding)
-    and binding.layer == @layer
-    and is_folder_in(@nodes, binding.node)
-}
-
-spec fn Tree.is_blocked(self, name: Str) -> Bool {
-  any above: Text {
-    is_below(name, above)
-      and @names.value_of(above) is some(binding)
-      and not is_folder_in(@nodes, binding.node)
-  }
-}
-
-spec fn is_kept_or_implied(was: Tree, now: Tree, folder: Text) -> Bool {
-  binding = now.names.value_of(folder) else return false
-  match was.names.value_of(folder) {
-    some(earlier) => binding.node == earlier.node
-    none => binding.node >= was.nodes.size and now.nodes.get(binding.node) == implied_folder
-  }
+  @make_folders_above(name)
+  @bind(name, index)
 }
 
 // The folders count as this layer's from now on, so its whiteouts can't leave the name without
@@ -163,7 +163,7 @@ spec fn is_kept_or_implied(was: Tree, now: Tree, folder: Text) -> Bool {
 fn Tree.make_folders_above(edit self, name: Str) fails Conflict {
   proved require is_rooted(name)
   claim terminates
-  claim fails == (old self).is_blocked(name)
+  claim fails == (old self).has_file_above(name)
   claim every other: Text {
     if succeeds and is_below(name, other) {
       @is_own_folder(other) and is_kept_or_implied(old self, self, other)
@@ -186,10 +186,6 @@ fn Tree.make_folders_above(edit self, name: Str) fails Conflict {
   @make_folders_above(folder)
   if found is none { @nodes.push(implied_folder) }
   @bind(folder, found?.node else (@nodes.size - 1))
-}
-
-spec fn Tree.is_from_lower_layer(self, name: Text) -> Bool {
-  @names.value_of(name) is some(binding) and binding.layer < @layer
 }
 
 fn Tree.bind(edit self, name: Text, index: Size) {
