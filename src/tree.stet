@@ -45,6 +45,14 @@ pub type Tree {
       }
     }
   }
+  // No folder has two names.
+  claim every name: Text {
+    every other: Text {
+      if @names.value_of(name) is some(first) and @names.value_of(other) is some(second) {
+        name == other or first.node != second.node or not is_folder_in(@nodes, first.node)
+      }
+    }
+  }
 
 pub table Reason | meaning: Str {
   no_target      | "is a hard link to something that isn't there"
@@ -147,7 +155,7 @@ fn Tree.resolve(self, name: Str, scope: Scope) -> Text {
 }
 
 fn Tree.write(edit self, name: Text, index: Size) {
-  proved require is_rooted(name) and index < @nodes.size
+  proved require is_rooted(name) and index < @nodes.size and not @is_other_folder(name, index)
   claim fails
     == ((old self).has_file_above(name) or (name == top and not is_folder_in(old @nodes, index)))
   claim if succeeds { is_written(old self, self, name, index) }
@@ -189,7 +197,7 @@ fn Tree.make_folders_above(edit self, name: Str) fails Conflict {
 }
 
 fn Tree.bind(edit self, name: Text, index: Size) {
-  proved require is_rooted(name) and index < @nodes.size
+  proved require is_rooted(name) and index < @nodes.size and not @is_other_folder(name, index)
   proved require every folder: Text {
     if is_below(name, folder) { @is_own_folder(folder) }
   }
@@ -291,16 +299,7 @@ pub data Survivor { names: List<Text>, node: Node } where not names.is_empty()
 
 // Returns the nodes that have a name, in the order of their first names.
 pub fn Tree.survivors(self) -> List<Survivor> {
-  // A node is listed only under names that it has now, and no name is left out.
-  claim every survivor in result {
-    every name in survivor.names {
-      @names.value_of(name) is some(binding) and @nodes.get(binding.node) == survivor.node
-    }
-  }
-
-  claim every entry in @names.entries() {
-    any survivor in result { survivor.names.has(entry.key) }
-  }
+  claim @is_listed_as(result)
 
   @names_by_node().map((index, names) => Survivor { names, node: @nodes[index] })
 }
@@ -315,6 +314,8 @@ fn Tree.names_by_node(self) -> Map<Size, List<Text>> {
   claim every entry in @names.entries() {
     result.get(entry.value.node) is some(names) and names.has(entry.key)
   }
+
+  claim every _, names in result { names.all_distinct(name => name) }
 
   var groups = Map<Size, List<Text>>()
   spec var done = 0
@@ -331,6 +332,14 @@ fn Tree.names_by_node(self) -> Map<Size, List<Text>> {
       groups.get(seen.value.node) is some(names) and names.has(seen.key)
     }
 
+    invariant every _, names in groups { names.all_distinct(name => name) }
+    invariant every _, names in groups {
+      every name in names {
+        every at in done..@names.entries().size { @names.entries()[at].key != name }
+      }
+    }
+
+    proof @names.is_ascending_when_valid()
     prove entry == @names.entries()[done]
     prove @names.value_of(entry.key) == entry.value
     groups.get_or_insert(entry.value.node, []).push(entry.key)

@@ -110,6 +110,31 @@ spec fn is_whited_out(was: Tree, now: Tree, name: Text, keeps_name: Bool) -> Boo
   }
 }
 
+// The survivors have each of the tree's names once, with its node. Two names share a survivor just
+// when they share a node, so equal files stay apart, and hard links stay together.
+pub spec fn Tree.is_listed_as(self, survivors: [Survivor]) -> Bool {
+  (every entry in @names.entries() {
+    any survivor in survivors { survivor.names.has(entry.key) }
+  })
+    and (every survivor in survivors { survivor.names.all_distinct(name => name) })
+    and every at, survivor in survivors {
+      every name in survivor.names {
+        @index_of(name) is some(index)
+          and @nodes.get(index) == survivor.node
+          and every other_at, other in survivors {
+            every other_name in other.names { (other_at == at) == (@index_of(other_name) == index) }
+          }
+      }
+    }
+}
+
+spec fn Tree.index_of(self, name: Text) -> Size? { @names.value_of(name)?.node }
+
+// Whether the node is a folder that has some name other than this one.
+spec fn Tree.is_other_folder(self, name: Text, index: Size) -> Bool {
+  is_folder_in(@nodes, index) and any other: Text { other != name and @index_of(other) == index }
+}
+
 spec fn is_folder_in(nodes: [Node], index: Int) -> Bool {
   0 <= index < nodes.size and nodes[index].kind is :folder
 }
