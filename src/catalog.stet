@@ -15,23 +15,38 @@ const max_weight = 2_000_000  // in nodes and pieces, which take about 500 MB to
 const max_loads_at_once = 2
 const max_wait = 1m
 
-pub shared port Loaded = Cache { get, put }
+pub port Loaded {
+  get(layers: List<Digest>) -> Frozen<Image>?
+    claim if result is some(kept) { kept.layers == layers }
+
+  put(loaded: Frozen<Image>)
+}
 
 // An image is kept under its layers and not its name, so an entry is never out of date.
-pub type Cache { images: Lru<List<Digest>, Frozen<Image>> }
+pub shared type Cache { images: Lru<List<Digest>, Frozen<Image>> }
+  claim lru.is_well_formed(@images)
+  claim every layers: List<Digest> {
+    if lru.value_of(@images, layers) is some(kept) { kept.layers == layers }
+  }
 
 pub fn Cache.new() -> Cache { Cache { images: Lru.new(max_images, max_weight) } }
 
-pub fn Cache.get(edit self, layers: List<Digest>) -> Frozen<Image>? { @images.get(layers) }
+pub Cache is Loaded {
+  fn get(edit self, layers: List<Digest>) -> Frozen<Image>? { @images.get(layers) }
 
-// An image that's over the limit is kept by itself, or each fetch would have to load it again.
-pub fn Cache.put(edit self, loaded: Frozen<Image>) {
-  weight = loaded.survivors.size + loaded.in_store.places.size
-  _ = @images.put(loaded.layers, loaded, min(weight, max_weight))
+  // An image that's over the limit is kept by itself, or each fetch would have to load it again.
+  fn put(edit self, loaded: Frozen<Image>) {
+    weight = loaded.survivors.size + loaded.in_store.places.size
+    _ = @images.put(loaded.layers, loaded, min(weight, max_weight))
+  }
 }
 
 // Returns what the name stands for now.
 pub fn find(images: Store, name: ImageName) -> Frozen<Image> {
+  claim if succeeds {
+    any Store.layers_of(_, asked) returned listed { asked == name and listed == result.layers }
+  }
+
   layers = images.layers_of(name) else fail Refusal.unknown_image
 
   // Hosts that ask together wait for the first one's load.
@@ -41,6 +56,15 @@ pub fn find(images: Store, name: ImageName) -> Frozen<Image> {
 }
 
 fn load(images: Store, layers: [Digest]) -> Frozen<Image> {
+  claim if succeeds { result.layers == layers }
+  claim if succeeds {
+    every layer in result.made_from {
+      any Store.changes_of(_, id) returned index {
+        id == layer.id and identical(index, layer.changes)
+      }
+    }
+  }
+
   loaded = slots.run_when_free("loads", () => max_loads_at_once, max_wait, () => {
     indexed = layers.map(id => IndexedLayer {
       id,

@@ -30,6 +30,7 @@ const max_plan_time = 30m
 
 pub fn handle_connection(edit connection: Connection, images: Store) {
   claim never uses LayerFolder.read except [send_pieces]
+  claim never uses send_pieces except [answer]
 
   loop {
     connection.mark_idle()
@@ -52,6 +53,20 @@ pub fn handle_connection(edit connection: Connection, images: Store) {
 }
 
 fn answer(edit connection: Connection, images: Store, line: [u8]) {
+  // Each answer is for the image that the request names, and for the layers or pieces that it
+  // lists.
+  claim before send_plan(_, _, wanted, held) {
+    json.decode_strict<Request>(line) returns :plan(asked)
+      and held == asked.held
+      and is_found(asked.image, wanted)
+  }
+
+  claim before send_pieces(_, _, wanted, pieces) {
+    json.decode_strict<Request>(line) returns :fetch(asked)
+      and pieces == asked.pieces
+      and is_found(asked.image, wanted)
+  }
+
   request = json.decode_strict<Request>(line) catch _ { fail Refusal.bad_request }
   match request {
     :plan(asked) => {
@@ -65,6 +80,10 @@ fn answer(edit connection: Connection, images: Store, line: [u8]) {
       send_pieces(edit connection, images, wanted.value, asked.pieces)
     }
   }
+}
+
+spec fn is_found(name: store.ImageName, wanted: Image) -> Bool {
+  any catalog.find(_, asked) returned found { asked == name and identical(found.value, wanted) }
 }
 
 fn with_room_for_plan<E>(wanted: Image, work: fn() fails E) {

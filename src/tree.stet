@@ -70,6 +70,8 @@ pub Conflict is Shown {
 }
 
 pub fn Tree.new() -> Tree {
+  claim result.is_new()
+
   var names: SortedMap<Text, Binding> = SortedMap.new()
   _ = names.put(top, Binding { node: 0, layer: 0 })
   Tree { names, nodes: [implied_folder] }

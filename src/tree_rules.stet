@@ -2,6 +2,13 @@
 // They take `resolve`'s word for where a name leads, which is only tested.
 part of tree
 
+// Below the lowest layer there's only the top folder.
+pub spec fn Tree.is_new(self) -> Bool {
+  @nodes == [implied_folder] and every name: Text {
+    @index_of(name) == if name == top { 0 } else { none }
+  }
+}
+
 // Whether `now` is what a layer's changes make of `was`, when they're taken in order.
 pub spec fn is_layer_applied(was: Tree, changes: [Change], now: Tree) -> Bool {
   last = changes.last()
