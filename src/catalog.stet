@@ -6,9 +6,10 @@ import lru { Lru }
 import server/slots
 import ./digest { Digest }
 import ./image { Image, IndexedLayer }
+import ./piece { Piece }
 import ./protocol { Refusal }
 import ./sources { Sources }
-import ./store { ImageName, Store }
+import ./store { ImageName, SavedOffsets, Store }
 
 const max_images = 256
 const max_weight = 2_000_000  // in nodes and pieces, which take about 500 MB together
@@ -82,12 +83,69 @@ fn load(images: Store, layers: [Digest]) -> Frozen<Image> {
 // Finds the pieces that a host can copy from its own layers. Those needn't belong to this image,
 // but nothing can be said of one that the store has never had.
 pub fn sources_on_host(images: Store, wanted: Image, held: [Digest]) -> Sources {
+  claim if succeeds {
+    every part: Piece {
+      result.places.has(part) == sources.survives(part, wanted.survivors)
+    }
+  }
+
+  // Each held layer is looked up, and no other.
+  claim before known_offsets(_, id) { held.has(id) }
+  claim if succeeds {
+    every layer in held { known_offsets(id: layer) returned _ }
+  }
+
+  claim if succeeds { has_true_places(result) and misses_no_piece(result) }
+
   var on_host = Sources.of(wanted.survivors)
-  for id in Set.of(held) {
-    index = images.offsets_of(id) catch io.Error { reason: :missing, .. } { continue }
-    decoded = cores.compute(() => Frozen.of(index.decode())) else fail Refusal.busy
-    on_host.search(id, decoded.offsets)
+  distinct = Set.of(held)
+  for id in distinct {
+    invariant every part: Piece {
+      on_host.places.has(part) == sources.survives(part, wanted.survivors)
+    }
+
+    invariant every layer in held { _rest.has(layer) or known_offsets(id: layer) returned _ }
+    invariant has_true_places(on_host)
+    invariant misses_no_piece(on_host)
+
+    known = known_offsets(images, id) else continue
+    on_host.search(id, known.offsets)
   }
 
   on_host
+}
+
+// Each place is where one of the layers that were looked up has that piece.
+spec fn has_true_places(found: Sources) -> Bool {
+  every part, place in found.places {
+    if place is some(from) {
+      any known_offsets(_, id) returned known {
+        id == from.layer and known is some(saved) and saved.offsets.get(part) == from.offset
+      }
+    }
+  }
+}
+
+// A piece has a place if any of the layers that were looked up has it.
+spec fn misses_no_piece(found: Sources) -> Bool {
+  every known_offsets(_, _) returned known {
+    every part, place in found.places {
+      if known is some(saved) and saved.offsets.has(part) { place is not none }
+    }
+  }
+}
+
+fn known_offsets(images: Store, id: Digest) -> Frozen<SavedOffsets>? {
+  // A layer is only passed over if its index is missing, and not if that can't be read.
+  claim if succeeds and result is none {
+    Store.offsets_of(id: id) failed io.Error { reason: :missing, .. }
+  }
+
+  claim if succeeds and result is some(known) {
+    any Store.offsets_of(_, asked) returned index { asked == id and index.decode() == known.value }
+  }
+
+  index = images.offsets_of(id) catch io.Error { reason: :missing, .. } { return none }
+  decoded = cores.compute(() => Frozen.of(index.decode())) else fail Refusal.busy
+  decoded
 }

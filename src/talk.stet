@@ -99,18 +99,58 @@ fn with_room_for_plan<E>(wanted: Image, work: fn() fails E) {
 }
 
 fn send_plan(edit connection: Connection, images: Store, wanted: Image, held: [Digest]) {
+  claim before catalog.sources_on_host(_, searched, layers) {
+    identical(searched, wanted) and layers == held
+  }
+
+  // A piece is only remote if no held layer was found to have it, and nothing dead is listed.
+  claim before PlanSender.send(_, _, reply) {
+    last catalog.sources_on_host returned found and match reply {
+      :layers(layers) => layers == wanted.layers
+      :local(step) => found.place_of(step.piece) == step.from
+      :remote(piece) => found.places.has(piece) and found.place_of(piece) is none
+      :make(survivor) => wanted.survivors.has(survivor)
+      :end(_) | :piece(_) | :refused(_) => false
+    }
+  }
+
+  // A plan only ends once it has a line for each piece and each survivor, and no line to spare.
+  claim before PlanSender.finish(_, _) {
+    last catalog.sources_on_host returned found
+      and (every piece, _ in found.places { is_planned(piece) })
+      and (every survivor in wanted.survivors {
+        PlanSender.send(reply: :make(survivor)) returned _
+      })
+      and PlanSender.send.calls.size == 1 + found.places.size + wanted.survivors.size
+  }
+
   on_host = catalog.sources_on_host(images, wanted, held)
   var plan = PlanSender {}
   plan.send(edit connection, :layers(wanted.layers))
   for piece, place in on_host.places {
+    invariant every listed, _ in on_host.places { _rest.has(listed) or is_planned(listed) }
+    invariant PlanSender.send.calls.size == 1 + on_host.places.size - _rest.size()
+
     plan.send(
       edit connection,
       if place is some(from) { :local(LocalCopy { piece, from }) } else { :remote(piece) },
     )
   }
 
-  for survivor in wanted.survivors { plan.send(edit connection, :make(survivor)) }
+  for at, survivor in wanted.survivors {
+    invariant every listed, _ in on_host.places { is_planned(listed) }
+    invariant PlanSender.send.calls.size == 1 + on_host.places.size + at
+
+    plan.send(edit connection, :make(survivor))
+  }
+
   plan.finish(edit connection)
+}
+
+spec fn is_planned(piece: Piece) -> Bool {
+  any PlanSender.send(_, _, reply) returned _ {
+    reply == :remote(piece) or (reply is :local(step) and step.piece == piece)
+  }
 }
 
 // Sends a plan's lines in batches, and keeps their digest.
