@@ -24,6 +24,8 @@ pub data Plan {
   survivors: List<Survivor> = [],
 }
 
+pub fn Plan.pieces(self) -> List<Piece> { @local.keys() + @remote }
+
 pub type Fault = refused(Refusal) | cut_off(EndReason) | garbled
 
 pub Fault is Shown {
@@ -42,6 +44,12 @@ pub fn request_plan(server: Peer, image: ImageName, held: [Digest]) -> Plan {
 
 // Passes each piece to `keep` as it arrives.
 pub fn fetch<E>(server: Peer, image: ImageName, lacking: [Piece], keep: fn(Checked) fails E) {
+  claim before exchange(_, request, _) {
+    request is :fetch(asked)
+      and asked.image == image
+      and every part in asked.pieces { lacking.has(part) }
+  }
+
   for pieces in lacking.chunks(pieces_per_fetch) {
     exchange(server, :fetch(FetchRequest { image, pieces }), connection => {
       for asked in pieces { keep(read_piece(edit connection, asked)) }

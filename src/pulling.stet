@@ -41,6 +41,10 @@ pub fn pull(job: Job) -> Summary {
   claim before io.Folder.rename_new(_, _, _, _, _) { io.Folder.sync_tree returned _ }
   claim if succeeds { io.Folder.rename_new returned _ }
 
+  // All that's fetched is chosen by one call of `gather`.
+  claim never uses client.fetch except [gather]
+  claim gather.calls.size <= 1
+
   folder = io.Folder.open_or_create(job.into)
   _lock = folder.lock(wait: 0s) catch io.Error { reason: :busy, .. } { fail Failure.in_use }
   if folder.exists("rootfs") {
@@ -70,9 +74,35 @@ pub fn pull(job: Job) -> Summary {
 
 // Fetches whatever the host can't supply, which includes any piece that's damaged in a held layer.
 fn gather(job: Job, plan: Plan, edit supply: Supply) -> Summary {
+  // It asks for a piece only if the spool lacks it and reading it from a held layer gave nothing.
+  claim before client.fetch(_, _, asked, _) {
+    every part in asked {
+      not (old supply).spool.has(part) and Supply.read(wanted: part) returned none
+    }
+  }
+
+  // It asks for all such pieces, and no more often than the plan lists them.
+  claim before client.fetch(_, _, asked, _) {
+    (every part in plan.pieces() { asked.has(part) or is_on_host(part, (old supply).spool) })
+      and every part: Piece { asked.count_of(part) <= plan.pieces().count_of(part) }
+  }
+
+  claim before Supply.read(_, followed, _) { identical(followed, plan) }
+  claim client.fetch.calls.size <= 1
+  claim if succeeds { client.fetch returned _ }
+
   job.leeway.check_supported(plan.survivors)
   var lacking = List<Piece>(), copied = 0, resumed = 0
-  for needed in plan.local.keys() + plan.remote {
+  pieces = plan.pieces()
+  for at, needed in pieces {
+    invariant identical(supply.spool, (old supply).spool)
+    invariant every part in lacking {
+      not supply.spool.has(part) and Supply.read(wanted: part) returned none
+    }
+
+    invariant every part in pieces[..at] { lacking.has(part) or is_on_host(part, supply.spool) }
+    invariant every part: Piece { lacking.count_of(part) <= pieces[..at].count_of(part) }
+
     if supply.spool.has(needed) {
       resumed += needed.size
     } else if supply.read(plan, needed) is not none {
@@ -91,11 +121,22 @@ fn gather(job: Job, plan: Plan, edit supply: Supply) -> Summary {
   }
 }
 
+spec fn is_on_host(part: Piece, received: Spool) -> Bool {
+  received.has(part) or Supply.read(wanted: part) returned some(_)
+}
+
 // The pieces that are on this host.
 type Supply { held: LayerFolder?, spool: Spool }
 
 fn Supply.read(edit self, plan: Plan, wanted: Piece) -> Checked? {
   claim if succeeds and result is some(found) { found.piece == wanted }
+
+  // It doesn't give up on a piece of a held layer without trying the place that the plan gives.
+  claim if succeeds and result is none and not @spool.has(wanted) and old @held is not none {
+    if plan.local.get(wanted) is some(place) { LayerFolder.read(_, wanted, place) returned none }
+  }
+
+  claim (@held is none) == (old @held is none)
 
   if @spool.has(wanted) { return @spool.read(wanted) }
   edit layers = @held else return none

@@ -175,6 +175,10 @@ fn send_pieces(edit connection: Connection, images: Store, wanted: Image, pieces
   claim before send_piece(_, content) { sources.survives(content.piece, wanted.survivors) }
   claim never uses Connection.send except [send_piece]
 
+  // The pieces that were asked for are sent in order, and no others.
+  claim before send_piece(_, content) { pieces.get(send_piece.calls.size) == content.piece }
+  claim if succeeds { send_piece.calls.size == pieces.size }
+
   var archives = LayerFolder.new(images.archives())
   for asked in pieces {
     place = wanted.in_store.place_of(asked) else fail Refusal.not_surviving
