@@ -335,3 +335,106 @@ test "hosts pull at the same time, and only one of two pulls gets a folder" with
     for machine in machines { expect_app(machine) }
   })
 }
+
+// Lets a pull get its plan, and replaces the image before the pull can fetch anything.
+fn pull_across_replacement(layers: [List<u8>]) -> scenarios.HostProcess {
+  host("desk").write_file("out/spool", "")
+  expect host("desk").edit_disk((edit disk) => disk.stall("out/spool"))
+  process = host("desk").start_command(pull_app)
+  expect process.wait_for_exit(2s) is none
+
+  add("app", layers)
+  _ = host("desk").edit_disk((edit disk) => disk.stall(none))
+  process
+}
+
+test "a pull delivers the old tree if its image is replaced by one that has its pieces"
+    with scenarios {
+  with_server(() => {
+    add("app", [base, update])
+    process = pull_across_replacement([archive([file("a", "TOOL"), file("b", "HELLO")])])
+    expect process.wait_for_exit(5s) == 0
+    expect_app("desk")
+  })
+}
+
+test "a pull fails if its image loses a piece, and the next reuses what it fetched" with scenarios {
+  with_server(() => {
+    add("app", [base])
+    process = pull_across_replacement([base, update])
+    expect process.wait_for_exit(5s) == 1
+    expect process.stderr().contains("changed since the plan") and not has_rootfs("desk")
+    expect host("desk").read_file_bytes("out/spool") == concat([u32(4).be_bytes(), "TOOL"])
+
+    expect pull("desk") == pulled(5, 0, 4)
+    expect_app("desk")
+  })
+}
+
+test "a held layer that can't be read fails the pull, before anything is fetched" with scenarios {
+  with_server(() => {
+    add("app", [base, update])
+    held = "held/{Digest.of(base)}"
+    host("desk").write_file(held, base)
+    unreadable = each(held, "held")
+    host("desk").edit_disk((edit disk) => disk.denied = [unreadable])
+    refused = pull("desk", "--held held")
+    expect refused.exit_code == 1 and refused.stderr.contains(unreadable)
+    expect (host("desk").read_file("out/spool") else "") == "" and not has_rootfs("desk")
+
+    host("desk").edit_disk((edit disk) => disk.denied = [])
+    expect pull("desk", "--held held") == pulled(5, 4, 0)
+  })
+}
+
+test "what's missing from a held layer that was cut short is fetched" with scenarios {
+  with_server(() => {
+    add("app", [base, update])
+    start = base.find_bytes("TOOL") else panic("the base has the tool")
+    host("desk").write_file("held/{Digest.of(base)}", base[..each(0, start + 3)])
+    expect pull("desk", "--held held") == pulled(9, 0, 0)
+    expect_app("desk")
+  })
+}
+
+test "a piece that's damaged on the host after it was gathered isn't built in" with scenarios {
+  with_server(() => {
+    add("app", [base, update])
+    desk = host("desk")
+    desk.write_file("held/{Digest.of(base)}", base)
+    desk.write_file("out/rootfs.partial/stale", "")
+    expect desk.edit_disk((edit disk) => disk.stall("out/rootfs.partial"))
+    process = desk.start_command("{pull_app} --held held")
+    expect process.wait_for_exit(2s) is none
+
+    is_held = each(true, false)
+    if is_held {
+      damage(desk, "held/{Digest.of(base)}", "TOOL", "FOOL")
+    } else {
+      damage(desk, "out/spool", "HELLO", "JELLO")
+    }
+
+    _ = desk.edit_disk((edit disk) => disk.stall(none))
+    expect process.wait_for_exit(5s) == 1
+    expect process.stderr().contains("changed during the pull") and not has_rootfs("desk")
+
+    expect pull("desk", "--held held") == if is_held { pulled(4, 0, 5) } else { pulled(5, 4, 0) }
+    expect_app("desk")
+  })
+}
+
+test "adding an image again repairs each of its files in the store" with scenarios {
+  with_server(() => {
+    add("app", [base, update])
+    id = Digest.of(base)
+    write_file(
+      "store/" + each("images/app", "layers/{id}", "index/{id}.changes", "index/{id}.offsets"),
+      "",
+    )
+    expect pull("desk").stderr == "error: the server can't read its copy of the image\n"
+
+    add("app", [base, update])
+    expect pull("desk") == pulled(9, 0, 0)
+    expect_app("desk")
+  })
+}
