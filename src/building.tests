@@ -67,3 +67,30 @@ test "a hostile plan changes nothing outside the tree" {
   expect built([survivor(["./up"], :symlink("..")), hostile]) fails io.Error { .. }
   expect io.list_names("out") == ["top"] and found("out").mode == before
 }
+
+test "a hostile plan can't put a link in the top's place, or change a file through one" {
+  io.make_folders("out")
+  io.save("out/secret", "mine")
+  before = found("out/secret")
+  link = survivor(["./link"], :symlink("../secret"))
+  hostile: List<Survivor> = each(
+    [link, survivor(["./link"], :file([Piece.of("ab")]))],
+    [link, survivor(["./a", "./link"], :file([Piece.of("ab")]))],
+    [survivor([each(".", "./", "")], :symlink(".")), survivor(["./secret"], :file([]))],
+  )
+
+  expect built(hostile) fails io.Error { .. }
+  expect found("out/secret") == before and io.read("out/secret") == "mine"
+  expect found("out/top").kind == :folder
+}
+
+test "an unfinished tree is discarded without following its links" {
+  io.make_folders("out/other")
+  io.save("out/other/kept", "mine")
+  file_details.set_metadata(io.Folder.open_or_create("out"), "other", mode: 0o751)
+  built([survivor(["./d"], :folder, 0o500), survivor(["./d/link"], :symlink("../../other"))])
+
+  discard(io.Folder.open_or_create("out"), "top")
+  expect io.list_names("out") == ["other"] and io.read("out/other/kept") == "mine"
+  expect found("out/other").mode == 0o751
+}

@@ -1,5 +1,5 @@
 import streams
-import ./archives { archive, file, folder, hard_link, symlink }
+import ./archives { archive, entry, file, folder, hard_link, patched, symlink }
 
 fn scanned(bytes: [u8]) -> Layer {
   var at: Size = 0
@@ -17,6 +17,13 @@ test "whiteouts and hard links become changes" {
   entries = [file("a/.wh.b"), file("a/.wh..wh..opq"), file(".wh..wh..opq"), hard_link("c", "/d")]
   expect changes_of(entries) == [:delete("./a/b"), :empty("./a"), :empty("."), :link("./c", "./d")]
   expect changes_of([file("not.wh.out")]) is [:put("./not.wh.out", _)]
+}
+
+test "links, devices and pipes keep their kinds" {
+  devices = [u8('3'), '4'].map(flag => patched(patched(entry(flag, "d"), 329, "1"), 337, "3"))
+  changes = changes_of(devices + [symlink("s", "../x/"), entry('6', "p")])
+  expect changes.filter_map(change => if change is :put(_, made) { made.kind } else { none })
+    == [:char_device(1, 3), :block_device(1, 3), :symlink("../x/"), :pipe]
 }
 
 test "a name that could reach outside its folder is refused" {

@@ -234,6 +234,8 @@ def check_image(seed, relay_port, is_shuffled):
     sent.clear()
     pull(f"random/{seed}", f"out-{seed}", held, relay_port)
     assert snapshot(f"out-{seed}/rootfs") == expected, f"seed {seed}: the trees differ"
+    for made in ["store", f"out-{seed}"]:
+        assert stat.S_IMODE(os.stat(made).st_mode) == 0o700, f"{made} isn't private"
 
     files = [found[0] for found in expected.values() if isinstance(found[0], bytes)]
     lacking = set().union(*map(pieces_of, files)).difference(*held.values())
