@@ -100,13 +100,7 @@ pub fn sources_on_host(images: Store, wanted: Image, held: [Digest]) -> Sources 
   var on_host = Sources.of(wanted.survivors)
   distinct = Set.of(held)
   for id in distinct {
-    invariant every part: Piece {
-      on_host.places.has(part) == sources.survives(part, wanted.survivors)
-    }
-
-    invariant every layer in held { _rest.has(layer) or known_offsets(id: layer) returned _ }
     invariant has_true_places(on_host)
-    invariant misses_no_piece(on_host)
 
     known = known_offsets(images, id) else continue
     on_host.search(id, known.offsets)

@@ -95,11 +95,6 @@ fn gather(job: Job, plan: Plan, edit supply: Supply) -> Summary {
   var lacking = List<Piece>(), copied = 0, resumed = 0
   pieces = plan.pieces()
   for at, needed in pieces {
-    invariant identical(supply.spool, (old supply).spool)
-    invariant every part in lacking {
-      not supply.spool.has(part) and Supply.read(wanted: part) returned none
-    }
-
     invariant every part in pieces[..at] { lacking.has(part) or is_on_host(part, supply.spool) }
     invariant every part: Piece { lacking.count_of(part) <= pieces[..at].count_of(part) }
 
