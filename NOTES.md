@@ -7,6 +7,10 @@
 - **What if a layer writes `lib/x` where `lib` is a symbolic link?** Tools differ: overlayfs hides
   the link, and unpackers follow it. "Applying every layer in order" is read as unpacking, so the
   link is followed, with the top of the image as `/`.
+- **Does a whiteout act before the entries that precede it in its layer?** Here it acts where it
+  stands, as in an unpacker that streams. So a layer that writes `lib/x` and then deletes the link
+  `lib` leaves x in the link's target, and is refused if `lib` is a file. Applying whiteouts first
+  would make a new folder `lib`, but would break a hard link to a name that its layer then deletes.
 
 ## Rules that must always hold
 1. The tree that I get is exactly what applying every layer in order would give.
@@ -36,12 +40,14 @@ Serving:
 - A request is answered for the image as it was when the request came. If that changes during a pull,
   the pull either delivers the old tree or fails, and the next one reuses what it fetched.
 - A request may be up to 1 MiB, which is about 15,000 held layers.
-- A host gets `busy` after waiting a minute for its turn, and has 30 minutes to read a plan.
+- A host gets `busy` after waiting a minute for its turn, and has 30 minutes to read a plan. One
+  that stops reading for a minute is cut off sooner.
 - A held layer that the store has never had is ignored.
 - Adding an image again repairs any damage to its files in the store.
 
 Pulling:
-- A piece that's damaged in a held layer is fetched. A held layer that can't be read fails the pull.
+- A piece that's damaged in a held layer is fetched. A held layer that the plan copies from, but
+  that can't be read, fails the pull.
 - Fetched pieces are on the disk twice until the pull ends. A power cut may lose the latest of them,
   which are then fetched again.
 - A pull fails if its folder has a rootfs already, or if another pull is using it.

@@ -66,6 +66,12 @@ test "swapping a link and a folder leaves the link's target alone" {
   expect listing([with_folder, [symlink("./d", "e"), :delete("./d/x")]]) == "d:9 e:0 e/x:1"
 }
 
+test "a whiteout acts where it stands, so an entry before it still follows the link that it deletes" {
+  base: List<Change> = [folder("./e", 1), symlink("./d", "e")]
+  expect listing([base, [:delete("./d"), file("./d/x", 2)]]) == "d:0 d/x:2 e:1"
+  expect listing([base, [file("./d/x", 2), :delete("./d")]]) == "e:1 e/x:2"
+}
+
 test "a layer that can't be applied is refused" {
   expect listing([[file("./a", 1)], [:delete("./a")], [:link("./b", "./a")]]) fails Conflict {
     reason: :no_target,
