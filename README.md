@@ -69,24 +69,41 @@ In place of any line, the server may send `{"refused":WHY}` and close the connec
 `"bad_request"`, `"unknown_image"`, `"not_surviving"`, `"store_fault"` or `"busy"`.
 
 ## How far it's checked
-**Proved:**
-- Deleting a name or emptying a folder removes exactly the lower layers' names there. Writing
-  anything but a folder removes just what was below that name. In each case, every other name keeps
-  its file, so a hard link outlives the original name.
-- The survivors have every name that's left, and no file that has lost all of its names.
-- Every piece that the server sends is part of a surviving file, whatever a host asks for.
-- The pieces listed for a plan are exactly those of the surviving files, and searching a held layer
-  finds each of them that's in its index.
-- A pull only names its tree rootfs after building it and then syncing it have succeeded.
+**Proved of layers** (src/tree_rules.stet). These proofs take on trust where a name leads once its
+symbolic links are followed, and whether it's too long or loops. That's only tested.
+- A layer's changes are applied in order, and each does just this:
+  - An entry gives its name a new file, and a hard link gives it the very file that its target has.
+    Missing folders above the name are made, and anything but a folder removes what was below it.
+  - A whiteout removes exactly the lower layers' names there, and spares its own layer's.
+  - Every other name keeps its file, so a hard link outlives the original name.
+- A change is refused just when its name is too long or loops, it writes below a file or puts one at
+  the top, or it's a hard link to a folder or to nothing.
+- Every name lies in a folder, and no folder has two names.
+- An image's survivors have each name that its layers leave, once, and no other. Two names are listed
+  as hard links just when they're one file, so equal files stay apart.
+
+**Proved of the server.** These proofs take the store's indexes on trust, and stop where a reply is
+turned into JSON.
+- A request is answered from the layers that its image's name stood for, even from the cache.
+- Every piece that's sent was asked for, and is part of a surviving file.
+- A finished plan has each survivor and each surviving piece once. A piece is `local`, at the place
+  that a held layer's index gives, unless no such index has it. Only then is it `remote`.
+
+**Proved of a pull:**
+- It chooses to fetch just those of the plan's pieces that its spool lacks and that it didn't find at
+  the plan's place in a held layer, and none more often than the plan lists it. Splitting that list
+  into requests, and recovering the spool, are only tested.
+- It only names its tree rootfs after building it and then syncing it have succeeded.
 
 **Checked on every use:** a piece's digest, before the server sends it and before a host writes it,
 and the digests of plans and of the store's indexes.
 
-**Only tested:** reading archives, following symbolic links, applying a layer's changes in order,
-the cache of images, the wire format, what a host chooses to fetch, and building the tree inside its
-folder.
-- The names are compared with a plain model of the layer format.
-- Pulls of 100 random images are compared with unpacking their layers on a real disk, and the bytes
-  on the wire with what each host lacked.
+**Only tested:** reading archives into indexes, following symbolic links, that the server finds
+every surviving piece in its store, the wire format, the limits on size and time, which layers a
+host says it holds, and building the tree inside its folder.
+- The names are compared with a plain model of the layer format, and with a plain unpacker on drawn
+  layers that mix symbolic links, hard links and whiteouts in any order.
+- Pulls of 200 random images are compared with unpacking their layers on a real disk, and the bytes
+  on the wire with what each host lacked. Half have whiteouts anywhere in a layer.
 - Pulls and adds are tried under simulated crashes, power cuts, bad disks and races, and the builder
-  on hostile plans.
+  on hostile plans. Pulls are also tried while their image, held layers or spool change.
