@@ -114,9 +114,10 @@ fn send_plan(edit connection: Connection, images: Store, wanted: Image, held: [D
     }
   }
 
-  // A plan only ends once it has a line for each piece and each survivor, and no line to spare.
+  // A plan only ends once it has its layers, each piece and each survivor, and no line to spare.
   claim before PlanSender.finish(_, _) {
     last catalog.sources_on_host returned found
+      and (any PlanSender.send(_, _, reply) returned _ { reply is :layers(_) })
       and (every piece, _ in found.places { is_planned(piece) })
       and (every survivor in wanted.survivors {
         PlanSender.send(reply: :make(survivor)) returned _
