@@ -3,11 +3,28 @@ import contextlib
 import os
 import re
 import subprocess
+import tarfile
 
 PROGRAM = os.environ["PROGRAM"]
 PORT = int(os.environ["PORT"])
 PIECE_SIZE = 256 << 10
 IS_ROOT = os.geteuid() == 0
+
+
+def entry(name, content=b"", **fields):
+    """Returns an archive's entry. The fields are those of a TarInfo."""
+    header = tarfile.TarInfo(name)
+    header.size = len(content)
+    for field, value in fields.items():
+        setattr(header, field, value)
+    return header.tobuf() + content + bytes(-len(content) % 512)
+
+
+def write_layer(path, entries):
+    with open(path, "wb") as archive:
+        archive.writelines(entries)
+        archive.write(bytes(1024))
+    return path
 
 
 def run(*arguments):

@@ -4,26 +4,15 @@ import concurrent.futures
 import os
 import pathlib
 import subprocess
-import tarfile
 import time
 
-from harness import PIECE_SIZE, PROGRAM, add, pull, pull_arguments, server
-
-
-def write_layer(path, files):
-    with open(path, "wb") as archive:
-        for name, content in files:
-            header = tarfile.TarInfo(name)
-            header.size = len(content)
-            archive.writelines([header.tobuf(), content, bytes(-len(content) % 512)])
-        archive.write(bytes(1024))
-    return path
+from harness import PIECE_SIZE, PROGRAM, add, entry, pull, pull_arguments, server, write_layer
 
 
 def check_many_files():
     """The survivors take several fetches."""
-    base = write_layer("base.tar", ((f"usr/p{n // 10}/f{n}", b"%08d" % n) for n in range(60_000)))
-    trim = write_layer("trim.tar", ((f"usr/.wh.p{n}", b"") for n in range(0, 6000, 2)))
+    base = write_layer("base.tar", (entry(f"usr/p{n // 10}/f{n}", b"%08d" % n) for n in range(60_000)))
+    trim = write_layer("trim.tar", (entry(f"usr/.wh.p{n}", b"") for n in range(0, 6000, 2)))
     add("many", [base, trim])
     assert pull("many", "many") == (2 + 3000 + 30_000, 30_000 * 8, 0, 0)
     for n in range(60_000):
@@ -33,7 +22,7 @@ def check_many_files():
 
 def check_killed_pull():
     content = os.urandom(256 << 20)
-    add("large", [write_layer("large.tar", [("model", content)])])
+    add("large", [write_layer("large.tar", [entry("model", content)])])
     spool = pathlib.Path("large/spool")
     with subprocess.Popen([PROGRAM, *pull_arguments("large", "large")]) as first:
         while not spool.exists() or spool.stat().st_size < 101 * PIECE_SIZE:
@@ -49,7 +38,7 @@ def check_killed_pull():
 
 def check_many_hosts():
     content = os.urandom(1 << 20)
-    add("fleet", [write_layer("fleet.tar", [("app", content)])])
+    add("fleet", [write_layer("fleet.tar", [entry("app", content)])])
     with concurrent.futures.ThreadPoolExecutor(64) as pool:
         for n, counts in enumerate(pool.map(lambda n: pull("fleet", f"host-{n}"), range(64))):
             assert counts == (2, len(content), 0, 0)
@@ -58,7 +47,7 @@ def check_many_hosts():
 
 def check_deepest_name():
     name = "a/" * 2046 + "bc"
-    add("deep", [write_layer("deep.tar", [(name, b"content")])])
+    add("deep", [write_layer("deep.tar", [entry(name, b"content")])])
     assert len(name) == 4094 and pull("deep", "deep") == (2048, 7, 0, 0)
     assert subprocess.check_output(["cat", name], cwd="deep/rootfs") == b"content"
     subprocess.run(["rm", "-r", "deep"], check=True)  # It's too deep for many tools to clear away.
