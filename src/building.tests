@@ -45,6 +45,34 @@ test "an unprivileged build keeps neither owners nor set-ID bits" {
   expect found("out/top/a").mode == 0o755 and found("out/top/a").user != 7
 }
 
+test "a build fails if the disk accepts an owner, a mode or a time, and doesn't keep it" {
+  wanted = survivor(["./a"], each(:file([]), :folder, :pipe, :symlink("x")))
+  leeway = Leeway { unprivileged: each(false, true), skip_unsupported: each(false, true) }
+  is_excused = match each("owner", "mode", "time") {
+    "owner" => {
+      FileControl.chown_in.answer_next(:done)
+      leeway.unprivileged
+    }
+    "mode" => {
+      FileControl.chmod_in.answer_next(:done)
+      wanted.node.kind is :symlink(_)
+    }
+    else => {
+      FileControl.set_times_in.answer_next(:done)
+      leeway.skip_unsupported
+    }
+  }
+
+  is_built = {
+    built([wanted], leeway)
+    true
+  } catch _ {
+    false
+  }
+
+  expect is_built == is_excused
+}
+
 test "a device is only left out on request" {
   device = [survivor(["./null", "./void"], :char_device(1, 3))]
   expect built(device) fails Unsupported { name: "./null" }
