@@ -39,7 +39,7 @@ left the server, and the second host copied `alias` from the layer that it holds
 - **To resume** a pull that was cut off, run it again.
 - **A pull is exact, or fails.** That covers owners, modes, times and extended attributes, so most
   images need root or `--unprivileged`. It can't make devices, or extended attributes on links and
-  pipes. `--skip-unsupported` leaves those out.
+  pipes. `--skip-unsupported` leaves those out, and accepts the nearest time that the disk can hold.
 - There's no sign-in or encryption, so serve only on a network that you trust.
 
 ## Protocol

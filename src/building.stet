@@ -37,6 +37,18 @@ pub NotPrivileged is Shown {
   }
 }
 
+pub type NotKept = owner(path: Text) | mode(path: Text) | time(path: Text)
+
+pub NotKept is Shown {
+  fn text(self) -> LogLine {
+    match self {
+      :owner(path) => "the disk didn't keep the owner of {path} (see --unprivileged)"
+      :mode(path) => "the disk didn't keep the mode of {path}"
+      :time(path) => "the disk didn't keep the time of {path} (see --skip-unsupported)"
+    }
+  }
+}
+
 pub fn Leeway.check_supported(self, survivors: [Survivor]) {
   if @skip_unsupported { return }
   for survivor in survivors {
@@ -139,13 +151,21 @@ fn set_attributes(top: io.Folder, path: Str, made: Node, leeway: Leeway) {
   }
 
   // With the wrong owner, a set-ID bit would lend the rights of whoever pulled the image.
-  mode = if leeway.unprivileged { wanted.mode & 0o1777 } else { wanted.mode }
-  file_details.set_metadata(
-    top,
-    path,
-    mode: if made.kind is :symlink(_) { none } else { mode },
-    modified: wanted.modified,
-  )
+  bits = if leeway.unprivileged { wanted.mode & 0o1777 } else { wanted.mode }
+  mode: Int? = if made.kind is :symlink(_) { none } else { bits }
+  file_details.set_metadata(top, path, mode, wanted.modified)
+
+  // A system may round a time or drop a set-ID bit, and report no error.
+  kept = file_details.metadata_in(top, path) else fail top.error(path, :missing)
+  if not leeway.unprivileged and (kept.user != wanted.user or kept.group != wanted.group) {
+    fail NotKept.owner(top.name_of(path))
+  }
+
+  if mode is not none and kept.mode != mode { fail NotKept.mode(top.name_of(path)) }
+
+  if not leeway.skip_unsupported and kept.modified != wanted.modified {
+    fail NotKept.time(top.name_of(path))
+  }
 }
 
 fn set_extended(top: io.Folder, path: Str, made: Node, extended: Extended) {

@@ -46,7 +46,7 @@ test "an unprivileged build keeps neither owners nor set-ID bits" {
 }
 
 test "a build fails if the disk accepts an owner, a mode or a time, and doesn't keep it" {
-  wanted = survivor(["./a"], each(:file([]), :folder, :pipe, :symlink("x")))
+  wanted = survivor(["./a"], each(:file([]), :folder, :pipe, :symlink("x")), 0o750)
   leeway = Leeway { unprivileged: each(false, true), skip_unsupported: each(false, true) }
   is_excused = match each("owner", "mode", "time") {
     "owner" => {

@@ -35,7 +35,7 @@ data Pull {
   into: cli.File,          // the folder in which to make rootfs
   held: cli.File?,         // a folder of layers that this host has, each named by its SHA-256
   unprivileged: Bool,      // leave out owners, set-ID bits and privileged extended attributes
-  skip_unsupported: Bool,  // leave out devices, and the extended attributes of links and pipes
+  skip_unsupported: Bool,  // leave out devices and links' and pipes' xattrs, and round times
 }
 
 fn main() {
