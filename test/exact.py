@@ -3,8 +3,10 @@
 import os
 import struct
 import subprocess
+import tarfile
+import tempfile
 
-from harness import PROGRAM, add, entry, pull_arguments, run, server, write_layer
+from harness import IS_ROOT, PROGRAM, add, entry, pull_arguments, run, server, write_layer
 
 ACCESS, DEFAULT = "system.posix_acl_access", "system.posix_acl_default"
 
@@ -41,14 +43,29 @@ def make_shared_folder(path):
         return False
 
 
-def check_acls():
-    add("guarded", [write_layer("guarded.tar", [entry("etc/shadow", mode=0o640)])])
-    run(*pull_arguments("guarded", "shared/out"))
-    assert ACCESS not in os.listxattr("shared/out/rootfs/etc/shadow"), "user 1234 can read it"
+def check_acls(listed):
+    """Only the name `listed` has ACLs in the image, so only it may have any in the tree."""
+    kinds = {".": tarfile.DIRTYPE, "etc": tarfile.DIRTYPE, "etc/inner": tarfile.DIRTYPE,
+             "etc/shadow": tarfile.REGTYPE, "etc/pipe": tarfile.FIFOTYPE}
+    wanted, entries = {}, []
+    for name, kind in kinds.items():
+        keys = [ACCESS, DEFAULT] if kind == tarfile.DIRTYPE else [ACCESS]
+        wanted[name] = {key: acl_for(77) for key in keys if name == listed}
+        records = {f"SCHILY.xattr.{key}": os.fsdecode(acl) for key, acl in wanted[name].items()}
+        entries.append(entry(name, type=kind, mode=0o750, pax_headers=records))
+    add("guarded", [write_layer("guarded.tar", entries)])
+
+    into = tempfile.mkdtemp(dir="shared")
+    run(*pull_arguments("guarded", into))
+    for name, acls in wanted.items():
+        path = f"{into}/rootfs/{name}"
+        found = {key: os.getxattr(path, key) for key in os.listxattr(path) if key in (ACCESS, DEFAULT)}
+        assert found == (acls if IS_ROOT else {}), f"{name} has other ACLs than its image gives it"
 
 
 with server():
     for seconds in [-5, 1 << 40, -1 << 40]:
         check_time(seconds)
     if make_shared_folder("shared"):
-        check_acls()
+        for listed in [None, ".", "etc", "etc/shadow"]:
+            check_acls(listed)
