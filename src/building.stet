@@ -9,6 +9,9 @@ import ./node { Node }
 import ./piece { Checked, Piece }
 import ./tree { Survivor }
 
+// This is a version number and no entries. Linux removes an ACL that's set to it.
+const empty_acl: [u8; 4] = [2, 0, 0, 0]
+
 // The ways in which a user may let the tree differ from the image.
 pub data Leeway { unprivileged: Bool = false, skip_unsupported: Bool = false }
 
@@ -65,6 +68,7 @@ pub fn build<E>(
   read_piece: fn(Piece) -> Checked fails E,
 ) {
   leeway.check_supported(survivors)
+  remove_acls(top)
   folders = survivors.filter(survivor => survivor.node.kind is :folder)
   for folder in folders {
     if folder.names[0] != layer.top { top.make_folders(below_top(folder.names[0]), durable: false) }
@@ -105,6 +109,16 @@ pub fn discard(parent: io.Folder, name: Str) {
   })
 
   parent.remove_tree(name)
+}
+
+// A new folder inherits its parent's default ACL, and would hand it down to all that's made in it.
+fn remove_acls(top: io.Folder) {
+  found = file_details.attributes(top) catch io.Error { reason: :unsupported, .. } { return }
+  for name in ["system.posix_acl_default", "system.posix_acl_access"] {
+    if not found.any(listed => listed == name) { continue }
+    removed = FileControl.set_attribute(top.handle, name, empty_acl)
+    if removed is :failed(reason) { fail top.error("", reason) }
+  }
 }
 
 fn below_top(name: Str) -> Str {
