@@ -56,6 +56,10 @@ test "pax records override the header" {
   expect header.attributes.extended == [Extended { name: "user.k", value: "v\nw" }]
 }
 
+test "an empty pax path leaves an entry its own name" {
+  expect headers([entry('x', "", "8 path=\n"), folder("d")]).map(header => header.name) == ["d"]
+}
+
 expect parse_number([0x80, 0, 1, 0]) == 256
 expect parse_number([0xff, 0xff, 0xfe]) == -2
 expect parse_number([0x80, 1, 0, 0, 0, 0, 0, 0, 0, 0]) is none
