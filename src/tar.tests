@@ -60,6 +60,43 @@ test "an empty pax path leaves an entry its own name" {
   expect headers([entry('x', "", "8 path=\n"), folder("d")]).map(header => header.name) == ["d"]
 }
 
+// The answers in the next three tests are those of Go's reader, which most container tools use.
+fn pax(key: Str, value: Str) -> List<u8> {
+  record = " {key}={value}\n"
+  entry('x', "", (record.size + 3).zero_pad(3) + record)
+}
+
+const pax_keys: List<Text> = ["path", "linkpath", "size", "uid", "gid", "mtime"]
+
+test "an extension that's empty, or that pax doesn't define, changes nothing" {
+  key = each(Field.all).name
+  extension = each(
+    pax(key, if pax_keys.has(key) { "" } else { each("", "7", "x") }),
+    entry(each(u8('L'), 'K'), "", [0]),
+  )
+
+  plain = each(file("f", "abc"), folder("d"), symlink("s", "t"), entry('3', "null"))
+  expect headers([extension, plain]) == headers([plain])
+}
+
+test "of two pax headers, only the later counts" {
+  earlier = pax(each(pax_keys + ["SCHILY.xattr.user.k"]), "7")
+  rest = [pax(each(pax_keys), "0"), each(file("f"), symlink("s", "t"))]
+  expect headers([earlier] + rest) == headers(rest)
+}
+
+test "a GNU long name outranks a pax one, whichever comes first" {
+  long = entry('L', "", "name") + entry('K', "", "target")
+  other = pax(each("path", "linkpath"), "other")
+  expect headers([each(long + other, other + long), symlink("s", "t")])
+    == headers([symlink("name", "target")])
+}
+
+test "an extended attribute may be empty" {
+  expect headers([pax("SCHILY.xattr.user.k", ""), file("f")])[0].attributes.extended
+    == [Extended { name: "user.k", value: [] }]
+}
+
 expect parse_number([0x80, 0, 1, 0]) == 256
 expect parse_number([0xff, 0xff, 0xfe]) == -2
 expect parse_number([0x80, 1, 0, 0, 0, 0, 0, 0, 0, 0]) is none
