@@ -46,7 +46,7 @@ pub fn Reader.read<E>(edit self, size: Size, source: fn() -> List<u8>? fails E) 
 // Returns the next entry, or none once all of the input has been read. After a file's header, the
 // caller has to `read` the whole of its content.
 pub fn Reader.next_header<E>(edit self, source: fn() -> List<u8>? fails E) -> Header? {
-  var overrides = Overrides()
+  var overrides = Overrides {}
   loop {
     _ = @read(@position().round_up(block_size) - @position(), source)
     _ = @input.fill(block_size, source)
@@ -54,7 +54,7 @@ pub fn Reader.next_header<E>(edit self, source: fn() -> List<u8>? fails E) -> He
 
     block = @read(block_size, source)
     if is_zeros(block) {
-      if not overrides.is_empty() { fail Invalid.cut_short }
+      if overrides != (Overrides {}) { fail Invalid.cut_short }
       while @input.next(source) is some(rest) {
         if not is_zeros(rest) { fail Invalid.trailing_data }
       }
@@ -68,13 +68,13 @@ pub fn Reader.next_header<E>(edit self, source: fn() -> List<u8>? fails E) -> He
       return parse_header(block, overrides) else fail Invalid.bad_header
     }
 
-    size = number(block, Overrides(), :size) else fail Invalid.bad_header
+    size = parse_number(field(block, :size)) else fail Invalid.bad_header
     if not 0 <= size <= max_extension_size { fail Invalid.bad_header }
     extension = @read(size, source)
     match flag {
-      'x' => add_pax_records(edit overrides, extension)
-      'L' => overrides["path"] = until_nul(extension)
-      'K' => overrides["linkpath"] = until_nul(extension)
+      'x' => overrides.records = parse_pax_records(extension)
+      'L' => overrides.long_name = until_nul(extension)
+      'K' => overrides.long_target = until_nul(extension)
       else => {}  // Container runtimes ignore global headers too.
     }
   }
@@ -103,8 +103,24 @@ table Field | at: Size | width: Size {
   prefix    | 345      | 155
 }
 
-// What the extension headers before an entry say about it, by the names of pax records.
-type Overrides = Map<Text, List<u8>>
+// What the extension headers before an entry say about it. Readers differ on empty, repeated and
+// conflicting ones, so this follows Go's.
+data Overrides {
+  records: Map<Text, List<u8>> = Map(),  // of the last pax header
+  long_name: List<u8> = [],
+  long_target: List<u8> = [],
+}
+
+fn Overrides.value_of(self, which: Field) -> [u8]? {
+  value: [u8] = match which {
+    :path if not @long_name.is_empty() => @long_name
+    :linkpath if not @long_target.is_empty() => @long_target
+    :path | :linkpath | :size | :uid | :gid | :mtime => try @records.get(which.name)
+    else => return none
+  }
+
+  if value.is_empty() { none } else { value }
+}
 
 fn field(block: [u8], which: Field) -> [u8] { block[which.at..which.at + which.width] }
 
@@ -117,10 +133,10 @@ fn has_right_checksum(block: [u8]) -> Bool {
 }
 
 fn parse_header(block: [u8], overrides: Overrides) -> Header? {
-  if overrides.any((key, _) => key.starts_with("GNU.sparse.")) { fail Invalid.unsupported }
+  if overrides.records.any((key, _) => key.starts_with("GNU.sparse.")) { fail Invalid.unsupported }
   name = parse_name(block, overrides)
   target =
-    system.decode_file_name(overrides.get("linkpath") else until_nul(field(block, :linkpath)))
+    system.decode_file_name(overrides.value_of(:linkpath) else until_nul(field(block, :linkpath)))
   size = try Size.of(try number(block, overrides, :size))
   major = try Size.of(try number(block, overrides, :major))
   minor = try Size.of(try number(block, overrides, :minor))
@@ -140,7 +156,7 @@ fn parse_header(block: [u8], overrides: Overrides) -> Header? {
 }
 
 fn parse_name(block: [u8], overrides: Overrides) -> Text {
-  if overrides.get("path") is some(path) { return system.decode_file_name(path) }
+  if overrides.value_of(:path) is some(path) { return system.decode_file_name(path) }
   name = until_nul(field(block, :path))
   prefix = until_nul(field(block, :prefix))
 
@@ -150,7 +166,7 @@ fn parse_name(block: [u8], overrides: Overrides) -> Text {
 }
 
 fn parse_attributes(block: [u8], overrides: Overrides) -> Attributes? {
-  modified = match overrides.get("mtime") {
+  modified = match overrides.value_of(:mtime) {
     some(text) => try parse_pax_time(text)
     none => FileTime.from_seconds(try parse_number(field(block, :mtime)))
   }
@@ -160,14 +176,14 @@ fn parse_attributes(block: [u8], overrides: Overrides) -> Attributes? {
     user: try OwnerId.of(try number(block, overrides, :uid)),
     group: try OwnerId.of(try number(block, overrides, :gid)),
     modified,
-    extended: overrides.filter_map((key, value) => {
+    extended: overrides.records.filter_map((key, value) => {
       Extended { name: try key.strip_prefix("SCHILY.xattr."), value }
     }),
   }
 }
 
 fn number(block: [u8], overrides: Overrides, which: Field) -> Int? {
-  if overrides.get(which.name) is some(decimal) { return decimal.to_int() }
+  if overrides.value_of(which) is some(decimal) { return decimal.to_int() }
   parse_number(field(block, which))
 }
 
@@ -193,8 +209,8 @@ fn parse_pax_time(text: [u8]) -> FileTime? {
 }
 
 // Each record is "LENGTH KEY=VALUE\n", where the length counts the whole record.
-fn add_pax_records(edit overrides: Overrides, records: [u8]) {
-  var at = 0
+fn parse_pax_records(records: [u8]) -> Map<Text, List<u8>> {
+  var parsed = Map<Text, List<u8>>(), at = 0
   while at < records.size {
     (digits, _) = records[at..].cut(' ')
     length = digits.to_int() else fail Invalid.bad_header
@@ -202,7 +218,9 @@ fn add_pax_records(edit overrides: Overrides, records: [u8]) {
 
     record = records[at + digits.size + 1..at + length]
     (key, value) = (record.strip_suffix("\n") else fail Invalid.bad_header).cut('=')
-    overrides[key.utf8() else fail Invalid.bad_header] = value else fail Invalid.bad_header
+    parsed[key.utf8() else fail Invalid.bad_header] = value else fail Invalid.bad_header
     at += length
   }
+
+  parsed
 }
