@@ -116,6 +116,11 @@ test "what can't be read exactly is refused" {
   expect headers([entry('x', "", "22 GNU.sparse.major=1\n"), file("a")]) fails Invalid.unsupported
 }
 
+test "an archive's first name may begin as a compressed file does" {
+  name: List<u8> = each([0x1f, 0x8b], [0x28, 0xb5, 0x2f, 0xfd])
+  expect headers([file(name)]).map(header => header.name) == [system.decode_file_name(name)]
+}
+
 test "an extension header may have 1 MiB and no more" {
   largest = concat(["name", List.filled((1 << 20) - 4, u8(0))])
   expect headers([entry('L', "", largest), file("cut")]).map(header => header.name) == ["name"]
