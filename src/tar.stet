@@ -83,6 +83,7 @@ pub fn Reader.next_header<E>(edit self, source: fn() -> List<u8>? fails E) -> He
 fn is_zeros(bytes: [u8]) -> Bool { bytes.all(byte => byte == 0) }
 
 fn is_compressed(start: [u8]) -> Bool {
+  if start.slice(0, block_size) is some(block) and has_right_checksum(block) { return false }
   start is [0x1f, 0x8b, ..] | [0x28, 0xb5, 0x2f, 0xfd, ..]  // gzip or zstd
 }
 
