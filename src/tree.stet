@@ -26,8 +26,9 @@ data Binding {
 // The names are sorted so that emptying a folder takes time only for what's in it.
 pub type Tree {
   names: SortedMap<Text, Binding>,
-  nodes: List<Node>,  // including those that have lost all of their names
-  layer: Size = 0,    // the number of the latest layer, counting from 1
+  nodes: List<Node>,                 // including those that have lost all of their names
+  layer: Size = 0,                   // the number of the latest layer, counting from 1
+  emptied: Map<Text, Size> = Map(),  // the last layer that cleared the lower ones out of a folder
 }
   claim @names.is_valid()
   claim every name: Text {
@@ -42,6 +43,15 @@ pub type Tree {
         @names.value_of(folder) is some(outer)
           and is_folder_in(@nodes, outer.node)
           and outer.layer >= inner.layer
+      }
+    }
+  }
+  // Nothing in a folder is older than the layer that emptied it.
+  claim every folder: Text { (@emptied.get(folder) else 0) <= @layer }
+  claim every name: Text {
+    every folder: Text {
+      if @names.value_of(name) is some(inner) and is_below(name, folder) {
+        inner.layer >= (@emptied.get(folder) else 0)
       }
     }
   }
@@ -245,6 +255,9 @@ fn Tree.remove_below(edit self, folder: Str, scope: Scope) {
 
   claim identical(@nodes, old @nodes) and @layer == old @layer
 
+  // Otherwise each repeat of a whiteout would walk all that its own layer has put there.
+  if scope is :lower_layers and @emptied.get(folder) == @layer { return }
+
   doomed = @names_below(folder, scope)
   for at, name in doomed {
     invariant every other: Text {
@@ -254,6 +267,8 @@ fn Tree.remove_below(edit self, folder: Str, scope: Scope) {
 
     _ = @names.remove(name)
   }
+
+  if scope is :lower_layers { @emptied[folder] = @layer }
 }
 
 fn Tree.names_below(self, folder: Str, scope: Scope) -> List<Text> {
