@@ -33,6 +33,13 @@ test "a name that could reach outside its folder is refused" {
   expect changes_of([symlink("a", "")]) fails BadName { .. }
 }
 
+test "a symbolic link's target may have 4,095 bytes and no more" {
+  longest = "./".repeat(2047) + "a"
+  expect changes_of([entry('K', "", longest), symlink("s", "cut")]) is [:put(_, made)]
+    and made.kind == :symlink(longest)
+  expect changes_of([entry('K', "", longest + "b"), symlink("s", "cut")]) fails _
+}
+
 test "a file's pieces are found at their offsets, and make up its content" {
   size = each(0, 1, piece.max_size, piece.max_size + 1)
   content = List.filled_by(size, at => u8(at % 251))
