@@ -44,6 +44,11 @@ pub fn scan<E>(source: fn() -> List<u8>? fails E) -> Layer {
 }
 
 fn change_of(header: tar.Header, take pieces: List<Piece>) -> Change {
+  // However the archive spells a link, Linux could make it.
+  claim if succeeds and result is :put(_, made) and made.kind is :symlink(target) {
+    1 <= target.size < 4096 and not target.has(0)
+  }
+
   name = normalize(header.name)
   if whiteout_of(name) is some(whiteout) { return whiteout }
 
