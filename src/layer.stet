@@ -1,6 +1,7 @@
 // Reads a layer's archive as the changes that it makes to the layers below it.
 //
 // From here on a name has one spelling. The top folder is ".", and the rest are like "./etc/hosts".
+import system
 import ./node { Node }
 import ./piece { Offsets, Piece }
 import ./tar
@@ -9,6 +10,7 @@ pub const top = "."
 
 const whiteout_prefix = ".wh."
 const opaque_marker = ".wh..wh..opq"
+const max_target_size = 4095  // This is Linux's limit, and it bounds the work of following a link.
 
 pub type Change =
   | put(name: Text, node: Node)
@@ -22,6 +24,12 @@ pub data BadName { name: Text }
 
 pub BadName is Shown {
   fn text(self) -> LogLine { "a layer can't have the name {@name}" }
+}
+
+pub data LongTarget { name: Text }
+
+pub LongTarget is Shown {
+  fn text(self) -> LogLine { "{@name} is a symbolic link with too long a target" }
 }
 
 // `source` returns the archive's next chunk, or none at its end.
@@ -46,7 +54,7 @@ pub fn scan<E>(source: fn() -> List<u8>? fails E) -> Layer {
 fn change_of(header: tar.Header, take pieces: List<Piece>) -> Change {
   // However the archive spells a link, Linux could make it.
   claim if succeeds and result is :put(_, made) and made.kind is :symlink(target) {
-    1 <= target.size < 4096 and not target.has(0)
+    not target.is_empty() and not target.has(0) and system.raw_name_bytes(target).size < 4096
   }
 
   name = normalize(header.name)
@@ -57,6 +65,9 @@ fn change_of(header: tar.Header, take pieces: List<Piece>) -> Change {
     :file(_) => :file(pieces)
     :folder => :folder
     :symlink(target) if target.is_empty() or target.has(0) => fail BadName { name: target }
+    :symlink(target) if system.raw_name_bytes(target).size > max_target_size => fail LongTarget {
+      name,
+    }
     :symlink(target) => :symlink(target)
     :char_device(major, minor) => :char_device(major, minor)
     :block_device(major, minor) => :block_device(major, minor)

@@ -34,10 +34,10 @@ test "a name that could reach outside its folder is refused" {
 }
 
 test "a symbolic link's target may have 4,095 bytes and no more" {
-  longest = "./".repeat(2047) + "a"
+  longest = List.filled(4095, each(u8('a'), 0xff))
   expect changes_of([entry('K', "", longest), symlink("s", "cut")]) is [:put(_, made)]
-    and made.kind == :symlink(longest)
-  expect changes_of([entry('K', "", longest + "b"), symlink("s", "cut")]) fails _
+    and made.kind == :symlink(system.decode_file_name(longest))
+  expect changes_of([entry('K', "", longest + ['b']), symlink("s", "cut")]) fails LongTarget { .. }
 }
 
 test "a file's pieces are found at their offsets, and make up its content" {
