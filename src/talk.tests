@@ -36,8 +36,8 @@ fn expect_plan() {
   expect is_whole_plan(write_bytes("served", plan_request, 5s).bytes())
 }
 
-fn expect_busy_after_a_minute() {
-  expect write_bytes("waiting", plan_request, 59s).bytes().is_empty()
+fn expect_busy_after_a_minute(request: Str = plan_request) {
+  expect write_bytes("waiting", request, 59s).bytes().is_empty()
   reply = write_bytes("waiting", "", 2s)
   expect reply.bytes() == "\{\"refused\":\"busy\"}\n" and reply.is_closed()
 }
@@ -83,6 +83,33 @@ test "a host that's behind two loads of other images gets `busy` after a minute"
     with_slot("loads", () => expect_busy_after_a_minute())
     expect_plan()
   }))
+}
+
+// Takes slots, as hosts would whose layers have large indexes.
+fn with_searches(count: Size, scene: fn()) {
+  tasks.cancel_when(
+    () => {
+      _ = tasks.sleep(1s)
+      scene()
+    },
+    () => tasks.each_index(count, _ => {
+      _ = slots.run_when_free("searches", () => count, 1s, () => tasks.sleep(forever))
+    }),
+  )
+}
+
+test "only four held layers are searched at once, however small the image" with scenarios {
+  request = Request.plan(protocol.PlanRequest { image: "app", held: [Digest.of(small)] }).line()
+  with_image(small, () => {
+    with_searches(3, () => {
+      expect is_whole_plan(write_bytes("fourth", request, 5s).bytes())
+    })
+
+    with_searches(4, () => {
+      expect_busy_after_a_minute(request)
+      expect_plan()
+    })
+  })
 }
 
 // Its plan takes 4 MB, as it lists each of the folders.
