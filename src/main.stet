@@ -4,6 +4,7 @@ import settings
 import system
 import tasks
 import server/listener
+import server/slots
 import ./adding
 import ./building { Leeway }
 import ./catalog { Loaded }
@@ -37,6 +38,9 @@ data Pull {
   unprivileged: Bool,      // leave out owners, set-ID bits and privileged extended attributes
   skip_unsupported: Bool,  // leave out devices and links' and pipes' xattrs, and round times
 }
+
+// An index may take hundreds of megabytes, so a request has to wait for its turn to read one.
+claim before Store.offsets_of(_, _) inside slots.run_when_free { true }
 
 fn main() {
   system.private_file_modes()  // A store's layers hold whatever their images deleted.
