@@ -14,6 +14,7 @@ import ./store { ImageName, SavedOffsets, Store }
 const max_images = 256
 const max_weight = 2_000_000  // in nodes and pieces, which take about 500 MB together
 const max_loads_at_once = 2
+const max_searches_at_once = 4
 const max_wait = 1m
 
 pub port Loaded {
@@ -102,8 +103,11 @@ pub fn sources_on_host(images: Store, wanted: Image, held: [Digest]) -> Sources 
   for id in distinct {
     invariant has_true_places(on_host)
 
-    known = known_offsets(images, id) else continue
-    on_host.search(id, known.offsets)
+    // A held layer may be far larger than the image. Each takes a turn of its own, so that a host
+    // with many doesn't keep the others waiting.
+    slots.run_when_free("searches", () => max_searches_at_once, max_wait, () => {
+      if known_offsets(images, id) is some(known) { on_host.search(id, known.offsets) }
+    }) else fail Refusal.busy
   }
 
   on_host
