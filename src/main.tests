@@ -1,6 +1,7 @@
 // These tests run the real main on a simulated network, disk and clock.
 import io
 import json
+import net
 import server/scenarios {
   CommandResult, checkpoint, host, main_host, run_command, send_sigterm, write_bytes, write_file,
 }
@@ -173,6 +174,51 @@ test "an image is loaded once, for all of the hosts that ask for it" with scenar
     first = ask("first", plan_of_app)
     write_file("store/index/{Digest.of(base)}.changes", "not read again")
     expect ask("second", plan_of_app) == first
+  })
+}
+
+// Asks for as many other images as the cache holds.
+fn fill_cache() {
+  layers = [archive([file("zero")]), archive([file("one")])]
+  add("other", layers)
+  for number in 0..256 {
+    ids = number.to_radix(2, 8).bytes.map(bit => "\"{Digest.of(layers[bit - '0'])}\"")
+    write_file("store/images/other", "\{\"layers\":[{ids.join(",")}]}")
+    expect plan("other", []).last() is some(:end(_))
+  }
+}
+
+// Whether the server can answer for an image of one layer without loading it.
+fn is_in_memory(image: Str, layer: [u8]) -> Bool {
+  write_file("store/index/{Digest.of(layer)}.changes", "can't be loaded")
+  fetch("prober", image, ["never stored"]) == refusal("not_surviving")
+}
+
+// Its plan is too large for a connection's buffers.
+const bulky = archive([archives.entry('L', "", "a/".repeat(600) + "b"), file("cut", "A")])
+
+// Sends a request, and doesn't read the answer until `scene` has ended.
+fn with_slow_host(request: Request, scene: fn()) {
+  tasks.cancel_when(
+    () => {
+      _ = tasks.sleep(1s)
+      scene()
+    },
+    () => host("slow").run_function(() => {
+      socket = net.connect("server", 8090)
+      expect Net.write(socket, request.line()) is :sent
+      _ = tasks.sleep(50s)
+    }),
+  )
+}
+
+test "an image that a host is reading isn't loaded a second time" with scenarios {
+  with_server(() => {
+    add("app", [bulky])
+    with_slow_host(:plan(PlanRequest { image: "app" }), () => {
+      fill_cache()
+      expect is_in_memory("app", bulky)
+    })
   })
 }
 
