@@ -212,13 +212,23 @@ fn with_slow_host(request: Request, scene: fn()) {
   )
 }
 
-test "an image that a host is reading isn't loaded a second time" with scenarios {
+test "an image stays in memory just until its last host has gone, whatever they asked for"
+    with scenarios {
+  requests: List<Request> = [
+    :plan(PlanRequest { image: "app" }),
+    :fetch(FetchRequest { image: "alias", pieces: List.filled(5000, Piece.of("A")) }),
+  ]
+
   with_server(() => {
-    add("app", [bulky])
-    with_slow_host(:plan(PlanRequest { image: "app" }), () => {
+    for name in ["app", "alias"] { add(name, [bulky]) }
+    with_slow_host(each(requests), () => {
+      with_slow_host(each(requests), () => {})
       fill_cache()
-      expect is_in_memory("app", bulky)
+      expect is_in_memory("app", bulky) and is_in_memory("alias", bulky)
     })
+
+    fill_cache()
+    expect not is_in_memory("app", bulky)
   })
 }
 
