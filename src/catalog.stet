@@ -22,10 +22,27 @@ pub port Loaded {
     claim if result is some(kept) { kept.layers == layers }
 
   put(loaded: Frozen<Image>)
+
+  lend(wanted: Frozen<Image>) -> Loan
+    claim result.image.layers == wanted.layers
+
+  give_back(layers: List<Digest>, loan: Int)
 }
 
+// An image that's being used to answer a request. Until its last loan is dropped, other requests
+// share that copy, even if newer images have pushed it out of the cache.
+pub unique type Loan { pub readonly image: Frozen<Image>, layers: List<Digest>, number: Int }
+  cleanup Loaded.give_back(layers, number)
+
+data Lent { image: Frozen<Image>, loans: Set<Int> = Set() }
+
 // An image is kept under its layers and not its name, so an entry is never out of date.
-pub shared type Cache { images: Lru<List<Digest>, Frozen<Image>> }
+pub shared type Cache {
+  images: Lru<List<Digest>, Frozen<Image>>,
+  lent: Map<List<Digest>, Lent> = Map(),
+  loans_made: Int = 0,
+}
+  claim every layers, entry in @lent { entry.image.layers == layers }
   claim lru.is_well_formed(@images)
   claim every layers: List<Digest> {
     if lru.value_of(@images, layers) is some(kept) { kept.layers == layers }
@@ -34,27 +51,47 @@ pub shared type Cache { images: Lru<List<Digest>, Frozen<Image>> }
 pub fn Cache.new() -> Cache { Cache { images: Lru.new(max_images, max_weight) } }
 
 pub Cache is Loaded {
-  fn get(edit self, layers: List<Digest>) -> Frozen<Image>? { @images.get(layers) }
+  fn get(edit self, layers: List<Digest>) -> Frozen<Image>? {
+    @images.get(layers) else @lent.get(layers)?.image
+  }
 
   // An image that's over the limit is kept by itself, or each fetch would have to load it again.
   fn put(edit self, loaded: Frozen<Image>) {
     weight = loaded.survivors.size + loaded.in_store.places.size
     _ = @images.put(loaded.layers, loaded, min(weight, max_weight))
   }
+
+  fn lend(edit self, wanted: Frozen<Image>) -> Loan {
+    @loans_made += 1
+    edit entry = @lent.get_or_insert(wanted.layers, Lent { image: wanted })
+    entry.loans.add(@loans_made)
+    Loan { image: entry.image, layers: wanted.layers, number: @loans_made }
+  }
+
+  // A cleanup may run twice, so this is safe to repeat.
+  fn give_back(edit self, layers: List<Digest>, loan: Int) {
+    edit entry = @lent.get(layers) else return
+    entry.loans.swap_remove(loan)
+    if entry.loans.is_empty() { _ = @lent.swap_remove(layers) }
+  }
 }
 
 // Returns what the name stands for now.
-pub fn find(images: Store, name: ImageName) -> Frozen<Image> {
+pub fn find(images: Store, name: ImageName) -> Loan {
   claim if succeeds {
-    any Store.layers_of(_, asked) returned listed { asked == name and listed == result.layers }
+    any Store.layers_of(_, asked) returned listed {
+      asked == name and listed == result.image.layers
+    }
   }
 
   layers = images.layers_of(name) else fail Refusal.unknown_image
 
   // Hosts that ask together wait for the first one's load.
-  slots.run_when_free("image {name}", () => 1, max_wait, () => {
+  found = slots.run_when_free("image {name}", () => 1, max_wait, () => {
     Loaded.get(layers) else load(images, layers)
   }) else fail Refusal.busy
+
+  Loaded.lend(found)
 }
 
 fn load(images: Store, layers: [Digest]) -> Frozen<Image> {

@@ -70,20 +70,22 @@ fn answer(edit connection: Connection, images: Store, line: [u8]) {
   request = json.decode_strict<Request>(line) catch _ { fail Refusal.bad_request }
   match request {
     :plan(asked) => {
-      wanted = catalog.find(images, asked.image)
-      with_room_for_plan(wanted.value, () => {
-        send_plan(edit connection, images, wanted.value, asked.held)
+      loan = catalog.find(images, asked.image)
+      with_room_for_plan(loan.image.value, () => {
+        send_plan(edit connection, images, loan.image.value, asked.held)
       })
     }
     :fetch(asked) => {
-      wanted = catalog.find(images, asked.image)
-      send_pieces(edit connection, images, wanted.value, asked.pieces)
+      loan = catalog.find(images, asked.image)
+      send_pieces(edit connection, images, loan.image.value, asked.pieces)
     }
   }
 }
 
 spec fn is_found(name: store.ImageName, wanted: Image) -> Bool {
-  any catalog.find(_, asked) returned found { asked == name and identical(found.value, wanted) }
+  any catalog.find(_, asked) returned found {
+    asked == name and identical(found.image.value, wanted)
+  }
 }
 
 fn with_room_for_plan<E>(wanted: Image, work: fn() fails E) {
