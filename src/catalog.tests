@@ -1,6 +1,6 @@
 import system { FakeDisk }
 import ./adding
-import ./archives { archive, entry, file }
+import ./archives { archive, entry, file, hard_link, symlink }
 
 with Fs, Disk, FileInfo, FileControl = FakeDisk.new()
 
@@ -19,7 +19,19 @@ fn has_room_for_two(entries: [List<u8>]) -> Bool {
   }
 }
 
-test "two images that each have 640 KB of names don't both fit in 1 MB" {
-  expect has_room_for_two([file("a")])
-  expect not has_room_for_two([entry('L', "", "a/".repeat(800) + "b"), file("cut")])
+test "two images of over 600 KB don't both fit in 1 MB, whatever takes up the room" {
+  long = "n".repeat(3000)
+  entries: List<List<u8>> = each(
+    [entry('L', "", "a/".repeat(800) + "b"), file("cut")],
+    [entry('x', "", "600028 SCHILY.xattr.user.k={"v".repeat(600_000)}\n"), file("a")],
+    List.filled_by(200, at => entry('K', "", long) + symlink("{at}", "cut")),
+    [file("a")] + List.filled_by(200, at => entry('L', "", "{long}{at}") + hard_link("cut", "a")),
+    List.filled_by(1500, at => file("{at}", "{at}")),
+  )
+
+  expect not has_room_for_two(entries)
+}
+
+test "two images of about 400 KB both fit in 1 MB" {
+  expect has_room_for_two(List.filled_by(900, at => file("{at}", "{at}")))
 }
