@@ -12,7 +12,7 @@ import ./sources { Sources }
 import ./store { ImageName, SavedOffsets, Store }
 
 const max_images = 256
-const max_weight = 2_000_000  // in nodes and pieces, which take about 500 MB together
+const max_weight = 500 << 20  // in bytes
 const max_loads_at_once = 2
 const max_searches_at_once = 4
 const max_wait = 1m
@@ -57,8 +57,7 @@ pub Cache is Loaded {
 
   // An image that's over the limit is kept by itself, or each fetch would have to load it again.
   fn put(edit self, loaded: Frozen<Image>) {
-    weight = loaded.survivors.size + loaded.in_store.places.size
-    _ = @images.put(loaded.layers, loaded, min(weight, max_weight))
+    _ = @images.put(loaded.layers, loaded, min(loaded.memory, @images.max_weight))
   }
 
   fn lend(edit self, wanted: Frozen<Image>) -> Loan {
