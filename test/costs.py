@@ -1,12 +1,16 @@
 #!/usr/bin/env python3
-"""Checks that no layer costs far more than its size suggests.
+"""Checks that no layer costs far more than its size suggests, and that no host holds up the rest.
 
-It compares times on the processor with each other, so a slow or busy machine gives the same verdict.
+It only compares times with each other, so a slow machine gives the same verdict.
 """
+import json
 import os
+import select
+import socket
 import tarfile
+import time
 
-from harness import add, entry, write_layer
+from harness import PORT, add, entry, server, write_layer
 
 
 def cost_per_byte(layers):
@@ -34,4 +38,34 @@ def check_layers():
     assert max(ratios.values()) < 5, ratios
 
 
+def ask_for_plan(connection, image, held=()):
+    connection.sendall(json.dumps({"plan": {"image": image, "held": held}}).encode() + b"\n")
+
+
+def longest_stall(image, held):
+    """Returns another host's longest wait, as a share of the time that this plan takes to begin."""
+    with socket.create_connection(("127.0.0.1", PORT)) as costly, \
+            socket.create_connection(("127.0.0.1", PORT)) as other, other.makefile("rb") as replies:
+        times = [time.monotonic()]
+        ask_for_plan(costly, image, held)
+        while len(times) == 1 or not select.select([costly], [], [], 0)[0]:
+            ask_for_plan(other, "small")
+            assert any(line.startswith(b'{"end"') for line in replies)
+            times.append(time.monotonic())
+        assert costly.recv(9) == b'{"layers"'
+    return max(end - start for start, end in zip(times, times[1:])) / (times[-1] - times[0])
+
+
+def check_turns():
+    add("small", [write_layer("small.tar", [entry("a", b"0")])])
+    add("large", [write_layer("large.tar", (entry(f"{n}", b"%d" % n) for n in range(300_000)))])
+    longest_stall("large", [])  # This loads it.
+
+    # The least of several, since a busy machine adds stalls of its own.
+    stall = min(longest_stall("large", []) for _ in range(20))
+    assert stall < 0.5, stall
+
+
 check_layers()
+with server():
+    check_turns()
