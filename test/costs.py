@@ -46,24 +46,28 @@ def longest_stall(image, held):
     """Returns another host's longest wait, as a share of the time that this plan takes to begin."""
     with socket.create_connection(("127.0.0.1", PORT)) as costly, \
             socket.create_connection(("127.0.0.1", PORT)) as other, other.makefile("rb") as replies:
-        times = [time.monotonic()]
-        ask_for_plan(costly, image, held)
-        while len(times) == 1 or not select.select([costly], [], [], 0)[0]:
+        def serve_other():
             ask_for_plan(other, "small")
             assert any(line.startswith(b'{"end"') for line in replies)
-            times.append(time.monotonic())
+            return time.monotonic()
+
+        # The listener makes new hosts wait while it's busy, so this one comes first.
+        times = [serve_other()]
+        ask_for_plan(costly, image, held)
+        while len(times) == 1 or not select.select([costly], [], [], 0)[0]:
+            times.append(serve_other())
         assert costly.recv(9) == b'{"layers"'
     return max(end - start for start, end in zip(times, times[1:])) / (times[-1] - times[0])
 
 
 def check_turns():
     add("small", [write_layer("small.tar", [entry("a", b"0")])])
-    add("large", [write_layer("large.tar", (entry(f"{n}", b"%d" % n) for n in range(300_000)))])
+    large = add("large", [write_layer("large.tar", (entry(f"{n}", b"%d" % n) for n in range(300_000)))])
     longest_stall("large", [])  # This loads it.
 
-    # The least of several, since a busy machine adds stalls of its own.
-    stall = min(longest_stall("large", []) for _ in range(20))
-    assert stall < 0.5, stall
+    # A busy machine adds stalls of its own, so one good try is enough.
+    for image, held, limit in [("large", [], 0.5), ("large", large, 0.1), ("small", large, 0.1)]:
+        assert any(longest_stall(image, held) < limit for _ in range(100)), f"{image}, holding {len(held)}"
 
 
 check_layers()
