@@ -1,8 +1,9 @@
 // Loads images for the server, and keeps the latest in memory, since a whole fleet tends to pull
-// the same one. Long work runs on other threads, so that transfers carry on meanwhile.
+// the same one. Long work pauses, or runs on other threads, so that transfers carry on meanwhile.
 import cores
 import io
 import lru { Lru }
+import tasks
 import server/slots
 import ./digest { Digest }
 import ./image { Image, IndexedLayer }
@@ -134,7 +135,7 @@ pub fn sources_on_host(images: Store, wanted: Image, held: [Digest]) -> Sources 
 
   claim if succeeds { has_true_places(result) and misses_no_piece(result) }
 
-  var on_host = Sources.of(wanted.survivors)
+  var on_host = Sources.of(wanted.survivors, let_others_run)
   distinct = Set.of(held)
   for id in distinct {
     invariant has_true_places(on_host)
@@ -142,12 +143,17 @@ pub fn sources_on_host(images: Store, wanted: Image, held: [Digest]) -> Sources 
     // A held layer may be far larger than the image. Each takes a turn of its own, so that a host
     // with many doesn't keep the others waiting.
     slots.run_when_free("searches", () => max_searches_at_once, max_wait, () => {
-      if known_offsets(images, id) is some(known) { on_host.search(id, known.offsets) }
+      if known_offsets(images, id) is some(known) {
+        on_host.search(id, known.offsets, let_others_run)
+      }
     }) else fail Refusal.busy
   }
 
   on_host
 }
+
+// A request that's canceled meanwhile ends at its next wait.
+fn let_others_run() { _ = tasks.yield_now() }
 
 // Each place is where one of the layers that were looked up has that piece.
 spec fn has_true_places(found: Sources) -> Bool {

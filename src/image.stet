@@ -44,8 +44,11 @@ pub fn Image.of(layers: [IndexedLayer]) -> Image {
 
   survivors = stack.survivors()
 
-  var in_store = Sources.of(survivors)
-  for layer in layers { in_store.search(layer.id, layer.offsets.decode().offsets) }
+  // An image is loaded on a thread of its own, so this needn't pause.
+  var in_store = Sources.of(survivors, () => {})
+  for layer in layers {
+    in_store.search(layer.id, layer.offsets.decode().offsets, () => {})
+  }
 
   memory = survivors.sum(survivor => memory_of(survivor)) + in_store.places.size * record_memory
   Image {

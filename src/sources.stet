@@ -1,5 +1,7 @@
 // Matches the pieces that survive with layers that have them. The server does that with an image's
 // own layers to find what it sends, and with a host's layers to find what it needn't.
+//
+// That takes long for a large image, so each step calls `pause`, where other tasks may run.
 import ./digest { Digest }
 import ./piece { Offsets, Piece }
 import ./tree { Survivor }
@@ -14,19 +16,22 @@ pub spec fn survives(part: Piece, survivors: [Survivor]) -> Bool {
   any survivor in survivors { survivor.node.kind is :file(pieces) and pieces.has(part) }
 }
 
-pub fn Sources.of(survivors: [Survivor]) -> Sources {
+pub fn Sources.of(survivors: [Survivor], pause: fn()) -> Sources {
   claim every part: Piece { result.places.has(part) == survives(part, survivors) }
   claim every _, place in result.places { place is none }
 
   var places = Map<Piece, Place?>()
   for survivor in survivors {
-    for needed in survivor.node.pieces() { places[needed] = none }
+    for needed in survivor.node.pieces() {
+      places[needed] = none
+      pause()
+    }
   }
 
   Sources { places }
 }
 
-pub fn Sources.search(edit self, layer: Digest, offsets: Offsets) {
+pub fn Sources.search(edit self, layer: Digest, offsets: Offsets, pause: fn()) {
   // A layer's dead content never gets in, and every surviving piece that it has is found.
   claim every part: Piece { @places.has(part) == (old @places).has(part) }
   claim every part, place in @places {
@@ -47,6 +52,7 @@ pub fn Sources.search(edit self, layer: Digest, offsets: Offsets) {
     }
 
     if @places.has(found) { @places[found] = Place { layer, offset } }
+    pause()
   }
 }
 
