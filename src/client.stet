@@ -24,7 +24,11 @@ pub data Plan {
   survivors: List<Survivor> = [],
 }
 
-pub fn Plan.pieces(self) -> List<Piece> { @local.keys() + @remote }
+pub fn Plan.pieces(self) -> List<Piece> {
+  claim every part: Piece { result.has(part) == (@local.has(part) or @remote.has(part)) }
+
+  @local.keys() + @remote
+}
 
 pub type Fault = refused(Refusal) | cut_off(EndReason) | garbled
 

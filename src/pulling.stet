@@ -36,8 +36,18 @@ pub Failure is Shown {
 }
 
 pub fn pull(job: Job) -> Summary {
+  // What's built is the whole of a plan for this image, with no more leeway than the user gave.
+  claim before building.build(_, survivors, leeway, _) {
+    leeway == job.leeway and any client.request_plan(_, image, _) returned planned {
+      image == job.image and survivors == planned.survivors
+    }
+  }
+
   // The tree only gets its final name after all of it has been built, and then synced.
-  claim before io.Folder.sync_tree(_, _) { building.build returned _ }
+  claim before io.Folder.sync_tree(synced, part) {
+    part == "" and any building.build(built, _, _, _) returned _ { identical(built, synced) }
+  }
+
   claim before io.Folder.rename_new(_, _, _, _, _) { io.Folder.sync_tree returned _ }
   claim if succeeds { io.Folder.rename_new returned _ }
 
