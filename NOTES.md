@@ -11,6 +11,20 @@
   stands, as in an unpacker that streams. So a layer that writes `lib/x` and then deletes the link
   `lib` leaves x in the link's target, and is refused if `lib` is a file. Applying whiteouts first
   would make a new folder `lib`, but would break a hard link to a name that its layer then deletes.
+- **Should every whiteout follow symbolic links, as an entry does?** With `lib` a link to `usr`,
+  emptying `lib` leaves `usr/key`, and so does deleting `lib/key` in a layer that lists the link
+  again. So key is still sent. Following the link would delete it, but would also delete from the
+  target when a layer only swaps a link and a folder.
+- **Should a host's requests have a quota?** The cache keeps about 500 MB of images. Beyond that, each
+  image that's being read stays in memory, once, so slow hosts can keep all of a store's images there.
+  A hard limit would let those hosts shut others out.
+- **May a layer be hostile?** It can't write outside a tree, but nothing limits its cost. A 5 KB entry
+  with the deepest name takes 4 MB of memory and of plan. `add` also accepts what few disks can hold,
+  such as 256 bytes in one part of a name, and pulls then fail.
+- **Should `--skip-unsupported` cover an extended attribute that the disk rejects?** Now the pull
+  fails, as it does on the `com.apple.` ones from a Mac. Only `--unprivileged` leaves those out.
+- **Should the plan itself resume?** "Resumable" is read as never fetching a piece twice. A pull that
+  resumes reads the whole plan again, and builds the tree again.
 
 ## Rules that must always hold
 1. The tree that I get is exactly what applying every layer in order would give.
@@ -32,23 +46,30 @@ Applying layers:
   attributes in the link's own entry are ignored.
 - `add` refuses a name with `..`, a name below a whiteout or a file, a hard link to a folder or to
   nothing, a sparse file, and an archive that lacks its end marker or has data after it.
-- It also refuses a name of over 4,094 bytes, one that leads through over 40 links, and an extension
-  header of over 1 MiB.
+- It also refuses a name of over 4,094 bytes, one that leads through over 40 links, a link's target
+  of over 4,095 bytes, an extension header of over 1 MiB, and an attribute's name that isn't UTF-8.
+- Extension headers are read as Go reads them. Only an entry's last pax header counts, a GNU long name
+  outranks it, and an empty value overrides nothing. Global headers, and what `tar --acls` and
+  `tar --selinux` add, are ignored.
 
 Serving:
 - Nothing is ever removed from a store, not even the layers of an image that was refused or replaced.
 - A request is answered for the image as it was when the request came. If that changes during a pull,
   the pull either delivers the old tree or fails, and the next one reuses what it fetched.
 - A request may be up to 1 MiB, which is about 15,000 held layers.
-- A host gets `busy` after waiting a minute for its turn, and has 30 minutes to read a plan. One
-  that stops reading for a minute is cut off sooner.
-- A held layer that the store has never had is ignored.
+- A host gets `busy` after waiting a minute for any one turn: at loading its image, at room for its
+  plan, or at searching one of its held layers.
+- A host has 30 minutes to read a plan. One that stops reading for a minute is cut off sooner.
+- A held layer that the store has never had is ignored. One whose index in the store is damaged gets
+  `store_fault`, even if it belongs to another image.
 - Adding an image again repairs any damage to its files in the store.
 
 Pulling:
 - A piece that's damaged in a held layer is fetched. A held layer that the plan copies from, but
-  that can't be read, fails the pull.
+  that can't be read, fails the pull. So does one that's a symbolic link out of the held folder.
 - Fetched pieces are on the disk twice until the pull ends. A power cut may lose the latest of them,
-  which are then fetched again.
+  which are then fetched again. So are all those after a damaged length in the spool.
+- A tree doesn't inherit the ACLs of the folder that it's pulled into.
+- A pull takes over the names `spool` and `rootfs.partial` in its folder, whatever was there.
 - A pull fails if its folder has a rootfs already, or if another pull is using it.
 - A store, and a folder that `--into` creates, are private to the user who made them.

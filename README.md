@@ -93,17 +93,21 @@ turned into JSON.
 - It chooses to fetch just those of the plan's pieces that its spool lacks and that it didn't find at
   the plan's place in a held layer, and none more often than the plan lists it. Splitting that list
   into requests, and recovering the spool, are only tested.
-- It only names its tree rootfs after building it and then syncing it have succeeded.
+- The builder is given all of the survivors in a plan for the image that was named, and just the leeway
+  that was asked for. Nothing is renamed until building a folder and then syncing all of it have
+  succeeded. That this folder is the one which becomes rootfs is only tested.
 
 **Checked on every use:** a piece's digest, before the server sends it and before a host writes it,
-and the digests of plans and of the store's indexes.
+the digests of plans and of the store's indexes, and that the disk kept each owner, mode and time.
 
 **Only tested:** reading archives into indexes, following symbolic links, that the server finds
-every surviving piece in its store, the wire format, the limits on size and time, which layers a
-host says it holds, and building the tree inside its folder.
+every surviving piece in its store, the wire format, the limits on size, time and memory, which
+layers a host says it holds, and building the tree inside its folder.
 - The names are compared with a plain model of the layer format, and with a plain unpacker on drawn
   layers that mix symbolic links, hard links and whiteouts in any order.
 - Pulls of 200 random images are compared with unpacking their layers on a real disk, and the bytes
   on the wire with what each host lacked. Half have whiteouts anywhere in a layer.
 - Pulls and adds are tried under simulated crashes, power cuts, bad disks and races, and the builder
   on hostile plans. Pulls are also tried while their image, held layers or spool change.
+- Pulls are tried with times that a real disk can't hold, and below a folder with a default ACL.
+- Repetitive layers are timed against a plain one, and a small plan while a large one is worked out.

@@ -1,7 +1,8 @@
 // The pieces that a pull has received, kept in one file so that another run can resume from them.
 //
 // Each record is a size in four bytes, and then a piece. A piece is known by its own digest, so the
-// file needs no syncs or checksums: a damaged record is just a piece that no plan asks for.
+// file needs no syncs or checksums: a damaged record is just a piece that no plan asks for, though
+// a damaged size loses the records after it too.
 import io
 import ./piece { Checked, Offsets, Piece, PieceSize }
 
