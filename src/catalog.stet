@@ -76,7 +76,7 @@ pub Cache is Loaded {
   }
 }
 
-// Returns what the name stands for now.
+// Returns what the name stands for now. Keep the loan for as long as the image is in use.
 pub fn find(images: Store, name: ImageName) -> Loan {
   claim if succeeds {
     any Store.layers_of(_, asked) returned listed {
@@ -152,8 +152,10 @@ pub fn sources_on_host(images: Store, wanted: Image, held: [Digest]) -> Sources 
   on_host
 }
 
-// A request that's canceled meanwhile ends at its next wait.
-fn let_others_run() { _ = tasks.yield_now() }
+// Fails if the request has been canceled, or is out of time.
+fn let_others_run() {
+  if not tasks.yield_now() { fail Refusal.busy }
+}
 
 // Each place is where one of the layers that were looked up has that piece.
 spec fn has_true_places(found: Sources) -> Bool {

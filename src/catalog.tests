@@ -35,3 +35,16 @@ test "two images of over 600 KB don't both fit in 1 MB, whatever takes up the ro
 test "two images of about 400 KB both fit in 1 MB" {
   expect has_room_for_two(List.filled_by(900, at => file("{at}", "{at}")))
 }
+
+test "a request that's out of time stops matching pieces" {
+  images = Store { folder: "store" }
+  io.save("layer.tar", archive([file("a", "A")]))
+  _ = adding.add_image(images, "app", ["layer.tar"])
+  with Loaded = Cache.new() {
+    loan = find(images, "app")
+    tasks.limit_waits(1s, () => {
+      _ = tasks.sleep(2s)
+      expect sources_on_host(images, loan.image.value, []) fails Refusal.busy
+    })
+  }
+}

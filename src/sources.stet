@@ -16,9 +16,14 @@ pub spec fn survives(part: Piece, survivors: [Survivor]) -> Bool {
   any survivor in survivors { survivor.node.kind is :file(pieces) and pieces.has(part) }
 }
 
-pub fn Sources.of(survivors: [Survivor], pause: fn()) -> Sources {
-  claim every part: Piece { result.places.has(part) == survives(part, survivors) }
-  claim every _, place in result.places { place is none }
+pub fn Sources.of<E>(survivors: [Survivor], pause: fn() fails E) -> Sources {
+  claim if succeeds {
+    every part: Piece { result.places.has(part) == survives(part, survivors) }
+  }
+
+  claim if succeeds {
+    every _, place in result.places { place is none }
+  }
 
   var places = Map<Piece, Place?>()
   for survivor in survivors {
@@ -31,11 +36,11 @@ pub fn Sources.of(survivors: [Survivor], pause: fn()) -> Sources {
   Sources { places }
 }
 
-pub fn Sources.search(edit self, layer: Digest, offsets: Offsets, pause: fn()) {
+pub fn Sources.search<E>(edit self, layer: Digest, offsets: Offsets, pause: fn() fails E) {
   // A layer's dead content never gets in, and every surviving piece that it has is found.
   claim every part: Piece { @places.has(part) == (old @places).has(part) }
   claim every part, place in @places {
-    match offsets.get(part) {
+    fails or match offsets.get(part) {
       some(offset) => place == Place { layer, offset }
       none => place == (old self).place_of(part)
     }
