@@ -135,7 +135,8 @@ pub fn sources_on_host(images: Store, wanted: Image, held: [Digest]) -> Sources 
 
   claim if succeeds { has_true_places(result) and misses_no_piece(result) }
 
-  var on_host = Sources.of(wanted.survivors, let_others_run)
+  var pacer = Pacer {}
+  var on_host = Sources.of(wanted.survivors, () => pacer.step())
   distinct = Set.of(held)
   for id in distinct {
     invariant has_true_places(on_host)
@@ -144,7 +145,7 @@ pub fn sources_on_host(images: Store, wanted: Image, held: [Digest]) -> Sources 
     // with many doesn't keep the others waiting.
     slots.run_when_free("searches", () => max_searches_at_once, max_wait, () => {
       if known_offsets(images, id) is some(known) {
-        on_host.search(id, known.offsets, let_others_run)
+        on_host.search(id, known.offsets, () => pacer.step())
       }
     }) else fail Refusal.busy
   }
@@ -152,9 +153,13 @@ pub fn sources_on_host(images: Store, wanted: Image, held: [Digest]) -> Sources 
   on_host
 }
 
+// Lets other requests run during long work, without reading the clock at every step.
+type Pacer { steps: u8 = 0 }
+
 // Fails if the request has been canceled, or is out of time.
-fn let_others_run() {
-  if not tasks.yield_now() { fail Refusal.busy }
+fn Pacer.step(edit self) {
+  @steps = @steps +% 1
+  if @steps == 1 and not tasks.yield_now() { fail Refusal.busy }
 }
 
 // Each place is where one of the layers that were looked up has that piece.
