@@ -5,7 +5,7 @@ import net
 import server/scenarios {
   CommandResult, checkpoint, host, main_host, run_command, send_sigterm, write_bytes, write_file,
 }
-import ./archives { archive, file, folder, hard_link, patched }
+import ./archives { archive, file, folder, hard_link, patched, symlink }
 import ./digest { Digest }
 import ./piece { Piece }
 import ./protocol { FetchRequest, PlanRequest, Reply, Request }
@@ -311,6 +311,66 @@ test "a pull copies from a held layer, and fetches what's damaged there" with sc
     expect pull("sound", "--held held") == pulled(5, 4, 0)
     expect pull("damaged", "--held held") == pulled(9, 0, 0)
     for machine in ["sound", "damaged"] { expect_app(machine) }
+  })
+}
+
+// Pulls with nothing held. `listing` has each name below the top, as `ls -F` marks it.
+fn expect_pull(listing: [Str], fetched: Int) {
+  summary = "{listing.size + 1} names: {fetched} bytes fetched, 0 copied, 0 resumed\n"
+  expect pull("desk") == CommandResult { stdout: summary }
+  found = host("desk").run_function(() => {
+    io.Folder.open_to_read("out/rootfs").walk(_ => true).map(entry => match entry.stat.kind {
+      :file => entry.name
+      :folder => "{entry.name}/"
+      else => "{entry.name}@"
+    })
+  })
+
+  expect found.join(" ") == listing.join(" ")
+}
+
+const lib = symlink("lib", "usr")
+const linked_entries: List<List<u8>> = [file("usr/key", "secret"), file("usr/tool", "tool"), lib]
+const linked = archive(linked_entries)
+
+test "a file that's deleted through a link which is listed again isn't sent" with scenarios {
+  with_server(() => {
+    add("app", [linked, archive([lib, file("lib/.wh.key")])])
+    expect_pull(["lib@", "usr/", "usr/tool"], fetched: 4)
+    expect fetch("host", "app", ["secret"]) == refusal("not_surviving")
+  })
+}
+
+test "emptying a link empties its folder of the lower layers' files" with scenarios {
+  with_server(() => {
+    entries = [lib, file("lib/new", "new"), file("lib/.wh..wh..opq")]
+    add("app", [linked, archive(entries[each(0, 1)..])])
+    expect_pull(["lib@", "usr/", "usr/new"], fetched: 3)
+    expect fetch("host", "app", ["secret"]) == refusal("not_surviving")
+  })
+}
+
+test "a folder that replaces a link is emptied, and the link's target isn't" with scenarios {
+  with_server(() => {
+    add("app", [linked, archive([folder("lib"), file("lib/.wh..wh..opq"), file("lib/new", "new")])])
+    expect_pull(["lib/", "lib/new", "usr/", "usr/key", "usr/tool"], fetched: 13)
+  })
+}
+
+test "no whiteout follows a link that its layer gave another target" with scenarios {
+  with_server(() => {
+    add("app", [
+      archive(linked_entries + [file("opt/key", "other")]),
+      archive([symlink("lib", "opt"), file("lib/.wh.key"), file("lib/.wh..wh..opq")]),
+    ])
+    expect_pull(["lib@", "opt/", "opt/key", "usr/", "usr/key", "usr/tool"], fetched: 15)
+  })
+}
+
+test "a whiteout spares a link that its layer only listed again" with scenarios {
+  with_server(() => {
+    add("app", [linked, archive([lib, file(".wh.lib")])])
+    expect_pull(["lib@", "usr/", "usr/key", "usr/tool"], fetched: 10)
   })
 }
 
