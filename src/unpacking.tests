@@ -11,7 +11,13 @@ import ./tree { Conflict, Survivor, Tree }
 type Parts = List<Text>
 
 data Item { path: Parts, inode: Int, node: Node, is_new: Bool }
-data Unpacker { items: List<Item>, inodes: Int = 0 }
+
+data Unpacker {
+  items: List<Item>,
+  inodes: Int = 0,
+  lower_links: List<Item> = [],  // those that have had their targets since this layer began
+}
+
 data Refused { reason: tree.Reason }
 
 fn name_of(path: [Text]) -> Text { "." + path.map(part => "/{part}").join("") }
@@ -43,7 +49,7 @@ fn Unpacker.enter(self, edit at: Parts, route: [Text], is_whiteout: Bool, edit l
       _ = at.pop()
     } else if @find(at + [part]) is some(item)
         and item.node.kind is :symlink(target)
-        and not (is_whiteout and item.is_new) {
+        and (not is_whiteout or @lower_links.any(link => link.path == item.path)) {
       links += 1
       if links > 40 { fail Refused { reason: :link_loop } }
       if target.starts_with("/") { at.clear() }
@@ -86,6 +92,13 @@ fn Unpacker.place(edit self, placed: Item) {
   @items.push(placed)
 }
 
+fn Unpacker.links(self) -> List<Item> { @items.filter(item => item.node.kind is :symlink(_)) }
+
+fn Unpacker.begin_layer(edit self) {
+  for edit item in @items { item.is_new = false }
+  @lower_links = @links()
+}
+
 fn Unpacker.unpack(edit self, change: Change) {
   match change {
     :put(name, made) => {
@@ -102,10 +115,13 @@ fn Unpacker.unpack(edit self, change: Change) {
       @items.retain(item => item.is_new or not is_within(item.path, path))
     }
     :empty(name) => {
-      path = @locate(name, is_whiteout: true)
+      var path = Parts(), links = 0
+      @enter(edit path, parts_of(name), is_whiteout: true, edit links)
       @items.retain(item => item.is_new or not is_within(item.path, path) or item.path == path)
     }
   }
+
+  @lower_links = @lower_links.filter(link => @find(link.path)?.node.kind == link.node.kind)
 }
 
 fn Unpacker.survivors(self) -> List<Survivor> {
@@ -129,11 +145,24 @@ fn draw_name(edit rng: Rng, items: [Item]) -> Text {
   name
 }
 
+// Replaces a link with one that has its target, or another spelling of that, or with a hard link.
+fn draw_relisting(edit rng: Rng, items: [Item]) -> Change? {
+  links = items.filter(item => item.node.kind is :symlink(_))
+  link = try rng.choice(links)
+  :symlink(target) = link.node.kind else panic("these are links")
+  name = name_of(link.path)
+  match rng.below(4) {
+    0 => :link(name, name_of((try rng.choice(links)).path))
+    1 => :put(name, node_of(:symlink("{target}/"), 0o777))
+    else => :put(name, node_of(:symlink(target), 0o777))
+  }
+}
+
 fn draw_change(edit rng: Rng, items: [Item]) -> Change {
   name = draw_name(edit rng, items)
   other = draw_name(edit rng, items)
   mode = 0o700 + rng.below(2)
-  match rng.below(12) {
+  match rng.below(15) {
     0 | 1 | 2 => :put(name, node_of(:file([]), mode))
     3 | 4 => :put(name, node_of(:folder, mode))
     5 => :put(name, node_of(:symlink(pick(edit rng, ["", "/", "../", "../../../"]) + other), mode))
@@ -142,7 +171,8 @@ fn draw_change(edit rng: Rng, items: [Item]) -> Change {
       node_of(:symlink(pick(edit rng, ["/", ".", "..", "a/", "a/..", "ab//a"])), mode),
     )
     7 | 8 => :link(name, other)
-    9 | 10 if name != "." => :delete(name)  // No archive can have a whiteout for the top.
+    9 | 10 | 11 => draw_relisting(edit rng, items) else :empty(name)
+    12 | 13 if name != "." => :delete(name)  // No archive can have a whiteout for the top.
     else => :empty(name)
   }
 }
@@ -150,7 +180,7 @@ fn draw_change(edit rng: Rng, items: [Item]) -> Change {
 test "links and whiteouts in any order give what an unpacker gives" (seed: u64) {
   var rng = random.new(seed), stack = Tree.new(), model = Unpacker.new()
   for _ in 0..5 {
-    for edit item in model.items { item.is_new = false }
+    model.begin_layer()
     var changes = List<Change>()
     for _ in 0..rng.below(16) {
       change = draw_change(edit rng, model.items)
@@ -168,5 +198,41 @@ test "links and whiteouts in any order give what an unpacker gives" (seed: u64) 
 
     stack.apply_layer(changes)
     expect stack.survivors() == model.survivors()
+  }
+}
+
+// Whether a layer on top of these could make a hard link to the name.
+fn can_reach(stack: Tree, name: Str) -> Bool {
+  var above = copy stack
+  above.apply_layer([:link("./probe", name)]) catch Conflict { .. } { return false }
+  true
+}
+
+// This asks nothing of the unpacker but a tree to start from.
+test "a file that's deleted by any name that reaches it is gone, whichever links are listed again" (
+  seed: u64,
+) {
+  var rng = random.new(seed), model = Unpacker.new(), base = List<Change>()
+  for _ in 0..30 {
+    change = draw_change(edit rng, model.items)
+    var next = copy model
+    next.unpack(change) catch _ { continue }
+    model = next
+    base.push(change)
+  }
+
+  var lower = Tree.new()
+  lower.apply_layer(base)
+  for _ in 0..30 {
+    folder = draw_name(edit rng, model.items)
+    name = folder + pick(edit rng, ["/a", "/a.b", "/ab"])
+    if not can_reach(lower, name) { continue }
+    place = model.locate(name)
+    listed = model.links().filter(link => link.path != place and rng.below(2) == 0)
+    whiteout: Change = if rng.below(2) == 0 { :delete(name) } else { :empty(folder) }
+
+    var stack = copy lower
+    stack.apply_layer(listed.map(link => Change.put(name_of(link.path), link.node)) + [whiteout])
+    expect not stack.survivors().any(survivor => survivor.names.has(name_of(place)))
   }
 }

@@ -18,7 +18,7 @@ from harness import IS_ROOT, PIECE_SIZE, PORT, add, pull, server
 PARTS = ["a", "a.b", "c \"\n\u00e9" + os.fsdecode(b"\xff"), "long" * 30]
 ENTRY_KINDS = ["file"] * 4 + ["link"] * 4 + ["folder", "symlink"] * 2 + ["pipe", "top"]
 ENTRY_TYPES = {"file": tarfile.REGTYPE, "folder": tarfile.DIRTYPE, "symlink": tarfile.SYMTYPE,
-               "pipe": tarfile.FIFOTYPE, "top": tarfile.DIRTYPE}
+               "same symlink": tarfile.SYMTYPE, "pipe": tarfile.FIFOTYPE, "top": tarfile.DIRTYPE}
 NOTE = "user.note"
 sent = bytearray()
 
@@ -40,7 +40,18 @@ class Unpacked:
         self.root = os.path.realpath(root)
         self.folder_times = {}
         self.written = set()  # what this layer has written, and the folders above that
+        self.lower_links = {}  # the targets of the links that this layer has left as it found them
         self.make_folders(self.root)
+
+    def links(self):
+        return {path: os.readlink(path) for path in walk(self.root) if os.path.islink(path)}
+
+    def begin_layer(self):
+        self.written.clear()
+        self.lower_links = self.links()
+
+    def end_entry(self):
+        self.lower_links = dict(self.lower_links.items() & self.links().items())
 
     def make_folders(self, path):
         if not os.path.lexists(path):
@@ -51,23 +62,23 @@ class Unpacked:
         elif not os.path.isdir(path):
             raise ValueError("not a folder")
 
-    def follow(self, at, path, unfollowed, depth=0):
+    def follow(self, at, path, links, depth=0):
         if depth > 3:
             raise ValueError("too many links")
         at = self.root if path.startswith("/") else at
         for part in filter(None, path.split("/")):
             if part == "..":
                 at = at if at == self.root else os.path.dirname(at)
-            elif os.path.islink(f"{at}/{part}") and f"{at}/{part}" not in unfollowed:
-                at = self.follow(at, os.readlink(f"{at}/{part}"), unfollowed, depth + 1)
+            elif f"{at}/{part}" in links:
+                at = self.follow(at, links[f"{at}/{part}"], links, depth + 1)
             else:
                 at = f"{at}/{part}"
         return at
 
-    def locate(self, name, unfollowed=()):
+    def locate(self, name, links):
         if name == ".":
             return self.root
-        return f"{self.follow(self.root, os.path.dirname(name), unfollowed)}/{os.path.basename(name)}"
+        return f"{self.follow(self.root, os.path.dirname(name), links)}/{os.path.basename(name)}"
 
     def note_written(self, path):
         while path != self.root:
@@ -76,13 +87,14 @@ class Unpacked:
 
     def white_out(self, name, keeps_name):
         # The disk isn't asked what's at `place`, since it would follow this layer's links too.
-        place = self.locate(name, self.written)
+        links = self.lower_links
+        place = self.follow(self.root, name, links) if keeps_name else self.locate(name, links)
         for path in set(walk(self.root)) - self.written:
             if path.startswith(f"{place}/") or (path == place and not keeps_name):
                 remove(path)
 
     def link(self, name, target):
-        source, path = self.locate(target), self.locate(name)
+        source, path = self.locate(target, self.links()), self.locate(name, self.links())
         if not os.path.lexists(source) or is_folder(source):
             raise ValueError("can't be linked")
         self.make_folders(os.path.dirname(path))
@@ -92,7 +104,7 @@ class Unpacked:
         self.note_written(path)
 
     def put(self, entry, content):
-        path = self.locate(entry.name)
+        path = self.locate(entry.name, self.links())
         self.make_folders(os.path.dirname(path))
         if not (entry.isdir() and is_folder(path)):
             remove(path)
@@ -188,11 +200,17 @@ def apply_random_entry(rng, kind, unpacked, contents, is_pax):
         entry.type = ENTRY_TYPES[kind]
         if kind == "symlink":
             entry.linkname = rng.choice(["", "/", "../", "../../../"]) + some_name()
+        if kind == "same symlink":
+            if not unpacked.links():
+                raise ValueError("no link to list again")
+            path, entry.linkname = rng.choice(sorted(unpacked.links().items()))
+            entry.name = os.path.relpath(path, unpacked.root)
         if kind == "file":
             content = rng.choice(contents)
         if kind in ("file", "folder", "top") and is_pax and HAS_EXTENDED:
             entry.pax_headers = {f"SCHILY.xattr.{NOTE}": str(rng.random())}
         unpacked.put(entry, content)
+    unpacked.end_entry()
     entry.size = len(content)
     return entry, content
 
@@ -206,9 +224,9 @@ def write_layer(rng, path, unpacked, contents, is_shuffled):
     is_pax, pieces = rng.random() < 0.5, set()
     kinds = rng.choices(["delete", "empty"], k=3) + rng.choices(ENTRY_KINDS, k=20)
     if is_shuffled:
-        kinds += ["delete", "empty", "symlink"] * 3
+        kinds += ["delete", "empty", "symlink", "same symlink"] * 3
         rng.shuffle(kinds)
-    unpacked.written.clear()
+    unpacked.begin_layer()
     with tarfile.open(path, "w", format=tarfile.PAX_FORMAT if is_pax else tarfile.GNU_FORMAT) as archive:
         for kind in kinds:
             try:
