@@ -1,20 +1,15 @@
 # Notes
 
 ## Open questions
+- **Should an emptied link stay even if it lies in the folder that it leads to?** With `bin/X11` a link
+  to `.`, emptying `bin/X11` empties `bin`. The link is one of the lower layers' names there, so it
+  goes too, unless the whiteout's layer has listed it again.
 - **Who may pull?** The spec names no accounts, so anyone who can reach the port may pull any image.
 - **How do images reach the server?** The spec doesn't say. The operator adds them on the server's
   machine, as tar files in the OCI layer format. Nothing can be uploaded.
 - **What if a layer writes `lib/x` where `lib` is a symbolic link?** Tools differ: overlayfs hides
   the link, and unpackers follow it. "Applying every layer in order" is read as unpacking, so the
   link is followed, with the top of the image as `/`.
-- **Does a whiteout act before the entries that precede it in its layer?** Here it acts where it
-  stands, as in an unpacker that streams. So a layer that writes `lib/x` and then deletes the link
-  `lib` leaves x in the link's target, and is refused if `lib` is a file. Applying whiteouts first
-  would make a new folder `lib`, but would break a hard link to a name that its layer then deletes.
-- **Should every whiteout follow symbolic links, as an entry does?** With `lib` a link to `usr`,
-  emptying `lib` leaves `usr/key`, and so does deleting `lib/key` in a layer that lists the link
-  again. So key is still sent. Following the link would delete it, but would also delete from the
-  target when a layer only swaps a link and a folder.
 - **Should a host's requests have a quota?** The cache keeps about 500 MB of images. Beyond that, each
   image that's being read stays in memory, once, so slow hosts can keep all of a store's images there.
   A hard limit would let those hosts shut others out.
@@ -35,11 +30,20 @@
 5. A damaged piece never gets into my tree, whether the server, the network or my own disk damaged it.
 6. My tree appears whole or not at all, and pulling again finishes the job.
 7. No image and no server can make a pull write outside the folder that I named.
+8. What a layer deletes or empties through a lower layer's link is gone from my tree, and is never
+   sent unless another name keeps it.
 
 ## Other rules
 Applying layers:
-- A whiteout never removes what its own layer wrote, and follows only the links of lower layers.
-- Emptying a name that's a symbolic link leaves the link's target alone.
+- A whiteout acts where it stands in its archive. So a layer that writes `lib/x` and then deletes the
+  link `lib` leaves x in the link's target, and is refused if `lib` is a file.
+- A whiteout never removes what its own layer wrote, even a link that it only listed again.
+- Both kinds of whiteout follow a link that still has the target that a lower layer gave it. Replacing
+  it with a link of the same target, byte for byte, changes nothing there, even by a hard link.
+- A link that the whiteout's layer put where there was none, or gave another target, isn't followed.
+  That holds even if the layer deleted the old link first, or later puts the old target back.
+- Emptying a link that's followed empties the folder that it leads to, and the link stays. If it
+  leads to a file or to nothing, nothing is removed. A loop is refused.
 - A folder that's written into but never listed gets mode 755, owner 0 and time 0. If a lower layer
   has it, it keeps that layer's attributes, even if a whiteout for it comes later in the archive.
 - A hard link names the file that its target has at that moment, which may be a lower layer's. The
@@ -54,6 +58,8 @@ Applying layers:
 
 Serving:
 - Nothing is ever removed from a store, not even the layers of an image that was refused or replaced.
+- A stored image's layers are applied by today's rules each time that it's loaded. If those refuse
+  it, hosts get `store_fault`.
 - A request is answered for the image as it was when the request came. If that changes during a pull,
   the pull either delivers the old tree or fails, and the next one reuses what it fetched.
 - A request may be up to 1 MiB, which is about 15,000 held layers.

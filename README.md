@@ -34,6 +34,8 @@ left the server, and the second host copied `alias` from the layer that it holds
 
 - **Layers** are tar files in the OCI layer format, lowest first. Pipe in a compressed one, as above.
   Adding a name again replaces that image, even while the server runs.
+- **Whiteouts** follow the symbolic links of lower layers, as writes do. So a layer that swaps a link
+  for a folder has to list the folder, or delete the link, before anything below that name.
 - **Held layers** are uncompressed, and named by their SHA-256, as in a store's layers/ folder. Any
   layer that the store has is of use, even one from another image or an older version.
 - **To resume** a pull that was cut off, run it again.
@@ -104,7 +106,8 @@ the digests of plans and of the store's indexes, and that the disk kept each own
 every surviving piece in its store, the wire format, the limits on size, time and memory, which
 layers a host says it holds, and building the tree inside its folder.
 - The names are compared with a plain model of the layer format, and with a plain unpacker on drawn
-  layers that mix symbolic links, hard links and whiteouts in any order.
+  layers that mix symbolic links, hard links and whiteouts in any order. Drawn files are also deleted
+  through links that are listed again, and have to be gone.
 - Pulls of 200 random images are compared with unpacking their layers on a real disk, and the bytes
   on the wire with what each host lacked. Half have whiteouts anywhere in a layer.
 - Pulls and adds are tried under simulated crashes, power cuts, bad disks and races, and the builder

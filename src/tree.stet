@@ -21,6 +21,7 @@ const implied_folder = Node {
 data Binding {
   node: Size,   // an index into the tree's nodes
   layer: Size,  // the last layer that wrote this name, or anything below it
+  since: Size,  // the same, but a link that's replaced by one with its target keeps the old number
 }
 
 // The names are sorted so that emptying a folder takes time only for what's in it.
@@ -83,7 +84,7 @@ pub fn Tree.new() -> Tree {
   claim result.is_new()
 
   var names: SortedMap<Text, Binding> = SortedMap.new()
-  _ = names.put(top, Binding { node: 0, layer: 0 })
+  _ = names.put(top, Binding { node: 0, layer: 0, since: 0 })
   Tree { names, nodes: [implied_folder] }
 }
 
@@ -114,35 +115,40 @@ fn Tree.apply(edit self, take change: Change) {
 
   match take change {
     :put(name, node) => {
-      place = @resolve(name, :all_layers)
+      place = @resolve(name, :entry)
       @nodes.push(node)
       @write(place, @nodes.size - 1)
     }
     :link(name, target) => {
-      linked = @node_at(@resolve(target, :all_layers))
-        else fail Conflict { name, reason: :no_target }
+      linked = @node_at(@resolve(target, :entry)) else fail Conflict { name, reason: :no_target }
       if @is_folder(linked) { fail Conflict { name, reason: :linked_folder } }
-      @write(@resolve(name, :all_layers), linked)
+      @write(@resolve(name, :entry), linked)
     }
-    :delete(name) => @delete(@resolve(name, :lower_layers))
-    :empty(folder) => @remove_below(@resolve(folder, :lower_layers), :lower_layers)
+    :delete(name) => @delete(@resolve(name, :delete))
+    :empty(folder) => @remove_below(@resolve(folder, :empty), :lower_layers)
   }
 }
 
 fn Tree.node_at(self, name: Text) -> Size? { @names.get(name)?.node }
 fn Tree.is_folder(self, index: Size) -> Bool { @nodes[index].kind is :folder }
 
-// A whiteout speaks of the layers below it. It neither removes its own layer's names nor follows
-// that layer's links.
+// A whiteout speaks of the layers below it, so it doesn't remove its own layer's names.
 type Scope = all_layers | lower_layers
 
 fn Tree.is_in(self, scope: Scope, binding: Binding) -> Bool {
   scope is :all_layers or binding.layer < @layer
 }
 
-// Follows the symbolic links on the way to a name, as if the tree were the root of a file system.
-// A link at the name itself isn't followed.
-fn Tree.resolve(self, name: Str, scope: Scope) -> Text {
+// Which symbolic links are followed. A whiteout only follows one that still has the target that a
+// lower layer gave it, and only emptying follows one at the name itself.
+table Purpose | follows_new_links: Bool | follows_last_link: Bool {
+  entry       | true                    | false
+  delete      | false                   | false
+  empty       | false                   | true
+}
+
+// Follows the symbolic links in a name, as if the tree were the root of a file system.
+fn Tree.resolve(self, name: Str, purpose: Purpose) -> Text {
   claim if succeeds { is_rooted(result) }
 
   var resolved: Text = top, ahead = name.split('/').list().reversed(), links_followed = 0
@@ -155,7 +161,8 @@ fn Tree.resolve(self, name: Str, scope: Scope) -> Text {
 
     binding = @names.get(resolved) else continue
     :symlink(target) = @nodes[binding.node].kind else continue
-    if ahead.is_empty() or not @is_in(scope, binding) { continue }
+    if ahead.is_empty() and not purpose.follows_last_link { continue }
+    if binding.since == @layer and not purpose.follows_new_links { continue }
 
     links_followed += 1
     if links_followed > max_links_followed { fail Conflict { name, reason: :link_loop } }
@@ -214,7 +221,7 @@ fn Tree.bind(edit self, name: Text, index: Size) {
     if is_below(name, folder) { @is_own_folder(folder) }
   }
 
-  claim @names.value_of(name) == Binding { node: index, layer: @layer }
+  claim is_bound(old self, self, name, index)
 
   // A folder keeps the contents of one that it replaces, and anything else removes them. Every
   // other name keeps its node, even if that's the one which this name had.
@@ -227,8 +234,16 @@ fn Tree.bind(edit self, name: Text, index: Size) {
 
   claim identical(@nodes, old @nodes)
 
+  since = @same_link(name, index)?.since else @layer
   if not @is_folder(index) { @remove_below(name, :all_layers) }
-  _ = @names.put(name, Binding { node: index, layer: @layer })
+  _ = @names.put(name, Binding { node: index, layer: @layer, since })
+}
+
+// Returns the name's binding, if that and this node are symbolic links with the same target.
+fn Tree.same_link(self, name: Text, index: Size) -> Binding? {
+  if @nodes[index].kind is not :symlink(_) { return none }
+  binding = try @names.get(name)
+  if @nodes[binding.node].kind == @nodes[index].kind { binding } else { none }
 }
 
 fn Tree.delete(edit self, name: Text) {

@@ -57,13 +57,47 @@ test "a symbolic link on the way is followed, but never out of the tree" {
   expect listing([base, [:delete("./x/lib")]]) == "usr:0 usr/old:1 x:0"
 }
 
-test "swapping a link and a folder leaves the link's target alone" {
+test "swapping a link and a folder leaves the link's target alone, if the swap comes first" {
   with_link: List<Change> = [file("./e/x", 1), symlink("./d", "e")]
   expect listing([with_link, [folder("./d", 2), :empty("./d")]]) == "d:2 e:0 e/x:1"
-  expect listing([with_link, [:empty("./d"), folder("./d", 2)]]) == "d:2 e:0 e/x:1"
+  expect listing([with_link, [:delete("./d"), :empty("./d"), folder("./d", 2)]]) == "d:2 e:0 e/x:1"
+  expect listing([with_link, [:empty("./d"), folder("./d", 2)]]) == "d:2 e:0"
 
   with_folder: List<Change> = [file("./e/x", 1), file("./d/x", 2)]
   expect listing([with_folder, [symlink("./d", "e"), :delete("./d/x")]]) == "d:9 e:0 e/x:1"
+}
+
+test "a whiteout follows a link just while it has the target that a lower layer gave it" {
+  link = symlink("./d", "e")
+  base: List<Change> = [file("./e/x", 1), link, symlink("./twin", "e")]
+  whiteout = each(Change.delete("./d/x"), Change.empty("./d"))
+  keeping: List<List<Change>> = [[], [link], [link, link], [:link("./d", "./twin")]]
+  for changes in keeping {
+    expect not listing([base, changes + [whiteout]]).contains("e/x")
+  }
+
+  changing: List<List<Change>> = [
+    [symlink("./d", "e/")],
+    [symlink("./d", "e/"), symlink("./d", "e/")],
+    [symlink("./d", "other"), link],
+    [:delete("./d"), link],
+    [:delete("./d"), :link("./d", "./twin")],
+  ]
+  for changes in changing {
+    expect listing([base, changes + [whiteout]]).contains("e/x")
+    expect not listing([base, changes, [whiteout]]).contains("e/x")
+  }
+}
+
+fn emptied_through(target: Str) -> Text {
+  listing([[file("./e/x", 1), symlink("./d", target)], [:empty("./d")]])
+}
+
+test "emptying a link removes only what's in the folder that it leads to" {
+  expect emptied_through(each("e", "/e/", "../e/.")) == "d:9 e:0"
+  expect emptied_through(each("e/x", "e/x/y", "nothing")) == "d:9 e:0 e/x:1"
+  expect emptied_through(".") == ""  // The link itself is in that folder.
+  expect emptied_through("d") fails Conflict { reason: :link_loop, .. }
 }
 
 test "a whiteout acts where it stands, so an entry before it still follows the link that it deletes" {

@@ -36,17 +36,17 @@ spec fn is_applied(was: Tree, change: Change, now: Tree) -> Bool {
     and was.nodes.is_prefix_of(now.nodes)
     and match change {
       // The entry gets a new node, so it's never a hard link of an equal file.
-      :put(name, node) => was.resolve(name, :all_layers) returns place
+      :put(name, node) => was.resolve(name, :entry) returns place
         and now.nodes.get(was.nodes.size) == node
         and is_written(was, now, place, was.nodes.size)
       // A hard link gets the very node that its target has.
-      :link(name, target) => was.resolve(name, :all_layers) returns place
-        and was.resolve(target, :all_layers) returns source
+      :link(name, target) => was.resolve(name, :entry) returns place
+        and was.resolve(target, :entry) returns source
         and was.names.value_of(source) is some(linked)
         and is_written(was, now, place, linked.node)
-      :delete(name) => was.resolve(name, :lower_layers) returns place
+      :delete(name) => was.resolve(name, :delete) returns place
         and is_whited_out(was, now, place, keeps_name: false)
-      :empty(folder) => was.resolve(folder, :lower_layers) returns place
+      :empty(folder) => was.resolve(folder, :empty) returns place
         and is_whited_out(was, now, place, keeps_name: true)
     }
 }
@@ -55,13 +55,14 @@ spec fn Tree.can_apply(self, change: Change) -> Bool {
   match change {
     :put(name, node) => @can_write(name, node.kind is :folder)
     :link(name, target) =>
-      @resolve(target, :all_layers) returns source and @has_file(source) and @can_write(name, false)
-    :delete(name) | :empty(name) => @resolve(name, :lower_layers) returns _
+      @resolve(target, :entry) returns source and @has_file(source) and @can_write(name, false)
+    :delete(name) => @resolve(name, :delete) returns _
+    :empty(folder) => @resolve(folder, :empty) returns _
   }
 }
 
 spec fn Tree.can_write(self, name: Str, is_folder: Bool) -> Bool {
-  @resolve(name, :all_layers) returns place
+  @resolve(name, :entry) returns place
     and (is_folder or place != top)
     and not @has_file_above(place)
 }
@@ -71,9 +72,12 @@ spec fn Tree.can_write(self, name: Str, is_folder: Bool) -> Bool {
 spec fn Tree.is_aimed_at(self, change: Change, other: Text) -> Bool {
   match change {
     :put(name, _) | :link(name, _) =>
-      @resolve(name, :all_layers) returns place and (other == place or is_below(other, place))
-    :delete(name) | :empty(name) => @resolve(name, :lower_layers) returns place
+      @resolve(name, :entry) returns place and (other == place or is_below(other, place))
+    :delete(name) => @resolve(name, :delete) returns place
       and (other == place or is_below(other, place))
+      and @is_from_lower_layer(other)
+    :empty(folder) => @resolve(folder, :empty) returns place
+      and is_below(other, place)
       and @is_from_lower_layer(other)
   }
 }
@@ -83,9 +87,7 @@ spec fn Tree.is_aimed_at(self, change: Change, other: Text) -> Bool {
 spec fn is_written(was: Tree, now: Tree, name: Text, index: Int) -> Bool {
   every other: Text {
     if other == name {
-      now.names.value_of(other) is some(binding)
-        and binding.node == index
-        and binding.layer == now.layer
+      is_bound(was, now, name, index)
     } else if is_below(name, other) {
       now.is_own_folder(other) and is_kept_or_implied(was, now, other)
     } else if is_below(other, name) and not is_folder_in(now.nodes, index) {
@@ -94,6 +96,25 @@ spec fn is_written(was: Tree, now: Tree, name: Text, index: Int) -> Bool {
       now.names.value_of(other) == was.names.value_of(other)
     }
   }
+}
+
+// The name is this layer's. A link that replaces one with the same target is as old as that was, so
+// whiteouts follow it just if they did before. Any other is new, so this layer's don't follow it.
+spec fn is_bound(was: Tree, now: Tree, name: Text, index: Int) -> Bool {
+  binding = now.names.value_of(name) else return false
+  since = if was.names.value_of(name) is some(earlier)
+      and target_in(was.nodes, earlier.node) is some(target)
+      and target_in(now.nodes, index) == target {
+    earlier.since
+  } else {
+    now.layer
+  }
+
+  binding.node == index and binding.layer == now.layer and binding.since == since
+}
+
+spec fn target_in(nodes: [Node], index: Int) -> Text? {
+  if 0 <= index < nodes.size and nodes[index].kind is :symlink(target) { target } else { none }
 }
 
 spec fn is_kept_or_implied(was: Tree, now: Tree, folder: Text) -> Bool {
