@@ -13,7 +13,7 @@ import stat
 import tarfile
 import threading
 
-from harness import IS_ROOT, PIECE_SIZE, PORT, add, pull, server
+from harness import IS_ROOT, PIECE_SIZE, PORT, add, has_extended_attributes, pull, server
 
 PARTS = ["a", "a.b", "c \"\n\u00e9" + os.fsdecode(b"\xff"), "long" * 30]
 ENTRY_KINDS = ["file"] * 4 + ["link"] * 4 + ["folder", "symlink"] * 2 + ["pipe", "top"]
@@ -164,15 +164,6 @@ def snapshot(root):
         first_name = first_names.setdefault(info.st_ino, name)
         found[name] = (content, first_name, info.st_mode, info.st_uid, info.st_gid, info.st_mtime_ns, extended)
     return found
-
-
-def has_extended_attributes():
-    try:
-        os.setxattr(".", "user.probe", b"")
-        return True
-    except OSError:
-        print("this disk has no extended attributes, so they aren't compared")
-        return False
 
 
 def apply_random_entry(rng, kind, unpacked, contents, is_pax):

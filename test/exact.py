@@ -1,14 +1,22 @@
 #!/usr/bin/env python3
-"""Tries the ways in which a real disk changes a tree without reporting an error."""
+"""Tries the ways in which a real disk rejects part of a tree, or changes it and reports no error."""
 import os
 import struct
 import subprocess
 import tarfile
 import tempfile
 
-from harness import IS_ROOT, PROGRAM, add, entry, pull_arguments, run, server, write_layer
+from harness import IS_ROOT, PROGRAM, add, entry, has_extended_attributes, pull_arguments, run, server, write_layer
 
 ACCESS, DEFAULT = "system.posix_acl_access", "system.posix_acl_default"
+PROVENANCE = "com.apple.provenance"
+
+
+def refusal(arguments, into):
+    """Returns the message of a pull that has to fail."""
+    refused = subprocess.run([PROGRAM, *arguments], capture_output=True, text=True)
+    assert refused.returncode == 1 and not os.path.exists(f"{into}/rootfs"), refused
+    return refused.stderr
 
 
 def check_time(seconds):
@@ -18,9 +26,7 @@ def check_time(seconds):
     into = f"at{seconds}"
     arguments = pull_arguments("timed", into)
     if nearest != seconds:
-        refused = subprocess.run([PROGRAM, *arguments], capture_output=True, text=True)
-        assert refused.returncode == 1 and "didn't keep" in refused.stderr, f"{seconds} became {nearest}"
-        assert not os.path.exists(f"{into}/rootfs")
+        assert "didn't keep" in refusal(arguments, into), f"{seconds} became {nearest}"
         arguments.append("--skip-unsupported")
     run(*arguments)
     assert os.stat(f"{into}/rootfs/file").st_mtime == nearest
@@ -63,9 +69,36 @@ def check_acls(listed):
         assert found == (acls if IS_ROOT else {}), f"{name} has other ACLs than its image gives it"
 
 
+def check_layer_from_a_mac():
+    records = {f"SCHILY.xattr.{PROVENANCE}": "x", "SCHILY.xattr.user.k": "v"}
+    kept = dict(mode=0o2750, uid=7, gid=8, mtime=1234)
+    entries = [entry("app", type=tarfile.DIRTYPE, pax_headers=records, **kept),
+               entry("app/a", b"1", pax_headers=records, **kept)]
+    add("mac", [write_layer("mac.tar", entries)])
+    arguments = pull_arguments("mac", "mac")
+    message = refusal(arguments, "mac")
+    assert all(word in message for word in ["app/a", PROVENANCE, "--skip-unsupported"]), message
+
+    run(*arguments, "--skip-unsupported")
+    for path in ["mac/rootfs/app", "mac/rootfs/app/a"]:
+        assert {key: os.getxattr(path, key) for key in os.listxattr(path)} == {"user.k": b"v"}
+        info = os.stat(path)
+        assert (info.st_mode & 0o7777, info.st_uid, info.st_gid, info.st_mtime) == tuple(kept.values())
+
+
+def check_attribute_that_fails():
+    """Linux supports this attribute, but not a value of over 64 KiB."""
+    add("huge", [write_layer("huge.tar", [entry("a", pax_headers={"SCHILY.xattr.user.huge": "x" * 70_000})])])
+    message = refusal(pull_arguments("huge", "huge") + ["--skip-unsupported"], "huge")
+    assert "user.huge" in message and "--skip-unsupported" not in message, message
+
+
 with server():
     for seconds in [-5, 1 << 40, -1 << 40]:
         check_time(seconds)
+    if IS_ROOT and has_extended_attributes():
+        check_layer_from_a_mac()
+        check_attribute_that_fails()
     if make_shared_folder("shared"):
         for listed in [None, ".", "etc", "etc/shadow"]:
             check_acls(listed)

@@ -11,6 +11,15 @@ PIECE_SIZE = 256 << 10
 IS_ROOT = os.geteuid() == 0
 
 
+def has_extended_attributes():
+    try:
+        os.setxattr(".", "user.probe", b"")
+        return True
+    except OSError:
+        print("this disk has no extended attributes, so they aren't compared")
+        return False
+
+
 def entry(name, content=b"", **fields):
     """Returns an archive's entry. The fields are those of a TarInfo."""
     header = tarfile.TarInfo(name)
