@@ -67,6 +67,13 @@ pub fn build<E>(
   leeway: Leeway,
   read_piece: fn(Piece) -> Checked fails E,
 ) {
+  // The only refusal of an attribute that's passed over is "unsupported", and only on request.
+  claim if succeeds {
+    every FileControl.set_attribute(_, _, _) returned answer {
+      answer is :done or (answer is :failed(:unsupported) and leeway.skip_unsupported)
+    }
+  }
+
   leeway.check_supported(survivors)
   remove_acls(top)
   folders = survivors.filter(survivor => survivor.node.kind is :folder)
@@ -147,6 +154,13 @@ fn make_pipe(top: io.Folder, path: Str) {
 // The owner comes first, since changing it clears set-ID bits and capabilities. The mode comes
 // last, since it may forbid the other changes.
 fn set_attributes(top: io.Folder, path: Str, made: Node, leeway: Leeway) {
+  // Each attribute of a file or a folder is tried, with its value, unless the user is unprivileged.
+  claim if succeeds and made.kind is :file(_) | :folder and not leeway.unprivileged {
+    every extended in made.attributes.extended {
+      FileControl.set_attribute(_, extended.name, extended.value) called
+    }
+  }
+
   wanted = made.attributes
   if not leeway.unprivileged {
     file_details.set_metadata(

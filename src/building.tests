@@ -80,6 +80,61 @@ test "a device is only left out on request" {
   expect io.list_names("out/top").is_empty()
 }
 
+fn with_extended(take wanted: Survivor, names: [Text]) -> Survivor {
+  wanted.node.attributes.extended = names.map(name => Extended { name, value: copy name.bytes })
+  wanted
+}
+
+fn failure_of(wanted: Survivor, leeway: Leeway) -> Text? {
+  built([wanted], leeway) catch e { return "{e}" }
+  none
+}
+
+// What a disk says to an extended attribute.
+type Answer = kept | unsupported | failed(system.FsError)
+
+test "an attribute is left out just if it's unsupported and that was asked, or else it's named" (
+  answers: List<Answer>,
+  skip_unsupported: Bool,
+) {
+  (name, kind) = each((".", node.Kind.folder), ("./a", node.Kind.folder), ("./a", :file([])))
+  names = List.filled_by(answers.size, at => "key.{at}.end")
+  reasons = answers.map(answer => match answer {
+    :kept => none
+    :unsupported => system.FsError.unsupported
+    :failed(reason) => reason
+  })
+
+  for reason in reasons {
+    FileControl.set_attribute.answer_next(if reason is some(why) { :failed(why) } else { :done })
+  }
+
+  path: Path = if name == "." { "out/top" } else { "out/top/a" }
+  wanted = with_extended(survivor([name], kind, 0o2750), names)
+  failure = failure_of(wanted, Leeway { skip_unsupported })
+  fatal =
+    reasons.find_where(why => why is not none and not (skip_unsupported and why == :unsupported))
+  if fatal is some(at) {
+    expect failure is some(message)
+      and message.contains(path.display())
+      and message.contains(names[at])
+      and message.contains("--skip-unsupported") == (reasons[at] == :unsupported)
+  } else {
+    expect failure is none
+    expect FileControl.set_attribute.calls.map(call => call.args.name) == names
+    expect found(path) is Metadata { mode: 0o2750, user: 7, group: 8, .. }
+    expect found(path).modified == wanted.node.attributes.modified
+  }
+}
+
+test "an attribute of a link or a pipe is only left out on request, and is named otherwise" {
+  wanted = with_extended(survivor(["./a"], each(:symlink("x"), :pipe)), ["com.apple.provenance"])
+  expect failure_of(wanted, Leeway {}) is some(message)
+    and ["./a", "com.apple.provenance", "--skip-unsupported"].all(word => message.contains(word))
+  expect failure_of(wanted, Leeway { skip_unsupported: true }) is none
+  expect found("out/top/a").user == 7
+}
+
 test "a hostile plan changes nothing outside the tree" {
   io.make_folders("out")
   before = found("out").mode
