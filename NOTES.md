@@ -4,6 +4,8 @@
 - **Should an emptied link stay even if it lies in the folder that it leads to?** With `bin/X11` a link
   to `.`, emptying `bin/X11` empties `bin`. The link is one of the lower layers' names there, so it
   goes too, unless the whiteout's layer has listed it again.
+- **Does "could have been made" mean by this program?** It's read so. Linux could make devices, and
+  some attributes of links and pipes, but Stet's runtime can't, so `--skip-unsupported` leaves them out.
 - **Who may pull?** The spec names no accounts, so anyone who can reach the port may pull any image.
 - **How do images reach the server?** The spec doesn't say. The operator adds them on the server's
   machine, as tar files in the OCI layer format. Nothing can be uploaded.
@@ -16,8 +18,6 @@
 - **May a layer be hostile?** It can't write outside a tree, but nothing limits its cost. A 5 KB entry
   with the deepest name takes 4 MB of memory and of plan. `add` also accepts what few disks can hold,
   such as 256 bytes in one part of a name, and pulls then fail.
-- **Should `--skip-unsupported` cover an extended attribute that the disk rejects?** Now the pull
-  fails, as it does on the `com.apple.` ones from a Mac. Only `--unprivileged` leaves those out.
 - **Should the plan itself resume?** "Resumable" is read as never fetching a piece twice. A pull that
   resumes reads the whole plan again, and builds the tree again.
 
@@ -32,6 +32,7 @@
 7. No image and no server can make a pull write outside the folder that I named.
 8. What a layer deletes or empties through a lower layer's link is gone from my tree, and is never
    sent unless another name keeps it.
+9. `--skip-unsupported` never leaves out anything that could have been made.
 
 ## Other rules
 Applying layers:
@@ -75,6 +76,9 @@ Pulling:
   that can't be read, fails the pull. So does one that's a symbolic link out of the held folder.
 - Fetched pieces are on the disk twice until the pull ends. A power cut may lose the latest of them,
   which are then fetched again. So are all those after a damaged length in the spool.
+- A pull that fails on an extended attribute names it and its file, and also `--skip-unsupported` if
+  that would help. It doesn't help with a full disk, a lack of rights, or a value that's too large,
+  such as a Mac's resource fork of over 64 KiB.
 - A tree doesn't inherit the ACLs of the folder that it's pulled into.
 - A pull takes over the names `spool` and `rootfs.partial` in its folder, whatever was there.
 - A pull fails if its folder has a rootfs already, or if another pull is using it.

@@ -41,7 +41,8 @@ left the server, and the second host copied `alias` from the layer that it holds
 - **To resume** a pull that was cut off, run it again.
 - **A pull is exact, or fails.** That covers owners, modes, times and extended attributes, so most
   images need root or `--unprivileged`. It can't make devices, or extended attributes on links and
-  pipes. `--skip-unsupported` leaves those out, and accepts the nearest time that the disk can hold.
+  pipes. `--skip-unsupported` leaves those out, and each attribute that the disk rejects as
+  unsupported, such as a Mac's. It also accepts the nearest time that the disk can hold.
 - There's no sign-in or encryption, so serve only on a network that you trust.
 
 ## Protocol
@@ -98,6 +99,9 @@ turned into JSON.
 - The builder is given all of the survivors in a plan for the image that was named, and just the leeway
   that was asked for. Nothing is renamed until building a folder and then syncing all of it have
   succeeded. That this folder is the one which becomes rootfs is only tested.
+- A build fails if the disk refuses an extended attribute, unless that's as unsupported and
+  `--skip-unsupported` was given. Without `--unprivileged`, the step that gives a file or a folder its
+  attributes tries each extended one. That it's run on the right file, for each, is only tested.
 
 **Checked on every use:** a piece's digest, before the server sends it and before a host writes it,
 the digests of plans and of the store's indexes, and that the disk kept each owner, mode and time.
@@ -112,5 +116,6 @@ layers a host says it holds, and building the tree inside its folder.
   on the wire with what each host lacked. Half have whiteouts anywhere in a layer.
 - Pulls and adds are tried under simulated crashes, power cuts, bad disks and races, and the builder
   on hostile plans. Pulls are also tried while their image, held layers or spool change.
-- Pulls are tried with times that a real disk can't hold, and below a folder with a default ACL.
+- Pulls are tried with times and attributes that a real disk can't hold, and below a folder with a
+  default ACL. The builder is tried with drawn answers to each attribute, and its messages are read.
 - Repetitive layers are timed against a plain one, and a small plan while a large one is worked out.

@@ -27,8 +27,15 @@ fn is_supported(wanted: Node) -> Bool {
 pub data Unsupported { name: Text }
 
 pub Unsupported is Shown {
+  fn text(self) -> LogLine { "can't make the device {@name} (see --skip-unsupported)" }
+}
+
+pub data NotSet { path: Text, attribute: Text, reason: system.FsError }
+
+pub NotSet is Shown {
   fn text(self) -> LogLine {
-    "can't make the device or extended attributes of {@name} (see --skip-unsupported)"
+    advice: LogLine = if @reason is :unsupported { " (see --skip-unsupported)" } else { "" }
+    "can't set the extended attribute {@attribute} of {@path}: {@reason}{advice}"
   }
 }
 
@@ -55,7 +62,11 @@ pub NotKept is Shown {
 pub fn Leeway.check_supported(self, survivors: [Survivor]) {
   if @skip_unsupported { return }
   for survivor in survivors {
-    if not is_supported(survivor.node) { fail Unsupported { name: survivor.names[0] } }
+    if is_supported(survivor.node) { continue }
+    name = survivor.names[0]
+    if survivor.node.kind is :char_device(_, _) | :block_device(_, _) { fail Unsupported { name } }
+    first = survivor.node.attributes.extended[0]
+    fail NotSet { path: name, attribute: first.name, reason: :unsupported }
   }
 }
 
@@ -175,7 +186,7 @@ fn set_attributes(top: io.Folder, path: Str, made: Node, leeway: Leeway) {
 
   for extended in wanted.extended {
     is_allowed = not leeway.unprivileged or extended.name.starts_with("user.")
-    if is_allowed and is_supported(made) { set_extended(top, path, made, extended) }
+    if is_allowed and is_supported(made) { set_extended(top, path, made, extended, leeway) }
   }
 
   // With the wrong owner, a set-ID bit would lend the rights of whoever pulled the image.
@@ -196,16 +207,22 @@ fn set_attributes(top: io.Folder, path: Str, made: Node, leeway: Leeway) {
   }
 }
 
-fn set_extended(top: io.Folder, path: Str, made: Node, extended: Extended) {
+fn set_extended(top: io.Folder, path: Str, made: Node, extended: Extended, leeway: Leeway) {
   Extended { name, value } = extended
-  stored = if path.is_empty() {
-    FileControl.set_attribute(top.handle, name, value)
-  } else if made.kind is :folder {
-    FileControl.set_attribute(top.subfolder(path).into_handle(), name, value)
-  } else {
-    file = top.open_to_write(path, create: false, durable: false)
-    FileControl.set_attribute(file.into_handle(), name, value)
+  stored = {
+    if path.is_empty() {
+      FileControl.set_attribute(top.handle, name, value)
+    } else if made.kind is :folder {
+      FileControl.set_attribute(top.subfolder(path).into_handle(), name, value)
+    } else {
+      file = top.open_to_write(path, create: false, durable: false)
+      FileControl.set_attribute(file.into_handle(), name, value)
+    }
+  } catch unopened {
+    fail NotSet { path: top.name_of(path), attribute: name, reason: unopened.reason }
   }
 
-  if stored is :failed(reason) { fail top.error(path, reason) }
+  :failed(reason) = stored else return
+  if reason is :unsupported and leeway.skip_unsupported { return }
+  fail NotSet { path: top.name_of(path), attribute: name, reason }
 }

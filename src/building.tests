@@ -127,6 +127,17 @@ test "an attribute is left out just if it's unsupported and that was asked, or e
   }
 }
 
+test "an attribute is named, and isn't left out, if its file can't be opened to set it" {
+  top = io.Folder.open_or_create("out/top")
+  wanted = with_extended(survivor(["./a"], each(:file([]), :folder)), ["user.k"]).node
+  leeway = Leeway { skip_unsupported: true }
+  expect set_extended(top, "a", wanted, wanted.attributes.extended[0], leeway) fails NotSet {
+    attribute: "user.k",
+    reason: :missing,
+    ..,
+  }
+}
+
 test "an attribute of a link or a pipe is only left out on request, and is named otherwise" {
   wanted = with_extended(survivor(["./a"], each(:symlink("x"), :pipe)), ["com.apple.provenance"])
   expect failure_of(wanted, Leeway {}) is some(message)

@@ -36,7 +36,7 @@ data Pull {
   into: cli.File,          // the folder in which to make rootfs
   held: cli.File?,         // a folder of layers that this host has, each named by its SHA-256
   unprivileged: Bool,      // leave out owners, set-ID bits and privileged extended attributes
-  skip_unsupported: Bool,  // leave out devices and links' and pipes' xattrs, and round times
+  skip_unsupported: Bool,  // leave out devices and xattrs that can't be made, and round times
 }
 
 // An index may take hundreds of megabytes, so a request has to wait for its turn to read one.
