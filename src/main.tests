@@ -374,6 +374,34 @@ test "a whiteout spares a link that its layer only listed again" with scenarios 
   })
 }
 
+fn long_file(name: [u8]) -> List<u8> { archives.entry('L', "", name) + file("cut") }
+
+test "an image with over 255 bytes in a part of a name doesn't replace a good one" with scenarios {
+  with_server(() => {
+    add("app", [linked])
+    name = each("a".repeat(256), "é".repeat(128))
+    refused = run_command(add_command("app", [archive([long_file(name)])]))
+    expect refused.exit_code == 1 and refused.stderr.contains(name)
+    expect_pull(["lib@", "usr/", "usr/key", "usr/tool"], fetched: 10)
+  })
+}
+
+test "a name of 255 bytes that aren't UTF-8 is added and pulled" with scenarios {
+  with_server(() => {
+    name = List.filled(255, u8(0xff))
+    add("app", [archive([long_file(name)])])
+    expect_pull([system.decode_file_name(name)], fetched: 0)
+  })
+}
+
+test "a name that's too long does no harm if a higher layer deletes it" with scenarios {
+  with_server(() => {
+    name = "a".repeat(256)
+    add("app", [archive([long_file(name)]), archive([long_file(".wh.{name}")])])
+    expect_pull([], fetched: 0)
+  })
+}
+
 // Starts a pull from a server that the test plays, and answers its request for a plan.
 fn start_pull_with_plan(plan_text: Str) -> scenarios.HostProcess {
   scenarios.listen_at("plan", 9000)
