@@ -1,12 +1,15 @@
 // Adds an image to the store.
 import error
 import ./digest { Digest }
-import ./store { ImageName, Store }
+import ./store { ImageName, Store, Writer }
 import ./tree { Tree }
 
 // Returns the digests of the layers. The image only gets its name once all of them have been
 // applied, so one that conflicts with itself is never served.
 pub fn add_image(images: Store, name: ImageName, archives: [Path]) -> List<Digest> {
+  // Nothing is refused once the image has its name.
+  claim if fails { Writer.name_image never returned _ }
+
   writer = images.writer()
   var stack = Tree.new(), layers = List<Digest>()
   for archive in archives {
@@ -19,6 +22,6 @@ pub fn add_image(images: Store, name: ImageName, archives: [Path]) -> List<Diges
     }
   }
 
-  writer.name_image(name, layers)
+  writer.name_image(name, layers, proof_only(stack))
   layers
 }

@@ -374,7 +374,9 @@ test "a whiteout spares a link that its layer only listed again" with scenarios 
   })
 }
 
-fn long_file(name: [u8]) -> List<u8> { archives.entry('L', "", name) + file("cut") }
+fn long_name(name: [u8]) -> List<u8> { archives.entry('L', "", name) }
+fn long_target(target: [u8]) -> List<u8> { archives.entry('K', "", content: target) }
+fn long_file(name: [u8]) -> List<u8> { long_name(name) + file("cut") }
 
 test "an image with over 255 bytes in a part of a name doesn't replace a good one" with scenarios {
   with_server(() => {
@@ -399,6 +401,55 @@ test "a name that's too long does no harm if a higher layer deletes it" with sce
     name = "a".repeat(256)
     add("app", [archive([long_file(name)]), archive([long_file(".wh.{name}")])])
     expect_pull([], fetched: 0)
+  })
+}
+
+// The ways in which a part gets into a name. Each puts it in the folder `d`.
+type Way = file | folder | symlink | hard_link | implied_folder | links_target
+
+fn entries_with(part: [u8], way: Way) -> List<u8> {
+  name = concat(["d/", part])
+  match way {
+    :file => long_file(name)
+    :folder => long_name(name) + folder("cut")
+    :symlink => long_name(name) + symlink("cut", "a")
+    :hard_link => file("a") + long_name(name) + hard_link("cut", "a")
+    :implied_folder => long_file(concat([name, "/a"]))
+    :links_target => long_target(name) + symlink("link", "cut") + file("link/a")
+  }
+}
+
+type Spelling = letters | two_byte_letters | not_utf8 | like_an_escape
+
+fn part_of(size: Size, spelling: Spelling) -> List<u8> {
+  unit: List<u8> = match spelling {
+    :letters => ['a']
+    :two_byte_letters => copy "é".bytes
+    :not_utf8 => [0xff]
+    :like_an_escape => copy "\u{10feff}".bytes
+  }
+
+  List.filled_by(size, at => unit[at % unit.size])
+}
+
+test "whatever its names, an image is either pulled or refused, and a refused one changes nothing" (
+  way: Way,
+  spelling: Spelling,
+  is_long: Bool,
+  is_deleted: Bool,
+) with scenarios {
+  with_server(() => {
+    add("app", [linked])
+    var layers: List<List<u8>> = [
+      archive([entries_with(part_of(if is_long { 256 } else { 255 }, spelling), way)]),
+    ]
+    if is_deleted { layers.push(archive([file(".wh.d")])) }
+
+    is_refused = is_long and not is_deleted
+    expect run_command(add_command("app", layers)).exit_code == if is_refused { 1 } else { 0 }
+    expect ask("host", plan_of_app)
+      .starts_with(layers_line(if is_refused { [linked] } else { layers }))
+    expect pull("desk").exit_code == 0
   })
 }
 

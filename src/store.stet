@@ -13,6 +13,7 @@ import sha256 { Sha256 }
 import ./digest { Digest }
 import ./layer { Change, Layer }
 import ./piece { Offsets }
+import ./tree { Tree }
 
 pub type ImageName = Text
   where is_image_name(it), "must be up to 200 letters, digits and ._-:/@, led by a letter or digit"
@@ -109,7 +110,10 @@ pub fn Writer.add_layer(self, archive: Path) -> Digest {
   id
 }
 
-pub fn Writer.name_image(self, name: ImageName, layers: [Digest]) {
+// `stack` is what the layers give.
+pub fn Writer.name_image(self, name: ImageName, layers: [Digest], stack: ProofOnly<Tree>) {
+  proved require stack.has_short_parts()
+
   io.save(@store.manifest_path(name), json.encode(Manifest { layers }))
 }
 

@@ -156,6 +156,13 @@ pub spec fn Tree.is_listed_as(self, survivors: [Survivor]) -> Bool {
     }
 }
 
+// No name ends in a part of over 255 bytes. Its other parts end the names of the folders above it.
+pub spec fn Tree.has_short_parts(self) -> Bool {
+  every entry in @names.entries() {
+    if entry.key.cut_last('/').1 is some(part) { system.raw_name_bytes(part).size <= 255 }
+  }
+}
+
 spec fn Tree.index_of(self, name: Text) -> Size? { @names.value_of(name)?.node }
 
 // Whether the node is a folder that has some name other than this one.
