@@ -16,8 +16,7 @@
   image that's being read stays in memory, once, so slow hosts can keep all of a store's images there.
   A hard limit would let those hosts shut others out.
 - **May a layer be hostile?** It can't write outside a tree, but nothing limits its cost. A 5 KB entry
-  with the deepest name takes 4 MB of memory and of plan. `add` also accepts what few disks can hold,
-  such as 256 bytes in one part of a name, and pulls then fail.
+  with the deepest name takes 4 MB of memory and of plan.
 - **Should the plan itself resume?** "Resumable" is read as never fetching a piece twice. A pull that
   resumes reads the whole plan again, and builds the tree again.
 
@@ -33,6 +32,7 @@
 8. What a layer deletes or empties through a lower layer's link is gone from my tree, and is never
    sent unless another name keeps it.
 9. `--skip-unsupported` never leaves out anything that could have been made.
+10. An image that `add` refuses never replaces the one that I had.
 
 ## Other rules
 Applying layers:
@@ -53,6 +53,8 @@ Applying layers:
   nothing, a sparse file, and an archive that lacks its end marker or has data after it.
 - It also refuses a name of over 4,094 bytes, one that leads through over 40 links, a link's target
   of over 4,095 bytes, an extension header of over 1 MiB, and an attribute's name that isn't UTF-8.
+- It refuses an image if any part of a surviving name has over 255 bytes on disk, and says which name.
+  One that a higher layer deletes is accepted. An image that's in the store already isn't checked.
 - Extension headers are read as Go reads them. Only an entry's last pax header counts, a GNU long name
   outranks it, and an empty value overrides nothing. Global headers, and what `tar --acls` and
   `tar --selinux` add, are ignored.

@@ -33,7 +33,8 @@ fresh/rootfs and warm/rootfs each have `motd` and `alias`, which outlived `tool`
 left the server, and the second host copied `alias` from the layer that it holds.
 
 - **Layers** are tar files in the OCI layer format, lowest first. Pipe in a compressed one, as above.
-  Adding a name again replaces that image, even while the server runs.
+  Adding a name again replaces that image, even while the server runs. An image is refused if a part
+  of a surviving name has over 255 bytes.
 - **Whiteouts** follow the symbolic links of lower layers, as writes do. So a layer that swaps a link
   for a folder has to list the folder, or delete the link, before anything below that name.
 - **Held layers** are uncompressed, and named by their SHA-256, as in a store's layers/ folder. Any
@@ -85,6 +86,10 @@ symbolic links are followed, and whether it's too long or loops. That's only tes
 - An image's survivors have each name that its layers leave, once, and no other. Two names are listed
   as hard links just when they're one file, so equal files stay apart.
 
+**Proved of `add`:** it never fails once saving the image's name has succeeded. It only saves that if
+no name in the tree that it worked out ends in a part of over 255 bytes, and that check refuses no
+other tree. That this is the tree of the image's layers is only tested.
+
 **Proved of the server.** These proofs take the store's indexes on trust, and stop where a reply is
 turned into JSON.
 - A request is answered from the layers that its image's name stood for, even from the cache.
@@ -118,4 +123,5 @@ layers a host says it holds, and building the tree inside its folder.
   on hostile plans. Pulls are also tried while their image, held layers or spool change.
 - Pulls are tried with times and attributes that a real disk can't hold, and below a folder with a
   default ACL. The builder is tried with drawn answers to each attribute, and its messages are read.
+- Parts of 255 and 256 bytes are drawn in several spellings and kinds of entry, then added and pulled.
 - Repetitive layers are timed against a plain one, and a small plan while a large one is worked out.

@@ -5,7 +5,7 @@ import ./store { ImageName, Store, Writer }
 import ./tree { Tree }
 
 // Returns the digests of the layers. The image only gets its name once all of them have been
-// applied, so one that conflicts with itself is never served.
+// applied, so one that conflicts with itself, or has a name that hosts can't make, is never served.
 pub fn add_image(images: Store, name: ImageName, archives: [Path]) -> List<Digest> {
   // Nothing is refused once the image has its name.
   claim if fails { Writer.name_image never returned _ }
@@ -22,6 +22,7 @@ pub fn add_image(images: Store, name: ImageName, archives: [Path]) -> List<Diges
     }
   }
 
+  stack.check_parts() catch e { fail error.other("can't add {name}: {e}") }
   writer.name_image(name, layers, proof_only(stack))
   layers
 }

@@ -20,7 +20,7 @@ fn has_room_for_two(entries: [List<u8>]) -> Bool {
 }
 
 test "two images of over 600 KB don't both fit in 1 MB, whatever takes up the room" {
-  long = "n".repeat(3000)
+  long = ("n".repeat(249) + "/").repeat(12)
   entries: List<List<u8>> = each(
     [entry('L', "", "a/".repeat(800) + "b"), file("cut")],
     [entry('x', "", "600028 SCHILY.xattr.user.k={"v".repeat(600_000)}\n"), file("a")],

@@ -381,7 +381,7 @@ fn long_file(name: [u8]) -> List<u8> { long_name(name) + file("cut") }
 test "an image with over 255 bytes in a part of a name doesn't replace a good one" with scenarios {
   with_server(() => {
     add("app", [linked])
-    name = each("a".repeat(256), "é".repeat(128))
+    name = each("a".repeat(256), "é".repeat(128), "b/".repeat(1000) + "a".repeat(256))
     refused = run_command(add_command("app", [archive([long_file(name)])]))
     expect refused.exit_code == 1 and refused.stderr.contains(name)
     expect_pull(["lib@", "usr/", "usr/key", "usr/tool"], fetched: 10)

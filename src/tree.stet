@@ -10,6 +10,7 @@ import ./node { Node }
 
 // These are Linux's limits.
 const max_name_size = 4096
+const max_part_size = 255
 const max_links_followed = 40
 
 // Stands in for a folder that a layer writes into but doesn't list.
@@ -324,6 +325,25 @@ proof fn prefix_picks_entries(entries: [sorted.Entry<Text, Binding>], prefix: St
   }
 
   if not entries.is_empty() { prefix_picks_entries(entries[1..], prefix) }
+}
+
+pub data LongPart { name: Text }
+
+// A quoted name would be cut short, perhaps before the part that's at fault.
+pub LongPart is Shown {
+  fn text(self) -> LogLine {
+    "{system.unquoted_line(@name)} has over {max_part_size} bytes in its last part"
+  }
+}
+
+// This is for a finished tree, since a long name does no harm if a higher layer deletes it.
+pub fn Tree.check_parts(self) {
+  claim succeeds == @has_short_parts()
+
+  for entry in @names.iter() {
+    part = entry.key.cut_last('/').1 else continue
+    if system.raw_name_bytes(part).size > max_part_size { fail LongPart { name: entry.key } }
+  }
 }
 
 // A node with every name that it still has.
