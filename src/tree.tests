@@ -135,6 +135,11 @@ test "a name may have 4,094 bytes and no more, even once its links are followed"
   expect stacked([base, [file("{way}/xy", 1)]]) fails Conflict { reason: :too_long, .. }
 }
 
+test "a name that isn't UTF-8 is measured as it would be on disk" {
+  name = "." + "/{system.decode_file_name(List.filled(255, u8(0xff)))}".repeat(5)
+  expect stacked([[file(name, 1)]]).any(found => found.names == [name])
+}
+
 // Each link leads to the next, from "./0" on.
 fn chain(links: Size) -> List<Change> { List.filled_by(links, at => symlink("./{at}", "{at + 1}")) }
 
