@@ -140,6 +140,13 @@ test "a name that isn't UTF-8 is measured as it would be on disk" {
   expect stacked([[file(name, 1)]]).any(found => found.names == [name])
 }
 
+test "the limit on a name is the same whatever bytes it has" (drawn: List<u8>) {
+  unit = drawn.filter(byte => byte != '/' and byte != 0) + ['a']
+  name = "./" + system.decode_file_name(List.filled_by(4093, at => unit[at % unit.size]))
+  expect stacked([[file("{name}x", 1)]]).size == 2
+  expect stacked([[file("{name}xy", 1)]]) fails Conflict { reason: :too_long, .. }
+}
+
 // Each link leads to the next, from "./0" on.
 fn chain(links: Size) -> List<Change> { List.filled_by(links, at => symlink("./{at}", "{at + 1}")) }
 
