@@ -158,7 +158,7 @@ fn Tree.resolve(self, name: Str, purpose: Purpose) -> Text {
 
     if part is "" | "." { continue }
     resolved = if part == ".." { parent_of(resolved) } else { "{resolved}/{part}" }
-    if resolved.size > max_name_size { fail Conflict { name, reason: :too_long } }
+    if is_too_long(resolved) { fail Conflict { name, reason: :too_long } }
 
     binding = @names.get(resolved) else continue
     :symlink(target) = @nodes[binding.node].kind else continue
@@ -172,6 +172,11 @@ fn Tree.resolve(self, name: Str, purpose: Purpose) -> Text {
   }
 
   resolved
+}
+
+// A byte that isn't UTF-8 takes four in a Text, so a name may be shorter on disk, but never longer.
+fn is_too_long(name: Str) -> Bool {
+  name.size > max_name_size and system.raw_name_bytes(name).size > max_name_size
 }
 
 fn Tree.write(edit self, name: Text, index: Size) {

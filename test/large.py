@@ -53,8 +53,17 @@ def check_deepest_name():
     subprocess.run(["rm", "-r", "deep"], check=True)  # It's too deep for many tools to clear away.
 
 
+def check_longest_name_that_isnt_utf8():
+    name = b"/".join([b"\xff" * 255] * 15 + [b"\xff" * 254])
+    add("raw", [write_layer("raw.tar", [entry(os.fsdecode(name), b"content")])])
+    assert len(name) == 4094 and pull("raw", "raw") == (17, 7, 0, 0)
+    assert subprocess.check_output(["cat", name], cwd="raw/rootfs") == b"content"
+    subprocess.run(["rm", "-r", "raw"], check=True)
+
+
 with server():
     check_deepest_name()
+    check_longest_name_that_isnt_utf8()
     check_many_files()
     check_killed_pull()
     check_many_hosts()
