@@ -6,19 +6,6 @@
   goes too, unless the whiteout's layer has listed it again.
 - **Does "could have been made" mean by this program?** It's read so. Linux could make devices, and
   some attributes of links and pipes, but Stet's runtime can't, so `--skip-unsupported` leaves them out.
-- **Who may pull?** The spec names no accounts, so anyone who can reach the port may pull any image.
-- **How do images reach the server?** The spec doesn't say. The operator adds them on the server's
-  machine, as tar files in the OCI layer format. Nothing can be uploaded.
-- **What if a layer writes `lib/x` where `lib` is a symbolic link?** Tools differ: overlayfs hides
-  the link, and unpackers follow it. "Applying every layer in order" is read as unpacking, so the
-  link is followed, with the top of the image as `/`.
-- **Should a host's requests have a quota?** The cache keeps about 500 MB of images. Beyond that, each
-  image that's being read stays in memory, once, so slow hosts can keep all of a store's images there.
-  A hard limit would let those hosts shut others out.
-- **May a layer be hostile?** It can't write outside a tree, but nothing limits its cost. A 5 KB entry
-  with the deepest name takes 4 MB of memory and of plan.
-- **Should the plan itself resume?** "Resumable" is read as never fetching a piece twice. A pull that
-  resumes reads the whole plan again, and builds the tree again.
 
 ## Rules that must always hold
 1. The tree that I get is exactly what applying every layer in order would give.
@@ -36,6 +23,8 @@
 
 ## Other rules
 Applying layers:
+- A write follows symbolic links, with the top of the image as `/`. So `lib/x` goes into the target of
+  the link `lib`, as in an unpacker, where overlayfs would hide the link.
 - A whiteout acts where it stands in its archive. So a layer that writes `lib/x` and then deletes the
   link `lib` leaves x in the link's target, and is refused if `lib` is a file.
 - A whiteout never removes what its own layer wrote, even a link that it only listed again.
@@ -60,6 +49,10 @@ Applying layers:
   `tar --selinux` add, are ignored.
 
 Serving:
+- Anyone who reaches the port may pull any image, and requests have no quota. The cache keeps about
+  500 MB of images. Beyond that, each image that's being read stays in memory, once.
+- The operator adds images on the server's machine, and answers for what a layer costs in memory and
+  time. A 5 KB entry with the deepest name takes 4 MB of memory and of plan.
 - Nothing is ever removed from a store, not even the layers of an image that was refused or replaced.
 - A stored image's layers are applied by today's rules each time that it's loaded. If those refuse
   it, hosts get `store_fault`.
@@ -74,6 +67,7 @@ Serving:
 - Adding an image again repairs any damage to its files in the store.
 
 Pulling:
+- A pull that resumes reads the whole plan again, and builds the tree again.
 - A piece that's damaged in a held layer is fetched. A held layer that the plan copies from, but
   that can't be read, fails the pull. So does one that's a symbolic link out of the held folder.
 - Fetched pieces are on the disk twice until the pull ends. A power cut may lose the latest of them,
