@@ -78,6 +78,8 @@ symbolic links are followed, and whether it's too long or loops. That's only tes
 - A layer's changes are applied in order, and each does just this:
   - An entry gives its name a new file, and a hard link gives it the very file that its target has.
     Missing folders above the name are made, and anything but a folder removes what was below it.
+  - A link counts as new to its layer, unless it replaces one with the same target, whose age it keeps.
+    That whiteouts follow just the older links is only tested.
   - A whiteout removes exactly the lower layers' names there, and spares its own layer's.
   - Every other name keeps its file, so a hard link outlives the original name.
 - A change is refused just when its name is too long or loops, it writes below a file or puts one at
@@ -86,8 +88,8 @@ symbolic links are followed, and whether it's too long or loops. That's only tes
 - An image's survivors have each name that its layers leave, once, and no other. Two names are listed
   as hard links just when they're one file, so equal files stay apart.
 
-**Proved of `add`:** it never fails once saving the image's name has succeeded. It only saves that if
-no name in the tree that it worked out ends in a part of over 255 bytes, and that check refuses no
+**Proved of `add`:** it never refuses an image once it has saved the image's name. It only saves that
+if no name in the tree that it worked out ends in a part of over 255 bytes, and that check refuses no
 other tree. That this is the tree of the image's layers is only tested.
 
 **Proved of the server.** These proofs take the store's indexes on trust, and stop where a reply is
