@@ -1,11 +1,9 @@
 # Notes
 
 ## Open questions
-- **Should an emptied link stay even if it lies in the folder that it leads to?** With `bin/X11` a link
-  to `.`, emptying `bin/X11` empties `bin`. The link is one of the lower layers' names there, so it
-  goes too, unless the whiteout's layer has listed it again.
-- **Does "could have been made" mean by this program?** It's read so. Linux could make devices, and
-  some attributes of links and pipes, but Stet's runtime can't, so `--skip-unsupported` leaves them out.
+- **Should `--replace` fail if this user can't read `rootfs` itself,** as `--reuse` would? It passes
+  over the tree and replaces it. An image can give its top folder such a mode, and a pull of it that was
+  cut off after the swap could otherwise never finish.
 
 ## Rules that must always hold
 1. The tree that I get is exactly what applying every layer in order would give.
@@ -18,8 +16,14 @@
 7. No image and no server can make a pull write outside the folder that I named.
 8. What a layer deletes or empties through a lower layer's link is gone from my tree, and is never
    sent unless another name keeps it.
-9. `--skip-unsupported` never leaves out anything that could have been made.
+9. `--skip-unsupported` never leaves out anything that this program could have made.
 10. An image that `add` refuses never replaces the one that I had.
+11. Whatever a reused folder has in it, my tree is exactly what a fresh pull gives, and I'm never sent
+    a piece that the rules for reuse find there.
+12. Reusing a folder changes nothing in it but times of access, apart from the pull's own work in the
+    folder that I pull into.
+13. With `--replace`, `rootfs` is at every moment the whole old tree or the whole new one, even after a
+    crash or a power cut.
 
 ## Other rules
 Applying layers:
@@ -34,6 +38,8 @@ Applying layers:
   That holds even if the layer deleted the old link first, or later puts the old target back.
 - Emptying a link that's followed empties the folder that it leads to, and the link stays. If it
   leads to a file or to nothing, nothing is removed. A loop is refused.
+- An emptied link that lies in the folder that it leads to, as `bin/X11` may, goes with the rest, unless
+  the whiteout's layer has listed it again.
 - A folder that's written into but never listed gets mode 755, owner 0 and time 0. If a lower layer
   has it, it keeps that layer's attributes, even if a whiteout for it comes later in the archive.
 - A hard link names the file that its target has at that moment, which may be a lower layer's. The
@@ -77,5 +83,18 @@ Pulling:
   such as a Mac's resource fork of over 64 KiB.
 - A tree doesn't inherit the ACLs of the folder that it's pulled into.
 - A pull takes over the names `spool` and `rootfs.partial` in its folder, whatever was there.
-- A pull fails if its folder has a rootfs already, or if another pull is using it.
+- A pull fails if another pull is using its folder.
+- A pull that's refused for want of `--replace` removes a leftover spool, unless that has a piece which
+  isn't found in rootfs. So forgetting the option loses nothing of an unfinished upgrade.
 - A store, and a folder that `--into` creates, are private to the user who made them.
+
+Reusing and replacing:
+- A piece comes from the spool, else a held layer, else the first reused file that has it: in the tree
+  that's being replaced, and then in the folders in the order given. The search ends once none is lacking.
+- If that file no longer has the piece when the tree is built, the pull fails, even if another has it.
+- A reused folder may itself be a symbolic link. One that can't be listed and entered fails the pull,
+  even if no piece is lacking. One that's in the pull's own `rootfs.partial` gives nothing.
+- A file that the disk fails to read is passed over from there on. Running out of open files fails the pull.
+- Any mount counts as another file system, even a bind mount from the same disk. So does a Btrfs subvolume.
+- That the disk can't swap is only found once the new tree is built. It's left in `rootfs.partial`.
+- What's left of an old tree lies in `rootfs.partial`. Until it can be removed, later pulls there fail.
