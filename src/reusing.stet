@@ -1,0 +1,104 @@
+// Finds pieces in the files of folders that a host already has, and reads them from there.
+import file_trees { WalkAction, WalkEntry }
+import io
+import system { FsError, Stat }
+import ./mounts { Mount }
+import ./piece { Checked, Piece, PieceSize }
+
+// It keeps one file open, since the next piece is often in the same one.
+pub type Reused { top: io.Folder, places: Map<Piece, Place> = Map(), latest: OpenSource? = none }
+
+data Place { name: Frozen<Text>, offset: Int }
+
+type OpenSource { name: Frozen<Text>, file: io.File }
+
+// Fails unless this user can both list the folder and enter it.
+pub fn Reused.open(path: Path) -> Reused {
+  top = io.Folder.open_to_read(path)
+  _ = top.list_names()
+  _ = top.exists("any-name") catch unentered { fail top.error("", unentered.reason) }
+  Reused { top }
+}
+
+pub fn Reused.has(self, wanted: Piece) -> Bool { @places.has(wanted) }
+
+// Notes where the wanted pieces are. It leaves out the files and folders that `skipped` describes.
+pub fn Reused.search(edit self, wanted: [Piece], skipped: [Stat]) {
+  var search = Search {
+    mount: Mount.of(@top.handle),
+    lacking: Set.of(wanted),
+    sizes: Set.of(wanted.map(each => each.size)),
+    seen: Set.of(skipped.map(stat => (stat.device, stat.inode))),
+  }
+
+  file_trees.walk_in(@top, entry => {
+    if search.lacking.is_empty() { return :stop }
+    search.visit(entry) catch unread {
+      if not is_unreadable(unread.reason) { fail unread }
+      :skip
+    }
+  })
+
+  @places = take search.found
+}
+
+// Whether the failure is the file's, and not this process's.
+fn is_unreadable(reason: FsError) -> Bool { reason is not :too_many | :canceled }
+
+type Search {
+  mount: Mount,
+  lacking: Set<Piece>,
+  sizes: Set<PieceSize>,  // A piece of any other size needn't be read.
+  seen: Set<(Int, Int)>,  // by device and inode, so that a file with many names is read once
+  found: Map<Piece, Place> = Map(),
+}
+
+fn Search.visit(edit self, entry: WalkEntry) -> WalkAction {
+  if entry.event is :failed(reason) { fail file_trees.error_at(entry, reason) }
+  if entry.event is not :found(:file | :folder) { return :skip }
+
+  about = file_trees.metadata_of(entry) else return :skip
+  if @seen.has((about.device, about.inode)) { return :skip }
+  if about.kind is :folder and about.device != @mount.device { return :skip }
+
+  opened = file_trees.open_entry(entry) else return :skip
+  if not @mount.has(opened.handle) { return :skip }
+  if about.kind is :folder { return :enter }
+
+  @cut(opened, about.size, Frozen.of(system.decode_file_name(entry.relative_path)))
+  if about.links > 1 { @seen.add((about.device, about.inode)) }
+  :skip
+}
+
+// It stops at `size`, so a file that keeps growing can't hold up the pull.
+fn Search.cut(edit self, file: io.File, size: Int, name: Frozen<Text>) {
+  for offset in 0..size by piece.max_size {
+    if @lacking.is_empty() { return }
+    length = min(piece.max_size, size - offset)
+    if not @sizes.has(length) { continue }
+
+    content = file.read_exact(offset, length) else return
+    next = Piece.of(content)
+    if @lacking.swap_remove(next) { @found[next] = Place { name, offset } }
+  }
+}
+
+// Returns none if the piece wasn't found, or is no longer where it was.
+pub fn Reused.read(edit self, wanted: Piece) -> Checked? {
+  place = try @places.get(wanted)
+  @read_at(wanted, place) catch unread {
+    if not is_unreadable(unread.reason) { fail unread }
+    none
+  }
+}
+
+fn Reused.read_at(edit self, wanted: Piece, place: Place) -> Checked? {
+  if @latest is some(open) and open.name == place.name {
+    return wanted.read_from(open.file, place.offset)
+  }
+
+  file = @top.open(place.name)
+  content = wanted.read_from(file, place.offset)
+  @latest = OpenSource { name: place.name, file }
+  content
+}
