@@ -32,9 +32,11 @@ data Serve {
 }
 
 data Pull {
-  server: settings.Peer,   // the server to ask
-  into: cli.File,          // the folder in which to make rootfs
-  held: cli.File?,         // a folder of layers that this host has, each named by its SHA-256
+  server: settings.Peer,  // the server to ask
+  into: cli.File,         // the folder in which to make rootfs
+  held: cli.File?,        // a folder of layers that this host has, each named by its SHA-256
+  // a folder whose files may have pieces of the image, such as an older tree
+  reuse: List<cli.File>,
   unprivileged: Bool,      // leave out owners, set-ID bits and privileged extended attributes
   skip_unsupported: Bool,  // leave out devices and xattrs that can't be made, and round times
 }
@@ -57,6 +59,7 @@ fn main() {
         server,
         image,
         held: options.held?.path(),
+        reuse: options.reuse.map(folder => folder.path()),
         into: options.into.path(),
         leeway: Leeway { unprivileged, skip_unsupported },
       })

@@ -1,7 +1,10 @@
 // These tests run the real main on a simulated network, disk and clock.
+import file_details
 import io
 import json
 import net
+import sim
+import unix
 import server/scenarios {
   CommandResult, checkpoint, host, main_host, run_command, send_sigterm, write_bytes, write_file,
 }
@@ -631,5 +634,195 @@ test "adding an image again repairs each of its files in the store" with scenari
     add("app", [base, update])
     expect pull("desk") == pulled(9, 0, 0)
     expect_app("desk")
+  })
+}
+
+const first_layer = archive([
+  file("bin/tool", "program"),
+  hard_link("bin/alias", "bin/tool"),
+  file("etc/conf", "one"),
+  file("etc/key", "secret"),
+])
+
+const second_layer = archive([file("etc/conf", "two!"), file("etc/.wh.key")])
+const v1_tree = "bin/ bin/alias=program bin/tool=program etc/ etc/conf=one etc/key=secret"
+const v2_tree = "bin/ bin/alias=program bin/tool=program etc/ etc/conf=two!"
+
+fn desk() -> scenarios.TestHost { host("desk") }
+
+fn pull_into(into: Str, image: Str, options: Str = "") -> CommandResult {
+  desk().run_command("pull {image} --server server:8090 --into {into} {options}")
+}
+
+fn counted(names: Int, fetched: Int, copied: Int, resumed: Int) -> CommandResult {
+  CommandResult {
+    stdout: "{names} names: {fetched} bytes fetched, {copied} copied, {resumed} resumed\n",
+  }
+}
+
+// The server has v1 and v2, and the host has pulled v1 into the folder `a`.
+fn with_v1_pulled(scene: fn()) {
+  with_server(() => {
+    add("v1", [first_layer])
+    add("v2", [first_layer, second_layer])
+    expect pull_into("a", "v1") == counted(7, 16, 0, 0)
+    scene()
+  })
+}
+
+fn tree_at(path: Path) -> Text {
+  desk().run_function(() => {
+    top = io.Folder.open_to_read(path)
+    lines = top.walk(_ => true).map(entry => match entry.stat.kind {
+      :file => "{entry.name}={top.read_text(entry.name)}"
+      :folder => "{entry.name}/"
+      else => "{entry.name}@"
+    })
+
+    lines.join(" ")
+  })
+}
+
+// All that `stat` says of each name below the folder, but for its time of access.
+fn details_at(path: Path) -> Map<Text, unix.Metadata> {
+  desk().run_function(() => Map.of(io.walk(path, _ => true), entry => {
+    about = file_details.metadata(entry.path, follow: false) else panic("it was listed")
+    (entry.name, unix.Metadata { ..about, accessed: about.modified })
+  }))
+}
+
+fn names_in(path: Path) -> List<Text> { desk().run_function(() => io.list_names(path)) }
+
+fn make_link(target: Path, at: Path) {
+  desk().run_function(() => file_details.make_symlink(target, at))
+}
+
+test "a pull copies from a reused tree, which it neither changes nor shares" with scenarios {
+  with_v1_pulled(() => {
+    make_link("/here/a/rootfs", "current")
+    before = details_at("a")
+    expect pull_into("b", "v2", "--reuse " + each("a/rootfs", "a", "current", "a --reuse a"))
+      == counted(6, 4, 7, 0)
+    expect tree_at("b/rootfs") == v2_tree and tree_at("a/rootfs") == v1_tree
+    expect details_at("a") == before
+    expect before["rootfs/bin/tool"].links == 2 and details_at("b")["rootfs/bin/tool"].links == 2
+  })
+}
+
+test "a reused file that was edited gives nothing, though it has its old size and time"
+    with scenarios {
+  with_v1_pulled(() => {
+    before = details_at("a")["rootfs/bin/tool"]
+    desk().run_function(() => {
+      io.open_to_write("a/rootfs/bin/tool").write_at(0, "PROGRAM")
+      file_details.set_times("a/rootfs/bin/tool", before.modified, before.accessed)
+    })
+
+    expect pull_into("b", "v2", "--reuse a/rootfs") == counted(6, 11, 0, 0)
+    expect tree_at("b/rootfs") == v2_tree
+    expect tree_at("a/rootfs") == v1_tree.replace("program", "PROGRAM")
+  })
+}
+
+test "a file's pieces are gathered from several reused folders" with scenarios {
+  with_server(() => {
+    (a, b, c) = ("a".repeat(262_144), "b".repeat(262_144), "c".repeat(262_144))
+    add("large", [archive([file("f", "{a}{b}{c}end")])])
+    desk().write_file("x/p", b + a)
+    desk().write_file("y/deep/q", a + "end")
+    desk().write_file("y/r", "z" + c)
+    expect pull_into("b", "large", "--reuse x --reuse y") == counted(2, 262_144, 524_291, 0)
+    expect desk().read_file("b/rootfs/f") == "{a}{b}{c}end"
+  })
+}
+
+test "a reused folder's links and pipes give nothing, and a held layer adds to it" with scenarios {
+  with_v1_pulled(() => {
+    desk().write_file("x/mine", "two!")
+    desk().run_function(() => file_details.make_pipe("x/pipe", 0o600))
+    make_link("/here/a/rootfs", "x/tree")
+    make_link("/here/a/rootfs/bin/tool", "x/tool")
+    make_link("/here/x", "x/itself")
+    expect pull_into("b", "v2", "--reuse x") == counted(6, 7, 4, 0)
+
+    desk().write_file("held/{Digest.of(first_layer)}", first_layer)
+    expect pull_into("c", "v2", "--reuse x --held held") == counted(6, 0, 11, 0)
+    expect tree_at("b/rootfs") == v2_tree and tree_at("c/rootfs") == v2_tree
+  })
+}
+
+test "a piece that's damaged in a held layer is copied from a reused file" with scenarios {
+  with_v1_pulled(() => {
+    desk().write_file("held/{Digest.of(first_layer)}", first_layer.replace("program", "PROGRAM"))
+    expect pull_into("b", "v2", "--reuse a --held held") == counted(6, 4, 7, 0)
+    expect tree_at("b/rootfs") == v2_tree
+  })
+}
+
+test "a reused folder that can't be read is named, and nothing is fetched" with scenarios {
+  with_v1_pulled(() => {
+    unreadable = each("missing", "a/rootfs/etc/conf", "fresh")
+    refused = pull_into("fresh", "v2", "--reuse a --reuse {unreadable}")
+    expect refused.exit_code == 1 and refused.stderr.contains(unreadable)
+    expect names_in(".") == ["a"]
+  })
+}
+
+test "a reused folder may hold the pull's own, whose unfinished tree isn't searched"
+    with scenarios {
+  with_v1_pulled(() => {
+    desk().write_file("trees/2/rootfs.partial/conf", "two!")
+    desk().write_file("trees/2/rootfs.partial/etc/conf", "two!")
+    desk().run_function(() => io.rename("a", "trees/1"))
+    more = each("", "--reuse trees/2/rootfs.partial", "--reuse trees/2/rootfs.partial/etc")
+    expect pull_into("trees/2", "v2", "--reuse trees {more}") == counted(6, 4, 7, 0)
+    expect names_in("trees/2") == ["rootfs"] and tree_at("trees/2/rootfs") == v2_tree
+  })
+}
+
+test "a pull's own spool isn't searched, and its pieces count as resumed even if reused"
+    with scenarios {
+  with_v1_pulled(() => {
+    record = concat([u32(3).be_bytes(), "one"])
+    add("odd", [archive([file("p", record), file("q", "one"), file("r", "other")])])
+    desk().write_file("b/spool", record)
+    desk().write_file(each("c/spool", "c/rootfs.partial/r"), "other")
+    expect pull_into("b", "odd", "--reuse .") == counted(4, 7, 5, 3)
+  })
+}
+
+test "a reused file that changes at any moment only fails a pull that it was to supply"
+    with scenarios {
+  with_v1_pulled(() => {
+    is_needed = each(true, false)
+    desk().write_file("x/d/f", if is_needed { "two!" } else { "else" })
+    is_removed = each(true, false)
+    operation = each(1..=100)
+    (first, _) = sim.pause_at_file_operation(
+      operation,
+      1m,
+      () => pull_into("b", "v2", "--reuse x"),
+      _ => {
+        desk().edit_disk((edit disk) => {
+          if is_removed {
+            _ = disk.files.swap_remove("x/d/f")
+          } else {
+            disk.write_file("x/d/f", "TWO")
+          }
+        })
+
+        // By the last of these moments, the file has been read for the build.
+        if operation == 100 {
+          expect desk().read_file("b/rootfs.partial/etc/conf") == "two!"
+        }
+      },
+    )
+
+    if first.exit_code != 0 {
+      expect is_needed and first.exit_code == 1 and first.stderr.contains("changed during the pull")
+      expect pull_into("b", "v2", "--reuse x") == counted(6, 4, 0, 7)
+    }
+
+    expect tree_at("b/rootfs") == v2_tree
   })
 }

@@ -3,16 +3,26 @@
 //     spool             the pieces received so far
 //     rootfs.partial    the tree, while it's being built
 //     rootfs            the finished tree
+import file_details
 import io
 import settings { Peer }
+import unix { Metadata }
 import ./building { Leeway }
 import ./client { Plan }
 import ./layer_folder { LayerFolder }
 import ./piece { Checked, Piece }
+import ./reusing { Reused }
 import ./spool { Spool }
 import ./store { ImageName }
 
-pub data Job { server: Peer, image: ImageName, held: Path?, into: Path, leeway: Leeway }
+pub data Job {
+  server: Peer,
+  image: ImageName,
+  held: Path?,
+  reuse: List<Path>,
+  into: Path,
+  leeway: Leeway,
+}
 
 // The sizes count each distinct piece once.
 pub data Summary { names: Int, fetched: Int, copied: Int, resumed: Int }
@@ -30,7 +40,8 @@ pub Failure is Shown {
     match self {
       :finished_already => "the folder already has a rootfs"
       :in_use => "another pull is using the folder"
-      :changed => "a held layer or the spool changed during the pull, so pull again to resume"
+      :changed =>
+        "a held layer, a reused file or the spool changed during the pull, so pull again to resume"
     }
   }
 }
@@ -55,6 +66,7 @@ pub fn pull(job: Job) -> Summary {
   claim never uses client.fetch except [gather]
   claim gather.calls.size <= 1
 
+  reused = open_reused(job)
   folder = io.Folder.open_or_create(job.into)
   _lock = folder.lock(wait: 0s) catch io.Error { reason: :busy, .. } { fail Failure.in_use }
   if folder.exists("rootfs") {
@@ -64,7 +76,7 @@ pub fn pull(job: Job) -> Summary {
 
   held = job.held.map(path => LayerFolder.new(path))
   plan = client.request_plan(job.server, job.image, held?.list() else [])
-  var supply = Supply { held, spool: Spool.open("{job.into}/spool") }
+  var supply = Supply { held, reused, spool: Spool.open("{job.into}/spool") }
   summary = gather(job, plan, edit supply)
 
   building.discard(folder, "rootfs.partial")
@@ -80,6 +92,17 @@ pub fn pull(job: Job) -> Summary {
   folder.rename_new("rootfs.partial", "rootfs")
   folder.remove("spool")
   summary
+}
+
+// A folder in the pull's own rootfs.partial is left out, since it will be gone before the build.
+fn open_reused(job: Job) -> List<Reused> {
+  partial: Path = "{job.into}/rootfs.partial"
+  job.reuse.filter_map(path => {
+    reused = Reused.open(path)
+    is_own =
+      file_details.metadata(partial, follow: false)?.kind == :folder and io.is_within(path, partial)
+    if is_own { none } else { reused }
+  })
 }
 
 // Fetches whatever the host can't supply, which includes any piece that's damaged in a held layer.
@@ -117,6 +140,12 @@ fn gather(job: Job, plan: Plan, edit supply: Supply) -> Summary {
     }
   }
 
+  for edit reused in supply.reused {
+    reused.search(lacking, skipped: own_work(job.into))
+    copied += lacking.filter(part => reused.has(part)).sum(part => part.size)
+    lacking.retain(part => not reused.has(part))
+  }
+
   client.fetch(job.server, job.image, lacking, content => supply.spool.add(content))
   Summary {
     names: plan.survivors.sum(survivor => survivor.names.size),
@@ -126,12 +155,17 @@ fn gather(job: Job, plan: Plan, edit supply: Supply) -> Summary {
   }
 }
 
+fn own_work(into: Path) -> List<Metadata> {
+  paths: List<Path> = ["{into}/spool", "{into}/rootfs.partial"]
+  paths.filter_map(path => file_details.metadata(path, follow: false))
+}
+
 spec fn is_on_host(part: Piece, received: Spool) -> Bool {
   received.has(part) or Supply.read(wanted: part) returned some(_)
 }
 
 // The pieces that are on this host.
-type Supply { held: LayerFolder?, spool: Spool }
+type Supply { held: LayerFolder?, reused: List<Reused>, spool: Spool }
 
 fn Supply.read(edit self, plan: Plan, wanted: Piece) -> Checked? {
   claim if succeeds and result is some(found) { found.piece == wanted }
@@ -144,6 +178,10 @@ fn Supply.read(edit self, plan: Plan, wanted: Piece) -> Checked? {
   claim (@held is none) == (old @held is none)
 
   if @spool.has(wanted) { return @spool.read(wanted) }
+  for edit reused in @reused {
+    if reused.has(wanted) { return reused.read(wanted) }
+  }
+
   edit layers = @held else return none
   layers.read(wanted, try plan.local.get(wanted))
 }

@@ -1,7 +1,8 @@
 // Finds pieces in the files of folders that a host already has, and reads them from there.
 import file_trees { WalkAction, WalkEntry }
 import io
-import system { FsError, Stat }
+import system { FsError }
+import unix { Metadata }
 import ./mounts { Mount }
 import ./piece { Checked, Piece, PieceSize }
 
@@ -23,12 +24,12 @@ pub fn Reused.open(path: Path) -> Reused {
 pub fn Reused.has(self, wanted: Piece) -> Bool { @places.has(wanted) }
 
 // Notes where the wanted pieces are. It leaves out the files and folders that `skipped` describes.
-pub fn Reused.search(edit self, wanted: [Piece], skipped: [Stat]) {
+pub fn Reused.search(edit self, wanted: [Piece], skipped: [Metadata]) {
   var search = Search {
     mount: Mount.of(@top.handle),
     lacking: Set.of(wanted),
     sizes: Set.of(wanted.map(each => each.size)),
-    seen: Set.of(skipped.map(stat => (stat.device, stat.inode))),
+    seen: Set.of(skipped.map(about => (about.device, about.inode))),
   }
 
   file_trees.walk_in(@top, entry => {

@@ -4,14 +4,14 @@ import unix { FileIdentity }
 
 with Fs, Disk, FileInfo, FileControl = FakeDisk.new()
 
-fn searched(contents: [Text], skipped: [Stat] = []) -> Reused {
+fn searched(contents: [Text], skipped: [Metadata] = []) -> Reused {
   var reused = Reused.open("x")
   reused.search(contents.map(text => Piece.of(text)), skipped)
   reused
 }
 
 // Returns those of the contents that a search of x finds, and checks that it can read just those.
-fn found(contents: [Text], skipped: [Stat] = []) -> List<Text> {
+fn found(contents: [Text], skipped: [Metadata] = []) -> List<Text> {
   var reused = searched(contents, skipped)
   for text in contents {
     expect (reused.read(Piece.of(text)) is not none) == reused.has(Piece.of(text))
@@ -47,12 +47,12 @@ test "what's unreadable, mounted or skipped is passed over, and the rest is sear
   names: List<Text> = ["a", "b/c", "d", "e"]
   write_files(names)
   path: Path = each("x/b", "x/d")
-  var skipped = List<Stat>()
+  var skipped = List<Metadata>()
   match each("mode", "denied", "mounted", "skipped") {
     "mode" => file_details.chmod(path, each(0, 0o300))
     "denied" => Fs.denied = [path.display()]
     "mounted" => Fs.mount(path.display())
-    else => skipped.push(io.stat(path) else panic("it was written"))
+    else => skipped.push(file_details.metadata(path, follow: false) else panic("it was written"))
   }
 
   expect found(names, skipped) == names.filter(name => not "x/{name}".starts_with(path.display()))
