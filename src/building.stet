@@ -115,20 +115,6 @@ pub fn build<E>(
   }
 }
 
-// Removes what an earlier build left, whose folders may already have modes that forbid that.
-pub fn discard(parent: io.Folder, name: Str) {
-  if not parent.exists(name) { return }
-
-  file_details.set_metadata(parent, name, mode: 0o700)
-  top = parent.subfolder(name)
-  _ = top.walk(folder => {
-    file_details.set_metadata(top, folder, mode: 0o700)
-    true
-  })
-
-  parent.remove_tree(name)
-}
-
 // A new folder inherits its parent's default ACL, and would hand it down to all that's made in it.
 fn remove_acls(top: io.Folder) {
   found = file_details.attributes(top) catch io.Error { reason: :unsupported, .. } { return }

@@ -1,6 +1,7 @@
 import system { FakeDisk, FileTime }
 import unix { Metadata }
 import ./attributes { Attributes }
+import ./discarding { discard }
 
 with Fs, Disk, FileInfo, FileControl = FakeDisk.new()
 

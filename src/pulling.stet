@@ -9,6 +9,7 @@ import settings { Peer }
 import unix { Metadata }
 import ./building { Leeway }
 import ./client { Plan }
+import ./discarding { discard }
 import ./layer_folder { LayerFolder }
 import ./piece { Checked, Piece }
 import ./reusing { Reused }
@@ -79,7 +80,7 @@ pub fn pull(job: Job) -> Summary {
   var supply = Supply { held, reused, spool: Spool.open("{job.into}/spool") }
   summary = gather(job, plan, edit supply)
 
-  building.discard(folder, "rootfs.partial")
+  discard(folder, "rootfs.partial")
   folder.make_folders("rootfs.partial")
   top = folder.subfolder("rootfs.partial")
   building.build(

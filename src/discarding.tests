@@ -1,0 +1,62 @@
+import system { FakeDisk }
+import unix { FileIdentity }
+
+with Fs, Disk, FileInfo, FileControl = FakeDisk.new()
+
+fn write_files(names: [Text]) {
+  for name in names { Fs.write_file("out/{name}", "") }
+}
+
+fn discard_old() { discard(io.Folder.open_to_edit("out"), "old") }
+
+fn names_left() -> Text { io.walk("out", _ => true).map(entry => entry.name).join(" ") }
+
+fn mode_of(path: Path) -> Int? { file_details.metadata(path, follow: false)?.mode }
+
+test "a tree is removed whatever its modes, and a file with a name elsewhere keeps its own" {
+  write_files(["old/a/b/c", "old/a.b", "old/a0"])
+  file_details.make_hard_link("out/old/a/b/c", "out/kept")
+  mode = each(0, 0o100, 0o300, 0o444, 0o555)
+  paths: List<Path> = ["out/kept", "out/old/a/b", "out/old/a", "out/old"]
+  for path in paths { file_details.chmod(path, mode) }
+
+  discard_old()
+  expect names_left() == "kept" and mode_of("out/kept") == mode
+}
+
+test "a file or a link in the tree's place is removed, and nothing that it leads to" {
+  write_files(["other/kept"])
+  file_details.chmod("out/other", 0o555)
+  if each(true, false) {
+    write_files(["old"])
+  } else {
+    file_details.make_symlink("/here/out/other", "out/old")
+  }
+
+  discard_old()
+  expect names_left() == "other other/kept" and mode_of("out/other") == 0o555
+}
+
+test "another file system is left as it was, and the rest is removed" {
+  write_files(["old/a", "old/d/disk/kept", "old/z"])
+  mode = each(0o555, 0o755)
+  file_details.chmod("out/old/d/disk", mode)
+  if each("disk", "bind mount") == "disk" {
+    Fs.mount("out/old/d/disk")
+  } else {
+    for mount in [1, 1, 1, 2] {
+      FileInfo.id_of.answer_next(:ok(FileIdentity { mount, created: none }))
+    }
+  }
+
+  expect discard_old() fails io.Error { path: "out/old/d/disk", .. }
+  expect names_left() == "old old/d old/d/disk old/d/disk/kept"
+    and mode_of("out/old/d/disk") == mode
+}
+
+test "a file system that's mounted in the tree's place isn't emptied" {
+  write_files(["old/kept"])
+  Fs.mount("out/old")
+  expect discard_old() fails io.Error { path: "out/old", .. }
+  expect names_left() == "old old/kept"
+}
