@@ -1,9 +1,8 @@
 # Notes
 
 ## Open questions
-- **Should `--replace` fail if this user can't read `rootfs` itself,** as `--reuse` would? It passes
-  over the tree and replaces it. An image can give its top folder such a mode, and a pull of it that was
-  cut off after the swap could otherwise never finish.
+- **Should `--replace` fail if this user can't read `rootfs` itself?** It does, since that tree is
+  "reused as above". It could pass over the tree and replace it.
 
 ## Rules that must always hold
 1. The tree that I get is exactly what applying every layer in order would give.

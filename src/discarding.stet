@@ -8,6 +8,9 @@ import ./mounts { Mount }
 pub fn discard(parent: io.Folder, name: Str) {
   if not parent.exists(name) { return }
 
+  // If a swap gave the tree this name, a power cut mustn't undo that once part of the tree is gone.
+  parent.sync()
+
   mount = Mount.of(parent.handle)
   var first_failure: io.Error? = none
   if unlock(parent, name, mount) {

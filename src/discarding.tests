@@ -60,3 +60,15 @@ test "a file system that's mounted in the tree's place isn't emptied" {
   expect discard_old() fails io.Error { path: "out/old", .. }
   expect names_left() == "old old/kept"
 }
+
+test "a power cut can't bring a half-removed tree back to the name that it was swapped from" {
+  write_files(["rootfs/a", "rootfs/b", "old/new"])
+  parent = io.Folder.open_to_edit("out")
+  parent.sync_tree()
+  expect parent.swap("old", "rootfs", durable: false)
+
+  Disk.power_loss_after = each(0..8)
+  discard(parent, "old") catch _ {}
+  Disk.restart(each(0..10))
+  expect io.list_names("out/rootfs").join(" ") is "a b" | "new"
+}

@@ -37,7 +37,8 @@ data Pull {
   held: cli.File?,        // a folder of layers that this host has, each named by its SHA-256
   // a folder whose files may have pieces of the image, such as an older tree
   reuse: List<cli.File>,
-  unprivileged: Bool,      // leave out owners, set-ID bits and privileged extended attributes
+  replace: Bool,  // reuse the rootfs that's there, swap the new one in, and remove the old one
+  unprivileged: Bool,  // leave out owners, set-ID bits and privileged extended attributes
   skip_unsupported: Bool,  // leave out devices and xattrs that can't be made, and round times
 }
 
@@ -61,6 +62,7 @@ fn main() {
         held: options.held?.path(),
         reuse: options.reuse.map(folder => folder.path()),
         into: options.into.path(),
+        replace: options.replace,
         leeway: Leeway { unprivileged, skip_unsupported },
       })
 

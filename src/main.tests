@@ -299,8 +299,11 @@ test "a pull builds the tree, and never replaces a finished one" with scenarios 
     expect host("desk").read_file_bytes("out/spool") is none
 
     add("app", [base])
-    expect pull("desk")
-      == CommandResult { exit_code: 1, stderr: "error: the folder already has a rootfs\n" }
+    expect pull("desk") == CommandResult {
+      exit_code: 1,
+      stderr: "error: the folder already has a rootfs (see --replace)\n",
+    }
+
     expect_app("desk")
   })
 }
@@ -824,5 +827,124 @@ test "a reused file that changes at any moment only fails a pull that it was to 
     }
 
     expect tree_at("b/rootfs") == v2_tree
+  })
+}
+
+test "a tree is replaced on request, with all that was added to it" with scenarios {
+  with_v1_pulled(() => {
+    for path in ["a/notes", "a/rootfs/junk", "elsewhere/d/f"] { desk().write_file(path, "mine") }
+    make_link("/here/elsewhere", "a/rootfs/out")
+    elsewhere = details_at("elsewhere")
+    refused = pull_into("a", "v2")
+    expect refused.exit_code == 1 and refused.stderr.contains("--replace")
+
+    expect pull_into("a", "v2", "--replace " + each("", "--reuse a")) == counted(6, 4, 7, 0)
+    expect tree_at("a/rootfs") == v2_tree and names_in("a") == ["notes", "rootfs"]
+    expect details_at("elsewhere") == elsewhere
+
+    expect pull_into("a", "v2", "--replace") == counted(6, 0, 11, 0)
+    expect pull_into("a", "v1", "--replace") == counted(7, 9, 7, 0)
+    expect tree_at("a/rootfs") == v1_tree and names_in("a") == ["notes", "rootfs"]
+  })
+}
+
+test "with nothing to replace, a pull is an ordinary one" with scenarios {
+  with_v1_pulled(() => {
+    expect pull_into("b", "v2", "--replace") == counted(6, 11, 0, 0)
+    expect tree_at("b/rootfs") == v2_tree and names_in("b") == ["rootfs"]
+    expect pull_into("a", "v2", "--replace --reuse b") == counted(6, 0, 11, 0)
+  })
+}
+
+test "a link or a file named rootfs isn't replaced" with scenarios {
+  with_v1_pulled(() => {
+    desk().write_file("b/notes", "mine")
+    if each(true, false) {
+      make_link("/here/a/rootfs", "b/rootfs")
+    } else {
+      desk().write_file("b/rootfs", "mine")
+    }
+
+    before = details_at(".")
+    refused = pull_into("b", "v2", "--replace")
+    expect refused.exit_code == 1 and refused.stderr.contains("isn't a folder")
+    expect details_at(".") == before
+  })
+}
+
+test "a disk that can't swap keeps the old tree" with scenarios {
+  with_v1_pulled(() => {
+    before = details_at("a/rootfs")
+    desk().edit_disk((edit disk) => disk.supports_swaps = false)
+    refused = pull_into("a", "v2", "--replace")
+    expect refused.exit_code == 1 and refused.stderr.contains("can't swap")
+    expect details_at("a/rootfs") == before and tree_at("a/rootfs") == v1_tree
+  })
+}
+
+test "a user who isn't root replaces a tree with parts that they can't read or write"
+    with scenarios {
+  with_server(() => {
+    top_mode = each("0000755", "0000555")
+    add("locked", [
+      archive([
+        patched(folder("."), 100, top_mode),
+        patched(folder("ro"), 100, "0000555"),
+        patched(file("ro/f", "open"), 100, "0000444"),
+        patched(file("shadow", "hidden"), 100, "0000000"),
+      ]),
+    ])
+    desk().edit_disk((edit disk) => disk.user = 1000)
+    expect pull_into("a", "locked", "--unprivileged") == counted(4, 10, 0, 0)
+    expect pull_into("a", "locked", "--unprivileged --replace") == counted(4, 6, 4, 0)
+    expect names_in("a") == ["rootfs"]
+  })
+}
+
+test "a rootfs that can't be read is named, and isn't replaced" with scenarios {
+  with_v1_pulled(() => {
+    desk().run_function(() => file_details.chmod("a/rootfs", 0))
+    refused = pull_into("a", "v2", "--replace")
+    expect refused.exit_code == 1 and refused.stderr.contains("a/rootfs")
+    expect names_in("a") == ["rootfs"]
+  })
+}
+
+test "what's mounted in a replaced tree is left alone, and the pull says where it lies"
+    with scenarios {
+  with_v1_pulled(() => {
+    desk().write_file("a/rootfs/data/f", "two!")
+    desk().edit_disk((edit disk) => disk.mount("a/rootfs/data"))
+    left = pull_into("a", "v2", "--replace")
+    expect left.exit_code == 1 and left.stderr.contains("the new tree is in place")
+    expect left.stderr.contains("a/rootfs.partial")
+
+    again = pull_into("a", "v2", "--replace")
+    expect again.exit_code == 1 and again.stderr.contains("a/rootfs.partial/data")
+    expect tree_at("a/rootfs") == v2_tree and tree_at("a/rootfs.partial") == "data/ data/f=two!"
+  })
+}
+
+test "whatever fails, rootfs is the old tree or the new, and the same command finishes"
+    with scenarios {
+  with_v1_pulled(() => {
+    first = simulate(() => pull_into("a", "v2", "--replace"))
+    if each(false, true) { desk().power_loss() }
+    found = tree_at("a/rootfs")
+    expect found == v2_tree or (found == v1_tree and first.exit_code != 0)
+
+    expect pull_into("a", "v2", "--replace").exit_code == 0
+    desk().power_loss()
+    expect tree_at("a/rootfs") == v2_tree and names_in("a") == ["rootfs"]
+  })
+}
+
+test "of two pulls that replace one tree at once, each finishes or is turned away" with scenarios {
+  with_v1_pulled(() => {
+    results =
+      simulate(only: [], () => tasks.map(["v1", "v2"], image => pull_into("a", image, "--replace")))
+    expect results.all(result => result.exit_code == 0 or result.stderr.contains("another pull"))
+    expect [v1_tree, v2_tree].find(tree_at("a/rootfs")) is some(at) and results[at].exit_code == 0
+    expect names_in("a") == ["rootfs"]
   })
 }

@@ -1,7 +1,7 @@
 // Pulls an image into a folder on a host.
 //
 //     spool             the pieces received so far
-//     rootfs.partial    the tree, while it's being built
+//     rootfs.partial    the new tree while it's being built, or the old while it's being removed
 //     rootfs            the finished tree
 import file_details
 import io
@@ -22,6 +22,7 @@ pub data Job {
   held: Path?,
   reuse: List<Path>,
   into: Path,
+  replace: Bool,
   leeway: Leeway,
 }
 
@@ -34,16 +35,26 @@ pub Summary is Shown {
   }
 }
 
-pub type Failure = finished_already | in_use | changed
+pub type Failure = finished_already | in_use | changed | not_a_folder | no_swap
 
 pub Failure is Shown {
   fn text(self) -> LogLine {
     match self {
-      :finished_already => "the folder already has a rootfs"
+      :finished_already => "the folder already has a rootfs (see --replace)"
       :in_use => "another pull is using the folder"
       :changed =>
         "a held layer, a reused file or the spool changed during the pull, so pull again to resume"
+      :not_a_folder => "rootfs isn't a folder, so it can't be replaced"
+      :no_swap => "the disk can't swap two folders in one step, so rootfs wasn't replaced"
     }
+  }
+}
+
+pub data OldTreeLeft { path: Text, cause: io.Error }
+
+pub OldTreeLeft is Shown {
+  fn text(self) -> LogLine {
+    "the new tree is in place, but the rest of the old one lies in {@path} ({@cause})"
   }
 }
 
@@ -67,12 +78,18 @@ pub fn pull(job: Job) -> Summary {
   claim never uses client.fetch except [gather]
   claim gather.calls.size <= 1
 
-  reused = open_reused(job)
+  var reused = open_reused(job)
   folder = io.Folder.open_or_create(job.into)
   _lock = folder.lock(wait: 0s) catch io.Error { reason: :busy, .. } { fail Failure.in_use }
-  if folder.exists("rootfs") {
-    folder.remove("spool")  // The last run may have been stopped just before it did this.
-    fail Failure.finished_already
+  old_tree = folder.stat("rootfs")
+  if old_tree is some(found) {
+    if not job.replace {
+      folder.remove("spool")  // The last run may have been stopped just before it did this.
+      fail Failure.finished_already
+    }
+
+    if found.kind is not :folder { fail Failure.not_a_folder }
+    reused.insert(0, Reused.open("{job.into}/rootfs"))
   }
 
   held = job.held.map(path => LayerFolder.new(path))
@@ -90,9 +107,17 @@ pub fn pull(job: Job) -> Summary {
     wanted => supply.read(plan, wanted) else fail Failure.changed,
   )
   top.sync_tree()
-  folder.rename_new("rootfs.partial", "rootfs")
+  if old_tree is none { folder.rename_new("rootfs.partial", "rootfs") } else { swap_in(folder) }
   folder.remove("spool")
   summary
+}
+
+fn swap_in(folder: io.Folder) {
+  // `discard` syncs the swap, so a failure here means that the old tree is still in place.
+  if not folder.swap("rootfs.partial", "rootfs", durable: false) { fail Failure.no_swap }
+  discard(folder, "rootfs.partial") catch cause {
+    fail OldTreeLeft { path: folder.name_of("rootfs.partial"), cause }
+  }
 }
 
 // A folder in the pull's own rootfs.partial is left out, since it will be gone before the build.
