@@ -948,3 +948,21 @@ test "of two pulls that replace one tree at once, each finishes or is turned awa
     expect names_in("a") == ["rootfs"]
   })
 }
+
+test "forgetting --replace loses nothing that an unfinished upgrade fetched" with scenarios {
+  with_v1_pulled(() => {
+    desk().edit_disk((edit disk) => disk.supports_swaps = false)
+    expect pull_into("a", "v2", "--replace").exit_code == 1
+    desk().edit_disk((edit disk) => disk.supports_swaps = true)
+
+    expect pull_into("a", "v2").stderr.contains("--replace")
+    expect pull_into("a", "v2", "--replace") == counted(6, 0, 7, 4)
+  })
+}
+
+test "a pull that finds its tree finished removes the spool that was left" with scenarios {
+  with_v1_pulled(() => {
+    desk().write_file("a/spool", concat([u32(3).be_bytes(), each("one", "o")]))
+    expect pull_into("a", "v1").stderr.contains("--replace") and names_in("a") == ["rootfs"]
+  })
+}

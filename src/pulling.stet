@@ -84,7 +84,8 @@ pub fn pull(job: Job) -> Summary {
   old_tree = folder.stat("rootfs")
   if old_tree is some(found) {
     if not job.replace {
-      folder.remove("spool")  // The last run may have been stopped just before it did this.
+      // The last run may have been stopped just before it did this.
+      if not has_unfinished_upgrade(folder, job.into) { folder.remove("spool") }
       fail Failure.finished_already
     }
 
@@ -110,6 +111,15 @@ pub fn pull(job: Job) -> Summary {
   if old_tree is none { folder.rename_new("rootfs.partial", "rootfs") } else { swap_in(folder) }
   folder.remove("spool")
   summary
+}
+
+// Whether the spool has a piece that can't be found in rootfs.
+fn has_unfinished_upgrade(folder: io.Folder, into: Path) -> Bool {
+  if folder.stat("spool")?.kind != :file { return false }
+  received = Spool.open("{into}/spool").pieces()
+  var finished = Reused.open("{into}/rootfs") catch _ { return not received.is_empty() }
+  finished.search(received, skipped: [])
+  received.any(part => not finished.has(part))
 }
 
 fn swap_in(folder: io.Folder) {

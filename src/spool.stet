@@ -29,6 +29,8 @@ fn read_record(file: io.File, at: Size) -> List<u8>? {
 
 pub fn Spool.has(self, wanted: Piece) -> Bool { @offsets.has(wanted) }
 
+pub fn Spool.pieces(self) -> List<Piece> { @offsets.keys() }
+
 pub fn Spool.add(edit self, content: Checked) {
   @file.write_at(@end, concat([u32(content.piece.size).be_bytes(), content.bytes]))
   @offsets[content.piece] = @end + header_size
