@@ -1,7 +1,8 @@
 #!/usr/bin/env python3
 """Compares pulls of random images with applying their layers to a real folder, one by one.
 
-A relay records what the server sends, to check that it's exactly what the host lacks.
+A relay records what the server sends, to check that it's exactly what the host lacks. Each image is
+also pulled in place of an earlier version's tree, which has been edited.
 """
 import io
 import os
@@ -210,6 +211,10 @@ def pieces_of(content):
     return {content[at:at + PIECE_SIZE] for at in range(0, len(content), PIECE_SIZE)}
 
 
+def pieces_in(tree):
+    return set().union(*(pieces_of(found[0]) for found in tree.values() if isinstance(found[0], bytes)))
+
+
 def write_layer(rng, path, unpacked, contents, is_shuffled):
     """Returns the pieces that the layer has."""
     is_pax, pieces = rng.random() < 0.5, set()
@@ -246,10 +251,27 @@ def check_image(seed, relay_port, is_shuffled):
     for made in ["store", f"out-{seed}"]:
         assert stat.S_IMODE(os.stat(made).st_mode) == 0o700, f"{made} isn't private"
 
-    files = [found[0] for found in expected.values() if isinstance(found[0], bytes)]
-    lacking = set().union(*map(pieces_of, files)).difference(*held.values())
+    lacking = pieces_in(expected).difference(*held.values())
     for piece in set().union(*layer_pieces):
         assert sent.count(piece) == int(piece in lacking), f"seed {seed}: the wrong bytes were sent"
+
+    into = f"upgraded-{seed}"
+    add(f"earlier/{seed}", archives[:rng.randint(1, len(archives))])
+    pull(f"earlier/{seed}", into)
+    on_host = set().union(*held.values())
+    for edited in [f"{into}/rootfs", f"spare-{seed}"]:
+        write_layer(rng, "edits.tar", Unpacked(edited), contents, is_shuffled)
+        on_host |= pieces_in(snapshot(edited))
+    spare = snapshot(f"spare-{seed}")
+    sent.clear()
+    counts = pull(f"random/{seed}", into, held, relay_port, ["--replace", "--reuse", f"spare-{seed}"])
+    assert snapshot(f"{into}/rootfs") == expected, f"seed {seed}: the upgraded tree differs"
+    assert os.listdir(into) == ["rootfs"] and snapshot(f"spare-{seed}") == spare, f"seed {seed}"
+
+    lacking, copied = pieces_in(expected) - on_host, pieces_in(expected) & on_host
+    assert counts == (len(expected), sum(map(len, lacking)), sum(map(len, copied)), 0), f"seed {seed}"
+    for piece in set().union(*layer_pieces):
+        assert sent.count(piece) == int(piece in lacking), f"seed {seed}: an upgrade was sent the wrong bytes"
 
 
 HAS_EXTENDED = has_extended_attributes()

@@ -53,9 +53,9 @@ def pull_arguments(image, into, held=(), port=PORT):
     return arguments if IS_ROOT else arguments + ["--unprivileged"]
 
 
-def pull(image, into, held=(), port=PORT):
+def pull(image, into, held=(), port=PORT, options=()):
     """Returns the number of names, and the bytes fetched, copied and resumed."""
-    return tuple(map(int, re.findall(r"\d+", run(*pull_arguments(image, into, held, port)))))
+    return tuple(map(int, re.findall(r"\d+", run(*pull_arguments(image, into, held, port), *options))))
 
 
 @contextlib.contextmanager

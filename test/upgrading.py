@@ -1,0 +1,71 @@
+#!/usr/bin/env python3
+"""Tries --reuse and --replace on a real disk."""
+import os
+import pathlib
+import subprocess
+import tarfile
+
+from harness import IS_ROOT, PIECE_SIZE, PROGRAM, add, entry, pull, pull_arguments, server, write_layer
+
+
+def refusal(image, into, *options):
+    refused = subprocess.run([PROGRAM, *pull_arguments(image, into), *options], capture_output=True, text=True)
+    assert refused.returncode == 1, refused
+    return refused.stderr
+
+
+def details(root):
+    """A file's time of change shows any change to it, and reading it isn't one."""
+    paths = [pathlib.Path(root), *pathlib.Path(root).rglob("*")]
+    return {path: (path.lstat().st_ino, path.lstat().st_ctime_ns) for path in paths}
+
+
+def add_versions():
+    layers = [
+        [entry("bin/tool", b"program"), entry("bin/alias", type=tarfile.LNKTYPE, linkname="bin/tool"),
+         entry("etc/conf", b"one"), entry("etc/key", b"secret")],
+        [entry("etc/conf", b"two!"), entry("etc/.wh.key")],
+        [entry("mac", b"m", pax_headers={"SCHILY.xattr.com.apple.provenance": "x"})],
+    ]
+    paths = [write_layer(f"{index}.tar", entries) for index, entries in enumerate(layers)]
+    for count in [1, 2, 3]:
+        add(f"v{count}", paths[:count])
+
+
+def check_reused_folders():
+    pull("v1", "trees/1")
+    os.mkfifo("trees/pipe")
+    os.symlink(".", "trees/itself")
+    os.symlink("trees/1/rootfs", "current")
+    before = details("trees/1")
+    assert pull("v2", "trees/2", options=["--reuse", "trees"]) == (6, 4, 7, 0)
+    assert pull("v2", "other", options=["--reuse=current", "--reuse=trees/2/rootfs/etc/"]) == (6, 0, 11, 0)
+    assert details("trees/1") == before and os.stat("trees/2/rootfs/bin/tool").st_nlink == 2
+    assert "trees/pipe" in refusal("v2", "none", "--reuse", "trees/pipe")
+
+
+def check_failed_upgrade():
+    pull("v1", "a")
+    before = details("a/rootfs")
+    assert "com.apple.provenance" in refusal("v3", "a", "--replace")
+    assert details("a/rootfs") == before
+    assert pull("v3", "a", options=["--replace", "--skip-unsupported"]) == (7, 0, 7, 5)
+    assert os.listdir("a") == ["rootfs"]
+
+
+def check_small_change():
+    content = bytearray(os.urandom(64 << 20))
+    add("model", [write_layer("model.tar", [entry("model", content)])])
+    pull("model", "model")
+    content[1_000_000:1_000_009] = b"9 changes"
+    add("model", [write_layer("model.tar", [entry("renamed", content)])])
+    assert pull("model", "model", options=["--replace"]) == (2, PIECE_SIZE, len(content) - PIECE_SIZE, 0)
+    assert pathlib.Path("model/rootfs/renamed").read_bytes() == content
+
+
+with server():
+    add_versions()
+    check_reused_folders()
+    check_small_change()
+    if IS_ROOT:
+        check_failed_upgrade()
