@@ -6,9 +6,12 @@ import ./mounts { Mount }
 // Removes all that it can, and then fails if anything is left. It doesn't use `remove_tree`, which
 // enters a bind mount that lies in a folder where this user can't write.
 pub fn discard(parent: io.Folder, name: Str) {
-  if not parent.exists(name) { return }
-
   // If a swap gave the tree this name, a power cut mustn't undo that once part of the tree is gone.
+  claim before io.Folder.sync(synced, part) { identical(synced, parent) and part == "" }
+  claim before unlock(_, _, _) { io.Folder.sync returned _ }
+  claim before io.Folder.remove(_, _, _) { io.Folder.sync returned _ }
+
+  if not parent.exists(name) { return }
   parent.sync()
 
   mount = Mount.of(parent.handle)

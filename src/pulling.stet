@@ -72,7 +72,14 @@ pub fn pull(job: Job) -> Summary {
   }
 
   claim before io.Folder.rename_new(_, _, _, _, _) { io.Folder.sync_tree returned _ }
-  claim if succeeds { io.Folder.rename_new returned _ }
+  claim before io.Folder.swap(_, _, _, _) { job.replace and io.Folder.sync_tree returned _ }
+  claim if succeeds {
+    io.Folder.rename_new returned _ or io.Folder.swap returned true
+  }
+
+  // No tree is discarded under the name rootfs, and one that was swapped out isn't forgotten.
+  claim before discard(_, name) { name == "rootfs.partial" }
+  claim after io.Folder.swap(_, _, _, _) returned true { fails or discard returned _ }
 
   // All that's fetched is chosen by one call of `gather`.
   claim never uses client.fetch except [gather]
@@ -150,9 +157,14 @@ fn gather(job: Job, plan: Plan, edit supply: Supply) -> Summary {
     }
   }
 
-  // It asks for all such pieces, and no more often than the plan lists them.
+  // It searches the reused folders for all such pieces, and asks for just those that aren't found,
+  // no more often than the plan lists them.
+  claim before search_reused(_, wanted, _) {
+    every part in plan.pieces() { wanted.has(part) or is_on_host(part, (old supply).spool) }
+  }
+
   claim before client.fetch(_, _, asked, _) {
-    (every part in plan.pieces() { asked.has(part) or is_on_host(part, (old supply).spool) })
+    (last search_reused returned left and asked == left)
       and every part: Piece { asked.count_of(part) <= plan.pieces().count_of(part) }
   }
 
@@ -176,19 +188,43 @@ fn gather(job: Job, plan: Plan, edit supply: Supply) -> Summary {
     }
   }
 
-  for edit reused in supply.reused {
-    reused.search(lacking, skipped: own_work(job.into))
-    copied += lacking.filter(part => reused.has(part)).sum(part => part.size)
-    lacking.retain(part => not reused.has(part))
-  }
-
-  client.fetch(job.server, job.image, lacking, content => supply.spool.add(content))
+  unfound = search_reused(edit supply.reused, lacking, job.into)
+  client.fetch(job.server, job.image, unfound, content => supply.spool.add(content))
+  fetched = unfound.sum(each => each.size)
   Summary {
     names: plan.survivors.sum(survivor => survivor.names.size),
-    fetched: lacking.sum(each => each.size),
-    copied,
+    fetched,
+    copied: copied + lacking.sum(each => each.size) - fetched,
     resumed,
   }
+}
+
+// Returns the pieces that none of the folders has.
+fn search_reused(edit folders: [Reused], wanted: [Piece], into: Path) -> List<Piece> {
+  claim if succeeds {
+    every part: Piece {
+      result.has(part) == (wanted.has(part) and not is_found(part, folders))
+        and result.count_of(part) <= wanted.count_of(part)
+    }
+  }
+
+  var lacking = copy wanted
+  for at in 0..folders.size {
+    invariant every part: Piece {
+      lacking.has(part) == (wanted.has(part) and not is_found(part, folders[..at]))
+    }
+
+    invariant every part: Piece { lacking.count_of(part) <= wanted.count_of(part) }
+
+    folders[at].search(lacking, skipped: own_work(into))
+    lacking.retain(part => not folders[at].has(part))
+  }
+
+  lacking
+}
+
+spec fn is_found(part: Piece, folders: [Reused]) -> Bool {
+  any folder in folders { folder.has(part) }
 }
 
 fn own_work(into: Path) -> List<Metadata> {
@@ -215,7 +251,7 @@ fn Supply.read(edit self, plan: Plan, wanted: Piece) -> Checked? {
 
   if @spool.has(wanted) { return @spool.read(wanted) }
   for edit reused in @reused {
-    if reused.has(wanted) { return reused.read(wanted) }
+    if reused.read(wanted) is some(content) { return content }
   }
 
   edit layers = @held else return none

@@ -15,6 +15,8 @@ type OpenSource { name: Frozen<Text>, file: io.File }
 
 // Fails unless this user can both list the folder and enter it.
 pub fn Reused.open(path: Path) -> Reused {
+  claim never uses files except [files.read]
+
   top = io.Folder.open_to_read(path)
   _ = top.list_names()
   _ = top.exists("any-name") catch unentered { fail top.error("", unentered.reason) }
@@ -25,6 +27,8 @@ pub fn Reused.has(self, wanted: Piece) -> Bool { @places.has(wanted) }
 
 // Notes where the wanted pieces are. It leaves out the files and folders that `skipped` describes.
 pub fn Reused.search(edit self, wanted: [Piece], skipped: [Metadata]) {
+  claim never uses files except [files.read]
+
   var search = Search {
     mount: Mount.of(@top.handle),
     lacking: Set.of(wanted),
@@ -86,6 +90,9 @@ fn Search.cut(edit self, file: io.File, size: Int, name: Frozen<Text>) {
 
 // Returns none if the piece wasn't found, or is no longer where it was.
 pub fn Reused.read(edit self, wanted: Piece) -> Checked? {
+  claim never uses files except [files.read]
+  claim if succeeds and result is some(found) { found.piece == wanted }
+
   place = try @places.get(wanted)
   @read_at(wanted, place) catch unread {
     if not is_unreadable(unread.reason) { fail unread }
