@@ -2,6 +2,7 @@
 """Tries --reuse and --replace on a real disk."""
 import os
 import pathlib
+import stat
 import subprocess
 import tarfile
 
@@ -53,6 +54,26 @@ def check_failed_upgrade():
     assert os.listdir("a") == ["rootfs"]
 
 
+def check_used_tree():
+    """A tree that has been run has other users' files, sockets and the like, in a sticky /tmp."""
+    pull("v1", "used")
+    tmp = pathlib.Path("used/rootfs/tmp")
+    (tmp / "theirs").mkdir(parents=True)
+    (tmp / "file").write_text("two!")
+    os.link(tmp / "file", tmp / "theirs/alias")
+    os.symlink(os.path.abspath("trees"), tmp / "link")
+    os.mkfifo(tmp / "pipe")
+    os.mknod(tmp / "socket", stat.S_IFSOCK)
+    for path in tmp.iterdir():
+        os.lchown(path, 1234, 1234)
+    (tmp / "theirs").chmod(0o500)
+    tmp.chmod(0o1777)
+
+    before = details("trees")
+    assert pull("v2", "used", options=["--replace"]) == (6, 0, 11, 0)
+    assert os.listdir("used") == ["rootfs"] and not tmp.exists() and details("trees") == before
+
+
 def check_small_change():
     content = bytearray(os.urandom(64 << 20))
     add("model", [write_layer("model.tar", [entry("model", content)])])
@@ -69,3 +90,4 @@ with server():
     check_small_change()
     if IS_ROOT:
         check_failed_upgrade()
+        check_used_tree()
