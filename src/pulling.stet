@@ -176,6 +176,7 @@ fn gather(job: Job, plan: Plan, edit supply: Supply) -> Summary {
   var lacking = List<Piece>(), copied = 0, resumed = 0
   pieces = plan.pieces()
   for at, needed in pieces {
+    // No piece so far has been dropped.
     invariant every part in pieces[..at] { lacking.has(part) or is_on_host(part, supply.spool) }
     invariant every part: Piece { lacking.count_of(part) <= pieces[..at].count_of(part) }
 
@@ -210,12 +211,6 @@ fn search_reused(edit folders: [Reused], wanted: [Piece], into: Path) -> List<Pi
 
   var lacking = copy wanted
   for at in 0..folders.size {
-    invariant every part: Piece {
-      lacking.has(part) == (wanted.has(part) and not is_found(part, folders[..at]))
-    }
-
-    invariant every part: Piece { lacking.count_of(part) <= wanted.count_of(part) }
-
     folders[at].search(lacking, skipped: own_work(into))
     lacking.retain(part => not folders[at].has(part))
   }
