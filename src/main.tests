@@ -966,3 +966,12 @@ test "a pull that finds its tree finished removes the spool that was left" with 
     expect pull_into("a", "v1").stderr.contains("--replace") and names_in("a") == ["rootfs"]
   })
 }
+
+test "a link named spool doesn't lead a pull to write in a reused folder" with scenarios {
+  with_v1_pulled(() => {
+    desk().write_file("a/spare/f", "mine")
+    make_link("/here/a/spare/f", "a/spool")
+    expect pull_into("a", "v2", "--replace --reuse a/spare") == counted(6, 4, 7, 0)
+    expect tree_at("a/spare") == "f=mine"
+  })
+}

@@ -102,6 +102,9 @@ pub fn pull(job: Job) -> Summary {
 
   held = job.held.map(path => LayerFolder.new(path))
   plan = client.request_plan(job.server, job.image, held?.list() else [])
+
+  // It may lead to a reused file.
+  if folder.stat("spool")?.kind == :link { folder.remove("spool") }
   var supply = Supply { held, reused, spool: Spool.open("{job.into}/spool") }
   summary = gather(job, plan, edit supply)
 
