@@ -3,6 +3,8 @@
 ## Open questions
 - **Should `--replace` fail if this user can't read `rootfs` itself?** It does, since that tree is
   "reused as above". It could pass over the tree and replace it.
+- **What if `--reuse` or `--held` names a folder that only the replaced tree has?** It's gone after the
+  swap, so a pull that was cut off then has to be run again without that option.
 
 ## Rules that must always hold
 1. The tree that I get is exactly what applying every layer in order would give.
@@ -91,8 +93,10 @@ Reusing and replacing:
 - A piece comes from the spool, else a held layer, else the first reused file that has it: in the tree
   that's being replaced, and then in the folders in the order given. The search ends once none is lacking.
 - If that file no longer has the piece when the tree is built, the pull fails, even if another has it.
-- A reused folder may itself be a symbolic link. One that can't be listed and entered fails the pull,
-  even if no piece is lacking. One that's in the pull's own `rootfs.partial` gives nothing.
+- A reused folder that can't be listed and entered fails the pull, even if no piece is lacking. One
+  that's in the pull's own `rootfs.partial` gives nothing.
+- A reused folder may itself be a symbolic link, unless that lies in the pull's folder and leads out of it.
+- If a folder's names change while the search is over about 64 levels below it, the rest of it is passed over.
 - A file that the disk fails to read is passed over from there on. Running out of open files fails the pull.
 - Any mount counts as another file system, even a bind mount from the same disk. So does a Btrfs subvolume.
 - That the disk can't swap is only found once the new tree is built. It's left in `rootfs.partial`.

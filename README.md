@@ -21,16 +21,23 @@ layers pull app:1 --server 127.0.0.1:7400 --into fresh
 
 mkdir held; cp base.tar held/$(sha256sum base.tar | cut -c-64)
 layers pull app:1 --server 127.0.0.1:7400 --into warm --held held
+
+mkdir news; echo goodbye > news/motd; tar -cf news.tar -C news .
+layers add --store store app:2 base.tar <(zcat update.tgz) news.tar
+layers pull app:2 --server 127.0.0.1:7400 --into next --reuse warm/rootfs  # beside the old tree
+layers pull app:2 --server 127.0.0.1:7400 --into fresh --replace           # in its place
 kill $!
 ```
 
-The two pulls print:
+The four pulls print:
 
     3 names: 14 bytes fetched, 0 copied, 0 resumed
     3 names: 6 bytes fetched, 8 copied, 0 resumed
+    3 names: 8 bytes fetched, 8 copied, 0 resumed
+    3 names: 8 bytes fetched, 8 copied, 0 resumed
 
-fresh/rootfs and warm/rootfs each have `motd` and `alias`, which outlived `tool`. The secret never
-left the server, and the second host copied `alias` from the layer that it holds.
+Each folder's rootfs has `motd` and `alias`, which outlived `tool`. The secret never left the server.
+The second pull copied `alias` from the layer that it holds, and the two upgrades from an older tree.
 
 - **Layers** are tar files in the OCI layer format, lowest first. Pipe in a compressed one, as above.
   Adding a name again replaces that image, even while the server runs. An image is refused if a part
@@ -39,6 +46,15 @@ left the server, and the second host copied `alias` from the layer that it holds
   for a folder has to list the folder, or delete the link, before anything below that name.
 - **Held layers** are uncompressed, and named by their SHA-256, as in a store's layers/ folder. Any
   layer that the store has is of use, even one from another image or an older version.
+- **`--reuse FOLDER`** copies the pieces that it finds in that folder's regular files, at any depth, and
+  may be given more than once. Each file is cut 256 KiB at a time from its start, and only content
+  counts. Symbolic links, pipes, devices, other file systems and what you can't read are passed over,
+  and so are the pull's own `spool` and `rootfs.partial`. The new tree shares no file with the folder.
+- **`--replace`** reuses the rootfs that's there, swaps the new one in, in one step, and removes the old
+  one with whatever you added or edited there. **Nothing should be running or mounted in a tree that's
+  being replaced.** If some of it can't be removed, the pull exits with 1 and says where that lies.
+- **The summary** counts each distinct piece once: as resumed if an unfinished pull had fetched it, else
+  as copied if it came from a held layer or a reused file, else as fetched.
 - **To resume** a pull that was cut off, run it again.
 - **A pull is exact, or fails.** That covers owners, modes, times and extended attributes, so most
   images need root or `--unprivileged`. It can't make devices, or extended attributes on links and
@@ -101,11 +117,15 @@ turned into JSON.
 
 **Proved of a pull:**
 - It chooses to fetch just those of the plan's pieces that its spool lacks and that it didn't find at
-  the plan's place in a held layer, and none more often than the plan lists it. Splitting that list
-  into requests, and recovering the spool, are only tested.
+  the plan's place in a held layer or in a reused folder, and none more often than the plan lists it.
+  Finding them in those folders, splitting the list into requests, and recovering the spool are only tested.
+- Opening a reused folder, searching it and reading its pieces use no call that changes a file.
 - The builder is given all of the survivors in a plan for the image that was named, and just the leeway
-  that was asked for. Nothing is renamed until building a folder and then syncing all of it have
-  succeeded. That this folder is the one which becomes rootfs is only tested.
+  that was asked for. Nothing is renamed or swapped until building a folder and then syncing all of it
+  have succeeded. That this folder is the one which becomes rootfs is only tested.
+- Nothing is swapped without `--replace`. The only tree that's discarded is the one named `rootfs.partial`,
+  and none of it is removed until the folder above it has been synced. That removing it reaches nothing
+  else, and leaves nothing behind, is only tested.
 - A build fails if the disk refuses an extended attribute, unless that's as unsupported and
   `--skip-unsupported` was given. Without `--unprivileged`, the step that gives a file or a folder its
   attributes tries each extended one. That it's run on the right file, for each, is only tested.
@@ -123,6 +143,9 @@ layers a host says it holds, and building the tree inside its folder.
   on the wire with what each host lacked. Half have whiteouts anywhere in a layer.
 - Pulls and adds are tried under simulated crashes, power cuts, bad disks and races, and the builder
   on hostile plans. Pulls are also tried while their image, held layers or spool change.
+- Each of those random images also replaces an edited tree, with another reused, and the tree and the
+  bytes on the wire are compared again. Replacing is tried under the same simulated faults, and reuse
+  with a file that changes at each step. Mounts, and a user who isn't root, are tried on a simulated disk.
 - Pulls are tried with times and attributes that a real disk can't hold, and below a folder with a
   default ACL. The builder is tried with drawn answers to each attribute, and its messages are read.
 - Parts of 255 and 256 bytes are drawn in several spellings and kinds of entry, then added and pulled.
