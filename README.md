@@ -15,7 +15,7 @@ echo hello > update/motd; touch update/.wh.key update/.wh.tool  # deletes key an
 tar -cf base.tar -C base .; tar -czf update.tgz -C update .
 
 layers add --store store app:1 base.tar <(zcat update.tgz)
-layers serve --store store --listen 127.0.0.1:7400 & sleep 1
+layers serve --store store --listen 127.0.0.1:7400 & server=$!; sleep 1
 
 layers pull app:1 --server 127.0.0.1:7400 --into fresh
 
@@ -26,7 +26,7 @@ mkdir news; echo goodbye > news/motd; tar -cf news.tar -C news .
 layers add --store store app:2 base.tar <(zcat update.tgz) news.tar
 layers pull app:2 --server 127.0.0.1:7400 --into next --reuse warm/rootfs  # beside the old tree
 layers pull app:2 --server 127.0.0.1:7400 --into fresh --replace           # in its place
-kill $!
+kill $server
 ```
 
 The four pulls print:
