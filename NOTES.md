@@ -1,15 +1,13 @@
 # Notes
 
 ## Open questions
-- **Should `--replace` fail if this user can't read `rootfs` itself?** It does, since that tree is
-  "reused as above". It could pass over the tree and replace it.
-- **What if `--reuse` or `--held` names a folder that only the replaced tree has?** It's gone after the
-  swap, so a pull that was cut off then has to be run again without that option.
+None.
 
 ## Rules that must always hold
-1. The tree that I get is exactly what applying every layer in order would give.
+1. The tree that I get is exactly what applying every layer in order would give, less the names
+   that I excluded.
 2. Content with no surviving name is never sent, even to a host that asks for it.
-3. Deleting or replacing one name of a file never takes the file from its other names.
+3. Deleting, replacing or excluding one name of a file never takes the file from its other names.
 4. I'm never sent bytes that I have: not those in a layer that I hold, not those from a pull that
    was cut off, and not the same piece twice.
 5. A damaged piece never gets into my tree, whether the server, the network or my own disk damaged it.
@@ -25,6 +23,8 @@
     folder that I pull into.
 13. With `--replace`, `rootfs` is at every moment the whole old tree or the whole new one, even after a
     crash or a power cut.
+14. My tree has no name at or below one that I excluded.
+15. A pull without `--exclude` leaves nothing out of its plan, whatever an earlier pull excluded.
 
 ## Other rules
 Applying layers:
@@ -75,7 +75,7 @@ Serving:
 
 Pulling:
 - A pull that resumes reads the whole plan again, and builds the tree again.
-- A piece that's damaged in a held layer is fetched. A held layer that the plan copies from, but
+- A piece that's damaged in a held layer is fetched. A held layer that the pull would copy from, but
   that can't be read, fails the pull. So does one that's a symbolic link out of the held folder.
 - Fetched pieces are on the disk twice until the pull ends. A power cut may lose the latest of them,
   which are then fetched again. So are all those after a damaged length in the spool.
@@ -95,9 +95,23 @@ Reusing and replacing:
 - If that file no longer has the piece when the tree is built, the pull fails, even if another has it.
 - A reused folder that can't be listed and entered fails the pull, even if no piece is lacking. One
   that's in the pull's own `rootfs.partial` gives nothing.
+- `--replace` fails if this user can't read `rootfs` itself.
+- A folder that `--reuse` or `--held` names has to be there on every run, even if an earlier run's swap
+  removed it.
 - A reused folder may itself be a symbolic link, unless that lies in the pull's folder and leads out of it.
 - If a folder's names change while the search is over about 64 levels below it, the rest of it is passed over.
 - A file that the disk fails to read is passed over from there on. Running out of open files fails the pull.
 - Any mount counts as another file system, even a bind mount from the same disk. So does a Btrfs subvolume.
 - That the disk can't swap is only found once the new tree is built. It's left in `rootfs.partial`.
 - What's left of an old tree lies in `rootfs.partial`. Until it can be removed, later pulls there fail.
+
+Excluding:
+- A file that has a hard link outside the excluded names is made under that name. A piece is left out
+  only if no file that's made has it.
+- An excluded name is read as a layer's are, so `usr//doc` and `usr/./doc` mean `usr/doc`, and `/./` is
+  the top. Its parts are compared byte for byte. One that starts with a dash is written as `./-x`.
+- Excluding doesn't narrow the search for pieces. What a replaced or reused tree has under an excluded
+  name can still supply a file that's made.
+- What an unfinished pull fetched for a name that's now excluded isn't counted, and goes with the spool.
+- A pull with `--exclude` fails if the plan spells a name in a way that this server never does, such as
+  `usr//doc`, since that could hide an excluded name.
