@@ -77,7 +77,7 @@ fn change_of(header: tar.Header, take pieces: List<Piece>) -> Change {
   :put(name, Node { kind, attributes: header.attributes })
 }
 
-fn normalize(written: Str) -> Text {
+pub fn normalize(written: Str) -> Text {
   var name: Text = top
   for part in written.split('/') {
     if part == ".." or part.has(0) { fail BadName { name: written } }
