@@ -8,6 +8,7 @@ import server/slots
 import ./adding
 import ./building { Leeway }
 import ./catalog { Loaded }
+import ./excluding { Excluded }
 import ./pulling
 import ./store { ImageName, Store }
 import ./talk
@@ -38,9 +39,12 @@ data Pull {
   // a folder whose files may have pieces of the image, such as an older tree
   reuse: List<cli.File>,
   replace: Bool,  // reuse the rootfs that's there, swap the new one in, and remove the old one
+  exclude: List<Excluded>,  // a path from the top of the tree to leave out, with all below it
   unprivileged: Bool,  // leave out owners, set-ID bits and privileged extended attributes
   skip_unsupported: Bool,  // leave out devices and xattrs that can't be made, and round times
 }
+
+Pull is cli.Cli { exclude as "--exclude NAME" }
 
 // An index may take hundreds of megabytes, so a request has to wait for its turn to read one.
 claim before Store.offsets_of(_, _) inside slots.run_when_free { true }
@@ -63,6 +67,7 @@ fn main() {
         reuse: options.reuse.map(folder => folder.path()),
         into: options.into.path(),
         replace: options.replace,
+        exclude: options.exclude,
         leeway: Leeway { unprivileged, skip_unsupported },
       })
 

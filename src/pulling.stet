@@ -10,6 +10,7 @@ import unix { Metadata }
 import ./building { Leeway }
 import ./client { Plan }
 import ./discarding { discard }
+import ./excluding { Excluded }
 import ./layer_folder { LayerFolder }
 import ./piece { Checked, Piece }
 import ./reusing { Reused }
@@ -23,6 +24,7 @@ pub data Job {
   reuse: List<Path>,
   into: Path,
   replace: Bool,
+  exclude: List<Excluded>,
   leeway: Leeway,
 }
 
@@ -101,7 +103,8 @@ pub fn pull(job: Job) -> Summary {
   }
 
   held = job.held.map(path => LayerFolder.new(path))
-  plan = client.request_plan(job.server, job.image, held?.list() else [])
+  whole = client.request_plan(job.server, job.image, held?.list() else [])
+  plan = excluding.leave_out(whole, job.exclude)
 
   // It may lead to a reused file.
   if folder.stat("spool")?.kind == :link { folder.remove("spool") }
