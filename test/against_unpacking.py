@@ -2,7 +2,7 @@
 """Compares pulls of random images with applying their layers to a real folder, one by one.
 
 A relay records what the server sends, to check that it's exactly what the host lacks. Each image is
-also pulled in place of an earlier version's tree, which has been edited.
+also pulled in place of an earlier version's tree, which has been edited, and with names excluded.
 """
 import io
 import os
@@ -272,6 +272,24 @@ def check_image(seed, relay_port, is_shuffled):
     assert counts == (len(expected), sum(map(len, lacking)), sum(map(len, copied)), 0), f"seed {seed}"
     for piece in set().union(*layer_pieces):
         assert sent.count(piece) == int(piece in lacking), f"seed {seed}: an upgrade was sent the wrong bytes"
+
+    # The longer names may match nothing, or lead through a link or a file.
+    names = [name for name in expected if name != "."] or PARTS
+    excluded = rng.choices(names, k=2) + [f"{rng.choice(names)}/{part}" for part in PARTS]
+    for name in expected.keys() & excluded:
+        remove(f"{unpacked.root}/{name}")
+    unpacked.set_folder_times()
+    lean = snapshot(unpacked.root)
+    sent.clear()
+    options = [f"--exclude={rng.choice(['', '/', './'])}{name}{rng.choice(['', '/'])}" for name in excluded]
+    counts = pull(f"random/{seed}", f"lean-{seed}", held, relay_port, options)
+    assert snapshot(f"lean-{seed}/rootfs") == lean, f"seed {seed}: the wrong names were left out"
+
+    lacking = pieces_in(lean).difference(*held.values())
+    copied = pieces_in(lean) - lacking
+    assert counts == (len(lean), sum(map(len, lacking)), sum(map(len, copied)), 0), f"seed {seed}"
+    for piece in set().union(*layer_pieces):
+        assert sent.count(piece) == int(piece in lacking), f"seed {seed}: the wrong bytes were left out"
 
 
 HAS_EXTENDED = has_extended_attributes()

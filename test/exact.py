@@ -86,6 +86,18 @@ def check_layer_from_a_mac():
         assert (info.st_mode & 0o7777, info.st_uid, info.st_gid, info.st_mtime) == tuple(kept.values())
 
 
+def check_excluded_attributes():
+    records = {f"SCHILY.xattr.{PROVENANCE}": "x"}
+    entries = [entry("file", b"1", pax_headers=records),
+               entry("link", type=tarfile.SYMTYPE, linkname="file", pax_headers=records)]
+    add("lean", [write_layer("lean.tar", entries)])
+    arguments = pull_arguments("lean", "lean")
+    for name in ["file", "link"]:
+        assert PROVENANCE in refusal(arguments + ["--exclude", name], "lean")
+    run(*arguments, "--exclude", "file", "--exclude", "link")
+    assert os.listdir("lean/rootfs") == []
+
+
 def check_attribute_that_fails():
     """Linux supports this attribute, but not a value of over 64 KiB."""
     add("huge", [write_layer("huge.tar", [entry("a", pax_headers={"SCHILY.xattr.user.huge": "x" * 70_000})])])
@@ -98,6 +110,7 @@ with server():
         check_time(seconds)
     if IS_ROOT and has_extended_attributes():
         check_layer_from_a_mac()
+        check_excluded_attributes()
         check_attribute_that_fails()
     if make_shared_folder("shared"):
         for listed in [None, ".", "etc", "etc/shadow"]:
