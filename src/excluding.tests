@@ -2,10 +2,9 @@ import system { FileTime }
 import ./attributes { Attributes }
 import ./digest { Digest }
 import ./node { Node }
-import ./piece { Piece }
 
-fn list_of(names: [Str]) -> List<Excluded> {
-  names.map(name => Excluded.read(name) else panic("these names are good"))
+fn parsed(names: [Text]) -> Set<Text> {
+  names_of(names.map(name => Excluded.read(name) else panic("these names are good")))
 }
 
 fn file(names: [Text], contents: [Str]) -> Survivor {
@@ -33,7 +32,7 @@ test "a file keeps its other names, and a piece stays while any file needs it" {
     ],
   }
 
-  expect leave_out(plan, list_of(["doc"])) == Plan {
+  expect leave_out(plan, parsed(["doc"])) == Plan {
     local: Map.of_pairs([(Piece.of("A"), place)]),
     remote: [Piece.of("D")],
     survivors: [file(["./x", "./y"], ["A"]), file(["./z"], ["D"])],
@@ -50,7 +49,7 @@ test "a name goes just if it begins with all of an excluded one's parts" (
   excluded: List<Parts>,
 ) {
   plan = Plan { survivors: [file(["./{joined(name)}"], [])] }
-  kept = leave_out(plan, excluded.flat_map(parts => list_of([joined(parts)])))
+  kept = leave_out(plan, parsed(excluded.map(parts => joined(parts))))
   expect kept.survivors.is_empty() == excluded.any(parts => name.first_items(parts.size) == parts)
 }
 
@@ -65,8 +64,8 @@ test "a hostile plan can't hide an excluded name by its spelling" {
     "./usr/\u{10fec3}\u{10fea9}",
   )
   plan = Plan { survivors: [file(["./a", name], [])] }
-  expect leave_out(plan, list_of(["usr/é"])) fails Misspelled { .. }
-  expect leave_out(plan, []) == plan
+  expect leave_out(plan, parsed(["usr/é"])) fails Misspelled { .. }
+  expect leave_out(plan, Set()) == plan
 }
 
 test "no name that a layer can have counts as misspelled" (bytes: List<u8>) {

@@ -2,6 +2,7 @@
 //
 // From here on a name has one spelling. The top folder is ".", and the rest are like "./etc/hosts".
 import system
+import ./nesting { is_rooted }
 import ./node { Node }
 import ./piece { Offsets, Piece }
 import ./tar
@@ -78,6 +79,8 @@ fn change_of(header: tar.Header, take pieces: List<Piece>) -> Change {
 }
 
 pub fn normalize(written: Str) -> Text {
+  claim if succeeds { is_rooted(result) }
+
   var name: Text = top
   for part in written.split('/') {
     if part == ".." or part.has(0) { fail BadName { name: written } }

@@ -67,7 +67,7 @@ fn main() {
         reuse: options.reuse.map(folder => folder.path()),
         into: options.into.path(),
         replace: options.replace,
-        exclude: options.exclude,
+        exclude: excluding.names_of(options.exclude),
         leeway: Leeway { unprivileged, skip_unsupported },
       })
 

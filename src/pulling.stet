@@ -10,10 +10,11 @@ import unix { Metadata }
 import ./building { Leeway }
 import ./client { Plan }
 import ./discarding { discard }
-import ./excluding { Excluded }
+import ./excluding
 import ./layer_folder { LayerFolder }
 import ./piece { Checked, Piece }
 import ./reusing { Reused }
+import ./sources
 import ./spool { Spool }
 import ./store { ImageName }
 
@@ -24,7 +25,7 @@ pub data Job {
   reuse: List<Path>,
   into: Path,
   replace: Bool,
-  exclude: List<Excluded>,
+  exclude: Set<Text>,
   leeway: Leeway,
 }
 
@@ -61,11 +62,25 @@ pub OldTreeLeft is Shown {
 }
 
 pub fn pull(job: Job) -> Summary {
-  // What's built is the whole of a plan for this image, with no more leeway than the user gave.
+  // What's built is all that isn't excluded of a plan for this image, with no more leeway than the
+  // user gave.
   claim before building.build(_, survivors, leeway, _) {
     leeway == job.leeway and any client.request_plan(_, image, _) returned planned {
-      image == job.image and survivors == planned.survivors
+      image == job.image
+        and if job.exclude.is_empty() {
+          survivors == planned.survivors
+        } else {
+          excluding.is_rest_of(survivors, planned.survivors, job.exclude)
+        }
     }
+  }
+
+  // No excluded name is built, and no piece is gathered for the sake of one.
+  claim before building.build(_, survivors, _, _) { excluding.has_none_of(survivors, job.exclude) }
+  claim before gather(_, followed, _) {
+    job.exclude.is_empty()
+      or (excluding.has_none_of(followed.survivors, job.exclude)
+        and every part in followed.pieces() { sources.survives(part, followed.survivors) })
   }
 
   // The tree only gets its final name after all of it has been built, and then synced.
