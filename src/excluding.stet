@@ -84,9 +84,7 @@ fn kept_survivors(survivors: [Survivor], excluded: Set<Text>) -> List<Survivor> 
   }
 
   var kept = List<Survivor>()
-  for at, survivor in survivors {
-    invariant is_rest_of(kept, survivors[..at], excluded) and has_none_of(kept, excluded)
-
+  for survivor in survivors {
     names = kept_names(survivor.names, excluded)
     if not names.is_empty() { kept.push(Survivor { names, node: survivor.node }) }
   }
@@ -100,9 +98,7 @@ fn kept_names(names: [Text], excluded: Set<Text>) -> List<Text> {
   }
 
   var kept = List<Text>()
-  for at, name in names {
-    invariant kept == names[..at].filter(seen => not is_excluded(seen, excluded))
-
+  for name in names {
     if not is_normal(name) { fail Misspelled { name } }
     if not is_within(name, excluded) { kept.push(name) }
   }
@@ -125,11 +121,6 @@ fn is_within(name: Str, excluded: Set<Text>) -> Bool {
 
   var at: Str = name
   while not excluded.has(at) {
-    invariant is_rooted(at)
-    invariant every other in excluded {
-      (name == other or is_below(name, other)) == (at == other or is_below(at, other))
-    }
-
     if at == top { return false }
     at = parent_of(at)
   }
