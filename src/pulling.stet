@@ -83,6 +83,10 @@ pub fn pull(job: Job) -> Summary {
         and every part in followed.pieces() { sources.survives(part, followed.survivors) })
   }
 
+  claim before gather(_, followed, _) {
+    last excluding.leave_out returned rest and identical(followed, rest)
+  }
+
   // The tree only gets its final name after all of it has been built, and then synced.
   claim before io.Folder.sync_tree(synced, part) {
     part == "" and any building.build(built, _, _, _) returned _ { identical(built, synced) }
