@@ -26,18 +26,21 @@ mkdir news; echo goodbye > news/motd; tar -cf news.tar -C news .
 layers add --store store app:2 base.tar <(zcat update.tgz) news.tar
 layers pull app:2 --server 127.0.0.1:7400 --into next --reuse warm/rootfs  # beside the old tree
 layers pull app:2 --server 127.0.0.1:7400 --into fresh --replace           # in its place
+layers pull app:2 --server 127.0.0.1:7400 --into lean --exclude motd       # without that file
 kill $server
 ```
 
-The four pulls print:
+The five pulls print:
 
     3 names: 14 bytes fetched, 0 copied, 0 resumed
     3 names: 6 bytes fetched, 8 copied, 0 resumed
     3 names: 8 bytes fetched, 8 copied, 0 resumed
     3 names: 8 bytes fetched, 8 copied, 0 resumed
+    2 names: 8 bytes fetched, 0 copied, 0 resumed
 
-Each folder's rootfs has `motd` and `alias`, which outlived `tool`. The secret never left the server.
-The second pull copied `alias` from the layer that it holds, and the two upgrades from an older tree.
+Each folder's rootfs has `alias`, which outlived `tool`, and all but the last have `motd`. The secret
+never left the server. The second pull copied `alias` from the layer that it holds, and the two
+upgrades from an older tree.
 
 - **Layers** are tar files in the OCI layer format, lowest first. Pipe in a compressed one, as above.
   Adding a name again replaces that image, even while the server runs. An image is refused if a part
@@ -53,6 +56,15 @@ The second pull copied `alias` from the layer that it holds, and the two upgrade
 - **`--replace`** reuses the rootfs that's there, swaps the new one in, in one step, and removes the old
   one with whatever you added or edited there. **Nothing should be running or mounted in a tree that's
   being replaced.** If some of it can't be removed, the pull exits with 1 and says where that lies.
+- **`--exclude NAME`** leaves NAME and all that's below it out of the tree, and may be given more than
+  once. What's left out isn't made, fetched, copied or counted, and doesn't need `--skip-unsupported`.
+  - NAME is a path from the top of the finished tree, as in `usr/doc`, `/usr/doc/` or `./usr/doc`. Only
+    whole parts match, there are no wildcards, and matching nothing is no error. If NAME is empty, is
+    the top itself or has `..` as a part, the pull exits with 2 and changes nothing.
+  - Naming a symbolic link leaves out just the link, and a path through one matches nothing.
+  - The folders above NAME stay, with their attributes. So does a hard link elsewhere, with its content.
+  - With `--replace`, the old tree's NAME goes with the rest of that tree. No pull remembers an earlier
+    one's list, so give it again to resume or to upgrade.
 - **The summary** counts each distinct piece once: as resumed if an unfinished pull had fetched it, else
   as copied if it came from a held layer or a reused file, else as fetched.
 - **To resume** a pull that was cut off, run it again.
@@ -116,13 +128,17 @@ turned into JSON.
   that a held layer's index gives, unless no such index has it. Only then is it `remote`.
 
 **Proved of a pull:**
-- It chooses to fetch just those of the plan's pieces that its spool lacks and that it didn't find at
+- Excluding takes out of a plan just the names at or below an excluded one, and the pieces that no
+  remaining file has. Every other name keeps its file, attributes and remaining hard links. Without
+  `--exclude`, the plan is unchanged. Reading NAME, and that excluding only fails on a plan with oddly
+  spelled names, are only tested.
+- It chooses to fetch just those remaining pieces that its spool lacks and that it didn't find at
   the plan's place in a held layer or in a reused folder, and none more often than the plan lists it.
   Finding them in those folders, splitting the list into requests, and recovering the spool are only tested.
 - Opening a reused folder, searching it and reading its pieces use no call that changes a file.
-- The builder is given all of the survivors in a plan for the image that was named, and just the leeway
-  that was asked for. Nothing is renamed or swapped until building a folder and then syncing all of it
-  have succeeded. That this folder is the one which becomes rootfs is only tested.
+- The builder is given no excluded name, all the others in a plan for the image that was named, and just
+  the leeway that was asked for. Nothing is renamed or swapped until building a folder and then syncing
+  all of it have succeeded. That this folder is the one which becomes rootfs is only tested.
 - Nothing is swapped without `--replace`. The only tree that's discarded is the one named `rootfs.partial`,
   and none of it is removed until the folder above it has been synced. That removing it reaches nothing
   else, and leaves nothing behind, is only tested.
@@ -146,6 +162,8 @@ layers a host says it holds, and building the tree inside its folder.
 - Each of those random images also replaces an edited tree, with another reused, and the tree and the
   bytes on the wire are compared again. Replacing is tried under the same simulated faults, and reuse
   with a file that changes at each step. Mounts, and a user who isn't root, are tried on a simulated disk.
+- Each is also pulled with names excluded, and compared with deleting those from the unpacked tree, as
+  are the bytes on the wire. Excluding is tried on hostile plans, and with a list that changes after a fault.
 - Pulls are tried with times and attributes that a real disk can't hold, and below a folder with a
   default ACL. The builder is tried with drawn answers to each attribute, and its messages are read.
 - Parts of 255 and 256 bytes are drawn in several spellings and kinds of entry, then added and pulled.
