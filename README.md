@@ -101,53 +101,59 @@ In place of any line, the server may send `{"refused":WHY}` and close the connec
 `"bad_request"`, `"unknown_image"`, `"not_surviving"`, `"store_fault"` or `"busy"`.
 
 ## How far it's checked
-**Proved of layers** (src/tree_rules.stet). These proofs take on trust where a name leads once its
-symbolic links are followed, and whether it's too long or loops. That's only tested.
+**Proved of layers** (src/tree_rules.stet). Where a name leads through symbolic links, which links a
+whiteout follows, and whether a name is too long or loops are only tested.
 - A layer's changes are applied in order, and each does just this:
   - An entry gives its name a new file, and a hard link gives it the very file that its target has.
     Missing folders above the name are made, and anything but a folder removes what was below it.
-  - A link counts as new to its layer, unless it replaces one with the same target, whose age it keeps.
-    That whiteouts follow just the older links is only tested.
+  - A symbolic link that's listed again with the same target still counts as the earlier layer's link.
+    Any other counts as new.
   - A whiteout removes exactly the lower layers' names there, and spares its own layer's.
   - Every other name keeps its file, so a hard link outlives the original name.
-- A change is refused just when its name is too long or loops, it writes below a file or puts one at
-  the top, or it's a hard link to a folder or to nothing.
+- Once an archive has been read, a change is refused just when its name is too long or loops, it writes
+  below a file or puts one at the top, or it's a hard link to a folder or to nothing.
 - Every name lies in a folder, and no folder has two names.
-- An image's survivors have each name that its layers leave, once, and no other. Two names are listed
-  as hard links just when they're one file, so equal files stay apart.
+- The list of what survives has each name that the layers leave, once, and no other. Two names are
+  listed as hard links just when they're one file, so equal files stay apart.
 
-**Proved of `add`:** it never refuses an image once it has saved the image's name. It only saves that
-if no name in the tree that it worked out ends in a part of over 255 bytes, and that check refuses no
-other tree. That this is the tree of the image's layers is only tested.
+**Proved of `add`:**
+- Nothing is refused after the image has been saved under its name. But the save itself can fail on a
+  disk error and still take effect, so after such an error hosts may get the old image or the new.
+- An image is only saved if no surviving name has a part of over 255 bytes, and that check refuses
+  nothing else. That it's run on the tree of this image's layers is only tested.
 
-**Proved of the server.** These proofs take the store's indexes on trust, and stop where a reply is
-turned into JSON.
+**Proved of the server.** These proofs trust the store's indexes, which say what each layer holds, and
+stop where a reply is turned into JSON.
 - A request is answered from the layers that its image's name stood for, even from the cache.
 - Every piece that's sent was asked for, and is part of a surviving file.
-- A finished plan has each survivor and each surviving piece once. A piece is `local`, at the place
-  that a held layer's index gives, unless no such index has it. Only then is it `remote`.
+- A finished plan lists everything that survives, and each surviving piece, once. A piece is `local`, at
+  its place in a held layer, if the store's index of any held layer has it. Only otherwise is it `remote`.
 
-**Proved of a pull:**
+**Proved of a pull.** Reading its options, such as each NAME to exclude, is only tested.
 - Excluding takes out of a plan just the names at or below an excluded one, and the pieces that no
   remaining file has. Every other name keeps its file, attributes and remaining hard links. Without
-  `--exclude`, the plan is unchanged. Reading NAME, and that excluding only fails on a plan with oddly
-  spelled names, are only tested.
-- It chooses to fetch just those remaining pieces that its spool lacks and that it didn't find at
-  the plan's place in a held layer or in a reused folder, and none more often than the plan lists it.
-  Finding them in those folders, splitting the list into requests, and recovering the spool are only tested.
-- Opening a reused folder, searching it and reading its pieces use no call that changes a file.
-- The builder is given no excluded name, all the others in a plan for the image that was named, and just
-  the leeway that was asked for. Nothing is renamed or swapped until building a folder and then syncing
-  all of it have succeeded. That this folder is the one which becomes rootfs is only tested.
-- Nothing is swapped without `--replace`. The only tree that's discarded is the one named `rootfs.partial`,
-  and none of it is removed until the folder above it has been synced. That removing it reaches nothing
-  else, and leaves nothing behind, is only tested.
-- A build fails if the disk refuses an extended attribute, unless that's as unsupported and
-  `--skip-unsupported` was given. Without `--unprivileged`, the step that gives a file or a folder its
-  attributes tries each extended one. That it's run on the right file, for each, is only tested.
+  `--exclude`, the plan is unchanged. It's only tested that a plan which could hide an excluded name by
+  its spelling, as in `usr//doc`, is refused, and that excluding refuses no other plan.
+- It chooses to fetch just the needed pieces that it didn't find in its spool, a held layer or a reused
+  folder, and none more often than the plan lists it. Finding pieces in the spool and in reused folders,
+  and splitting the list into requests, are only tested.
+- Searching a reused folder and reading from it change no file. That the rest of the pull leaves the
+  folder alone isn't proved, and is false for a file that's hard-linked to the pull's `spool` (REVIEWS.md).
+- The tree is built from the named image's plan, with all of its names but the excluded ones. It's built
+  with `--unprivileged` or `--skip-unsupported` just if you gave them.
+- Nothing is renamed or swapped until a tree has been built and synced, and nothing is swapped without
+  `--replace`. That this tree is the one which becomes rootfs is only tested.
+- The step that removes an old or unfinished tree is only run on `rootfs.partial`, and first syncs the
+  folder above it. That all of that tree is removed, and no other, is only tested.
+- If the disk refuses an extended attribute, the build fails, unless the disk calls it unsupported and
+  you gave `--skip-unsupported`. Without `--unprivileged`, setting up a file or a folder tries each of its
+  extended attributes. That this is done for every one, and to the right file, is only tested.
 
-**Checked on every use:** a piece's digest, before the server sends it and before a host writes it,
-the digests of plans and of the store's indexes, and that the disk kept each owner, mode and time.
+**Checked on every use:**
+- A piece's digest, before the server sends it and before a host writes it, and the digests of plans and
+  of the store's indexes. These catch damage, but not a server that lies.
+- That the disk kept each owner, mode and time. Owners aren't checked with `--unprivileged`, and times
+  aren't with `--skip-unsupported`.
 
 **Only tested:** reading archives into indexes, following symbolic links, that the server finds
 every surviving piece in its store, the wire format, the limits on size, time and memory, which
