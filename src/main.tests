@@ -1119,3 +1119,24 @@ test "whatever fails, the next pull goes by its own list of excluded names" with
     expect tree_at("a/rootfs") == if second.is_empty() { whole_tree } else { lean_tree }
   })
 }
+
+const one_file = archive([file("f", "new")])
+
+fn make_hard_link(from: Path, at: Path) {
+  desk().run_function(() => file_details.make_hard_link(from, at))
+}
+
+test "a file that's also named spool keeps its content, mode and time" with scenarios {
+  with_server(() => {
+    add("app", [one_file])
+    desk().write_file("keep/f", "my precious data")
+    desk().run_function(() => io.make_folders("a"))
+    make_hard_link("keep/f", "a/spool")
+    before = details_at("keep")["f"]
+
+    expect pull_into("a", "app", each("", "--reuse keep")) == counted(2, 3, 0, 0)
+    expect tree_at("keep") == "f=my precious data" and names_in("a") == ["rootfs"]
+    after = details_at("keep")["f"]
+    expect (after.mode, after.modified) == (before.mode, before.modified)
+  })
+}

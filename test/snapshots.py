@@ -1,0 +1,28 @@
+#!/usr/bin/env python3
+"""Resumes a pull whose files are hard-linked into a snapshot, on a real disk."""
+import os
+import pathlib
+import subprocess
+
+from harness import PROGRAM, add, entry, pull, pull_arguments, server, write_layer
+
+
+def contents(root):
+    return {path: path.read_bytes() for path in pathlib.Path(root).rglob("*") if path.is_file()}
+
+
+def check_resumed_pull():
+    # No Linux disk takes the first attribute, and the second stops an unprivileged pull too.
+    records = {"SCHILY.xattr.com.apple.provenance": "x", "SCHILY.xattr.user.huge": "x" * 70_000}
+    add("mac", [write_layer("mac.tar", [entry("m", b"mac", pax_headers=records)])])
+    add("more", [write_layer("more.tar", [entry("m", b"mac"), entry("f", b"new")])])
+    assert subprocess.run([PROGRAM, *pull_arguments("mac", "a")], capture_output=True).returncode == 1
+
+    subprocess.run(["cp", "-al", "a", "snap"], check=True)
+    before = contents("snap")
+    assert pull("more", "a") == (3, 3, 0, 3)
+    assert contents("snap") == before and os.listdir("a") == ["rootfs"]
+
+
+with server():
+    check_resumed_pull()
