@@ -1140,3 +1140,55 @@ test "a file that's also named spool keeps its content, mode and time" with scen
     expect (after.mode, after.modified) == (before.mode, before.modified)
   })
 }
+
+// What the file `keep/f` holds before a pull.
+type Kept { records: List<KeptPiece>, tail: List<u8> }
+type KeptPiece = conf | tool | other
+
+fn KeptPiece.content(self) -> Str {
+  match self {
+    :conf => "two!"
+    :tool => "program"
+    :other => "other"
+  }
+}
+
+fn Kept.bytes(self) -> List<u8> {
+  @records.flat_map(kept => concat([u32(kept.content().size).be_bytes(), kept.content()])) + @tail
+}
+
+type OwnName = spool | partial | in_partial | in_rootfs
+
+test "no pull changes a file that has a name elsewhere, whatever it's called in the folder" (
+  kept: Kept,
+  names: Set<OwnName>,
+  replace: Bool,
+  reuse: Bool,
+) with scenarios {
+  with_v1_pulled(() => {
+    desk().write_file("keep/f", kept.bytes())
+    for name in names {
+      path: Path = match name {
+        :spool => "a/spool"
+        :partial if not names.has(:in_partial) => "a/rootfs.partial"
+        :partial => continue
+        :in_partial => {
+          desk().run_function(() => io.make_folders("a/rootfs.partial/etc"))
+          "a/rootfs.partial/etc/conf"
+        }
+        :in_rootfs => "a/rootfs/f"
+      }
+
+      make_hard_link("keep/f", path)
+    }
+
+    before = details_at("keep")["f"]
+    options = [if replace { "--replace" } else { "" }, if reuse { "--reuse keep" } else { "" }]
+    expect pull_into("a", "v2", options.join(" ")).exit_code == if replace { 0 } else { 1 }
+    expect tree_at("a/rootfs/etc") == if replace { "conf=two!" } else { "conf=one key=secret" }
+
+    expect desk().read_file_bytes("keep/f") == kept.bytes()
+    after = details_at("keep")["f"]
+    expect (after.mode, after.modified) == (before.mode, before.modified)
+  })
+}

@@ -102,6 +102,13 @@ pub fn pull(job: Job) -> Summary {
   claim before discard(_, name) { name == "rootfs.partial" }
   claim after io.Folder.swap(_, _, _, _) returned true { fails or discard returned _ }
 
+  // A file is only written to if it had no other name when it was last looked at.
+  claim before io.File.add(file, _) { has_one_name(file) }
+  claim before io.File.write_at(file, _, _) { has_one_name(file) }
+  claim before io.File.resize(file, _) { has_one_name(file) }
+  claim never uses Disk.write_at except [io.File.add, io.File.write_at]
+  claim never uses Disk.resize except [io.File.resize]
+
   // All that's fetched is chosen by one call of `gather`.
   claim never uses client.fetch except [gather]
   claim gather.calls.size <= 1
@@ -143,6 +150,12 @@ pub fn pull(job: Job) -> Summary {
   if old_tree is none { folder.rename_new("rootfs.partial", "rootfs") } else { swap_in(folder) }
   folder.remove("spool")
   summary
+}
+
+spec fn has_one_name(file: io.File) -> Bool {
+  last file_details.metadata_of<io.File>(seen) returned about
+    and identical(seen, file)
+    and about.links <= 1
 }
 
 // Whether the spool has a piece that can't be found in rootfs.
