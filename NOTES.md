@@ -25,6 +25,7 @@ None.
     crash or a power cut.
 14. My tree has no name at or below one that I excluded.
 15. A pull without `--exclude` leaves nothing out of its plan, whatever an earlier pull excluded.
+16. A pull never changes the content of a file that has a name outside my folder.
 
 ## Other rules
 Applying layers:
@@ -84,6 +85,9 @@ Pulling:
   such as a Mac's resource fork of over 64 KiB.
 - A tree doesn't inherit the ACLs of the folder that it's pulled into.
 - A pull takes over the names `spool` and `rootfs.partial` in its folder, whatever was there.
+- A `spool` that has another name is copied, which takes that much room again. Its pieces count as resumed.
+- If a snapshot links to a file that a pull is writing, the pull goes on in a new file. Only a write
+  that's under way as the link is made, of one piece at most, still reaches the snapshot.
 - A pull fails if another pull is using its folder.
 - A pull that's refused for want of `--replace` removes a leftover spool, unless that has a piece which
   isn't found in rootfs. So forgetting the option loses nothing of an unfinished upgrade.

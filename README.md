@@ -67,7 +67,8 @@ upgrades from an older tree.
     one's list, so give it again to resume or to upgrade.
 - **The summary** counts each distinct piece once: as resumed if an unfinished pull had fetched it, else
   as copied if it came from a held layer or a reused file, else as fetched.
-- **To resume** a pull that was cut off, run it again.
+- **To resume** a pull that was cut off, run it again. A snapshot of it, as `cp -al` makes, keeps what
+  it had.
 - **A pull is exact, or fails.** That covers owners, modes, times and extended attributes, so most
   images need root or `--unprivileged`. It can't make devices, or extended attributes on links and
   pipes. `--skip-unsupported` leaves those out, and each attribute that the disk rejects as
@@ -138,10 +139,10 @@ stop where a reply is turned into JSON.
   folder, and none more often than the plan lists it. Finding pieces in the spool and in reused folders,
   and splitting the list into requests, are only tested.
 - Searching a reused folder and reading from it change no file. That the rest of the pull leaves the
-  folder alone isn't proved, and is false for a file that's hard-linked to the pull's `spool` (REVIEWS.md).
+  folder alone is only tested.
 - The tree is built from the named image's plan, with all of its names but the excluded ones. It's built
   with `--unprivileged` or `--skip-unsupported` just if you gave them.
-- Nothing is renamed or swapped until a tree has been built and synced, and nothing is swapped without
+- Nothing gets the name rootfs until a tree has been built and synced, and nothing is swapped without
   `--replace`. That this tree is the one which becomes rootfs is only tested.
 - The step that removes an old or unfinished tree is only run on `rootfs.partial`, and first syncs the
   folder above it. That all of that tree is removed, and no other, is only tested.
@@ -152,6 +153,8 @@ stop where a reply is turned into JSON.
 **Checked on every use:**
 - A piece's digest, before the server sends it and before a host writes it, and the digests of plans and
   of the store's indexes. These catch damage, but not a server that lies.
+- That a file has no other name, before a pull writes to it or cuts it short. It's proved that no write
+  skips this check.
 - That the disk kept each owner, mode and time. Owners aren't checked with `--unprivileged`, and times
   aren't with `--skip-unsupported`.
 
@@ -170,6 +173,8 @@ layers a host says it holds, and building the tree inside its folder.
   with a file that changes at each step. Mounts, and a user who isn't root, are tried on a simulated disk.
 - Each is also pulled with names excluded, and compared with deleting those from the unpacked tree, as
   are the bytes on the wire. Excluding is tried on hostile plans, and with a list that changes after a fault.
+- Files with drawn contents are hard-linked to each of the pull's own names, and have to stay as they
+  were. Snapshots are also taken between two writes, and resumed from under simulated faults.
 - Pulls are tried with times and attributes that a real disk can't hold, and below a folder with a
   default ACL. The builder is tried with drawn answers to each attribute, and its messages are read.
 - Parts of 255 and 256 bytes are drawn in several spellings and kinds of entry, then added and pulled.

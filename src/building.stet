@@ -8,6 +8,7 @@ import ./layer
 import ./node { Node }
 import ./piece { Checked, Piece }
 import ./tree { Survivor }
+import ./writing
 
 // This is a version number and no entries. Linux removes an ACL that's set to it.
 const empty_acl: [u8; 4] = [2, 0, 0, 0]
@@ -96,11 +97,7 @@ pub fn build<E>(
     path = below_top(survivor.names[0])
     match survivor.node.kind {
       :folder | :char_device(_, _) | :block_device(_, _) => continue
-      :file(pieces) => {
-        file = top.create_new(path, replacing: none)
-        for next in pieces { file.add(read_piece(next).bytes) }
-        file.close()
-      }
+      :file(pieces) => writing.write_new(top, path, pieces.size, at => read_piece(pieces[at]).bytes)
       :symlink(target) => make_symlink(top, path, target)
       :pipe => make_pipe(top, path)
     }

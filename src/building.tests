@@ -41,6 +41,19 @@ test "each kind of node is made, with its names and attributes" {
   expect found("out/top/pipe").kind == :pipe
 }
 
+test "a snapshot that's taken while a file is written keeps what it had, and the file is whole" {
+  wanted = survivor(["./a"], :file(List.filled(3, Piece.of("ab"))))
+  pieces_before = each(0..3)
+  var pieces_read = 0
+  build(io.Folder.open_or_create("out/top"), [wanted], Leeway {}, next => {
+    if pieces_read == pieces_before { file_details.make_hard_link("out/top/a", "snapshot") }
+    pieces_read += 1
+    next.check(copy "ab".bytes) else panic("these tests have one piece")
+  })
+
+  expect io.read("out/top/a") == "ababab" and io.read_text("snapshot") == "ab".repeat(pieces_before)
+}
+
 test "an unprivileged build keeps neither owners nor set-ID bits" {
   built([survivor(["./a"], :file([]), 0o6755)], Leeway { unprivileged: true })
   expect found("out/top/a").mode == 0o755 and found("out/top/a").user != 7

@@ -1192,3 +1192,38 @@ test "no pull changes a file that has a name elsewhere, whatever it's called in 
     expect (after.mode, after.modified) == (before.mode, before.modified)
   })
 }
+
+test "a file that's also named spool still supplies a pull that reuses it" with scenarios {
+  with_server(() => {
+    add("app", [one_file])
+    desk().write_file("a/spool", "new")
+    desk().run_function(() => io.make_folders("keep"))
+    make_hard_link("a/spool", "keep/f")
+    expect pull_into("a", "app", "--reuse keep") == counted(2, 0, 3, 0)
+  })
+}
+
+test "whatever fails, a snapshot keeps its spool, and those pieces aren't fetched again"
+    with scenarios {
+  with_server(() => {
+    add("app", [base, update])
+    spooled = concat([u32(4).be_bytes(), "TOOL", u32(5).be_bytes(), "HEL"])
+    desk().run_function(() => {
+      io.make_folders("out")
+      io.save("snapshot", spooled)
+      file_details.make_hard_link("snapshot", "out/spool")
+      io.sync_tree(".")
+    })
+
+    // The server can't send this now, so a pull that asked for it would fail.
+    damage(main_host(), "store/layers/{Digest.of(base)}", "TOOL", "FOOL")
+    _ = simulate(() => pull("desk"))
+    if each(false, true) { desk().power_loss() }
+    if not has_rootfs("desk") {
+      expect pull("desk").exit_code == 0 and names_in("out") == ["rootfs"]
+    }
+
+    expect desk().read_file_bytes("snapshot") == spooled
+    expect_app("desk")
+  })
+}

@@ -1,7 +1,8 @@
 // Pulls an image into a folder on a host.
 //
 //     spool             the pieces received so far
-//     rootfs.partial    the new tree while it's being built, or the old while it's being removed
+//     rootfs.partial    the new tree while it's being built, or the old while it's being removed,
+//                       or a copy of a spool that has other names while that's being made
 //     rootfs            the finished tree
 import file_details
 import io
@@ -94,6 +95,7 @@ pub fn pull(job: Job) -> Summary {
 
   claim before io.Folder.rename_new(_, _, _, _, _) { io.Folder.sync_tree returned _ }
   claim before io.Folder.swap(_, _, _, _) { job.replace and io.Folder.sync_tree returned _ }
+  claim before io.Folder.rename(_, _, to, _, _) { to == "spool" }
   claim if succeeds {
     io.Folder.rename_new returned _ or io.Folder.swap returned true
   }
@@ -132,9 +134,7 @@ pub fn pull(job: Job) -> Summary {
   whole = client.request_plan(job.server, job.image, held?.list() else [])
   plan = excluding.leave_out(whole, job.exclude)
 
-  // It may lead to a reused file.
-  if folder.stat("spool")?.kind == :link { folder.remove("spool") }
-  var supply = Supply { held, reused, spool: Spool.open("{job.into}/spool") }
+  var supply = Supply { held, reused, spool: Spool.open(job.into) }
   summary = gather(job, plan, edit supply)
 
   discard(folder, "rootfs.partial")
@@ -161,7 +161,7 @@ spec fn has_one_name(file: io.File) -> Bool {
 // Whether the spool has a piece that can't be found in rootfs.
 fn has_unfinished_upgrade(folder: io.Folder, into: Path) -> Bool {
   if folder.stat("spool")?.kind != :file { return false }
-  received = Spool.open("{into}/spool").pieces()
+  received = spool.pieces_in(folder.open("spool"))
   var finished = Reused.open("{into}/rootfs") catch _ { return not received.is_empty() }
   finished.search(received, skipped: [])
   received.any(part => not finished.has(part))

@@ -2,14 +2,16 @@ import system { FakeDisk }
 
 with Fs, Disk, FileInfo, FileControl = FakeDisk.new()
 
-fn add_all(contents: [Str]) {
-  var received = Spool.open("spool")
-  for text in contents {
-    received.add(Piece.of(text).check(copy text.bytes) else panic("a piece matches itself"))
-  }
+fn checked(text: Str) -> Checked {
+  Piece.of(text).check(copy text.bytes) else panic("a piece matches itself")
 }
 
-fn can_read(text: Str) -> Bool { Spool.open("spool").read(Piece.of(text)) is not none }
+fn add_all(contents: [Str]) {
+  var received = Spool.open(".")
+  for text in contents { received.add(checked(text)) }
+}
+
+fn can_read(text: Str) -> Bool { Spool.open(".").read(Piece.of(text)) is not none }
 
 test "wherever a spool is cut, its whole pieces are kept and more can be added" {
   add_all(["one", "two"])
@@ -22,5 +24,27 @@ test "wherever a spool is cut, its whole pieces are kept and more can be added" 
 test "a damaged piece is forgotten, and those after it are kept" {
   add_all(["one", "two"])
   io.save("spool", io.read("spool").replace("one", "eno"))
-  expect not Spool.open("spool").has(Piece.of("one")) and can_read("two")
+  expect not Spool.open(".").has(Piece.of("one")) and can_read("two")
+}
+
+test "a snapshot that's taken between two pieces keeps what it had, and so does the spool" {
+  contents = ["a".repeat(piece.max_size), "two", "three"]
+  var received = Spool.open("."), snapshots = List<List<u8>>()
+  for at, text in contents {
+    file_details.make_hard_link("spool", "./snapshot{at}")
+    snapshots.push(io.read("spool"))
+    received.add(checked(text))
+  }
+
+  for at, had in snapshots { expect io.read("./snapshot{at}") == had }
+  expect contents.all(text => received.read(Piece.of(text)) is not none and can_read(text))
+}
+
+test "a spool that's shared with a read-only snapshot is resumed" {
+  add_all(["one"])
+  file_details.make_hard_link("spool", "snapshot")
+  file_details.chmod("snapshot", 0o400)
+  add_all(["two"])
+  expect can_read("one") and can_read("two")
+  expect file_details.metadata("snapshot", follow: false)?.mode == 0o400
 }
