@@ -1,12 +1,13 @@
 #!/usr/bin/env python3
 """Tries the ways in which a real disk rejects part of a tree, or changes it and reports no error."""
 import os
+import shutil
 import struct
 import subprocess
 import tarfile
 import tempfile
 
-from harness import IS_ROOT, PROGRAM, add, entry, has_extended_attributes, pull_arguments, run, server, write_layer
+from harness import IS_ROOT, PORT, PROGRAM, add, entry, has_extended_attributes, pull_arguments, run, server, write_layer
 
 ACCESS, DEFAULT = "system.posix_acl_access", "system.posix_acl_default"
 PROVENANCE = "com.apple.provenance"
@@ -32,10 +33,10 @@ def check_time(seconds):
     assert os.stat(f"{into}/rootfs/file").st_mtime == nearest
 
 
-def acl_for(user):
-    """Returns an ACL, as Linux stores it, that stands for mode 750 and also lets this user read."""
-    anyone = 0xffff_ffff
-    rules = [(1, 7, anyone), (2, 5, user), (4, 5, anyone), (16, 5, anyone), (32, 0, anyone)]
+def acl_for(user, mode=0o750, group=5):
+    """Returns an ACL, as Linux stores it. The mode's bits for the group are its mask, and the user's rights."""
+    anyone, mask = 0xffff_ffff, mode >> 3 & 7
+    rules = [(1, mode >> 6, anyone), (2, mask, user), (4, group, anyone), (16, mask, anyone), (32, mode & 7, anyone)]
     return struct.pack("<I", 2) + b"".join(struct.pack("<HHI", *rule) for rule in rules)
 
 
@@ -66,7 +67,39 @@ def check_acls(listed):
     for name, acls in wanted.items():
         path = f"{into}/rootfs/{name}"
         found = {key: os.getxattr(path, key) for key in os.listxattr(path) if key in (ACCESS, DEFAULT)}
-        assert found == (acls if IS_ROOT else {}), f"{name} has other ACLs than its image gives it"
+        assert found == acls, f"{name} has other ACLs than its image gives it"
+
+
+def expect_unprivileged_pull(names):
+    """Each name has a kind, a content, a mode and attributes. Returns what the pulls printed."""
+    entries = [entry(name, content, type=kind, mode=mode,
+                     pax_headers={f"SCHILY.xattr.{key}": os.fsdecode(value) for key, value in extended.items()})
+               for name, (kind, content, mode, extended) in names.items()]
+    add("owned", [write_layer("owned.tar", entries)])
+
+    # Without its capabilities, root is bound by modes as any other owner is.
+    can_drop_rights = IS_ROOT and shutil.which("setpriv")
+    printed = set()
+    for prefix in [[], ["setpriv", "--bounding-set=-all", "--inh-caps=-all"]] if can_drop_rights else [[]]:
+        into = tempfile.mkdtemp(dir="shared")
+        arguments = ["pull", "owned", "--server", f"127.0.0.1:{PORT}", "--into", into, "--unprivileged"]
+        printed.add(subprocess.check_output([*prefix, PROGRAM, *arguments], text=True))
+        for name, (_, _, mode, extended) in names.items():
+            path = f"{into}/rootfs/{name}"
+            found = {key: os.getxattr(path, key) for key in os.listxattr(path)}
+            assert found == {key: value for key, value in extended.items() if key != "trusted.a"}, (name, found)
+            assert os.stat(path).st_mode & 0o7777 == mode, name
+    return printed
+
+
+def check_unprivileged_acls():
+    writable, readable = acl_for(7, 0o660, group=0), acl_for(7, 0o440, group=0)
+    assert expect_unprivileged_pull({
+        "f": (tarfile.REGTYPE, b"new", 0o660, {ACCESS: writable, "trusted.a": b"x"}),
+        "ro": (tarfile.REGTYPE, b"old", 0o440, {ACCESS: readable, "user.k": b"v"}),
+        "d": (tarfile.DIRTYPE, b"", 0o755, {DEFAULT: writable}),
+        "d/plain": (tarfile.REGTYPE, b"", 0o644, {}),
+    }) == {"5 names: 6 bytes fetched, 0 copied, 0 resumed\n"}
 
 
 def check_layer_from_a_mac():
@@ -115,3 +148,4 @@ with server():
     if make_shared_folder("shared"):
         for listed in [None, ".", "etc", "etc/shadow"]:
             check_acls(listed)
+        check_unprivileged_acls()
