@@ -86,6 +86,11 @@ pub fn build<E>(
     }
   }
 
+  // Whoever pulls, the disk has accepted every ACL, unless the user let some be left out.
+  claim if succeeds and not leeway.skip_unsupported {
+    every survivor in survivors { has_set_acls(survivor.node) }
+  }
+
   leeway.check_supported(survivors)
   remove_acls(top)
   folders = survivors.filter(survivor => survivor.node.kind is :folder)
@@ -109,6 +114,13 @@ pub fn build<E>(
   // Folders come last and innermost first, since a mode may shut us out and a write changes a time.
   for folder in reverse folders {
     set_attributes(top, below_top(folder.names[0]), folder.node, leeway)
+  }
+}
+
+spec fn has_set_acls(made: Node) -> Bool {
+  every extended in made.attributes.extended {
+    not (extended.name is "system.posix_acl_access" | "system.posix_acl_default")
+      or FileControl.set_attribute(_, extended.name, extended.value) returned :done
   }
 }
 

@@ -1,5 +1,6 @@
 #!/usr/bin/env python3
 """Tries the ways in which a real disk rejects part of a tree, or changes it and reports no error."""
+import itertools
 import os
 import shutil
 import struct
@@ -102,6 +103,17 @@ def check_unprivileged_acls():
     }) == {"5 names: 6 bytes fetched, 0 copied, 0 resumed\n"}
 
 
+def check_acls_in_any_order():
+    """An ACL sets the mode too, which may take away the rights that the other attributes need."""
+    names = {}
+    for mode in [0o440, 0o550, 0o660, 0o770] + ([0o000, 0o070, 0o200, 0o300] if IS_ROOT else []):
+        values = {ACCESS: acl_for(7, mode, group=0), "user.k": b"v", "trusted.a": b"x", DEFAULT: acl_for(8)}
+        for kind, keys in [(tarfile.REGTYPE, list(values)[:3]), (tarfile.DIRTYPE, list(values))]:
+            for order in itertools.permutations(keys):
+                names[f"n{len(names)}"] = (kind, b"", mode, {key: values[key] for key in order})
+    expect_unprivileged_pull(names)
+
+
 def check_layer_from_a_mac():
     records = {f"SCHILY.xattr.{PROVENANCE}": "x", "SCHILY.xattr.user.k": "v"}
     kept = dict(mode=0o2750, uid=7, gid=8, mtime=1234)
@@ -148,4 +160,5 @@ with server():
     if make_shared_folder("shared"):
         for listed in [None, ".", "etc", "etc/shadow"]:
             check_acls(listed)
+        check_acls_in_any_order()
         check_unprivileged_acls()
