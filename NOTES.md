@@ -1,7 +1,8 @@
 # Notes
 
 ## Open questions
-None.
+- Should `--unprivileged` also try other systems' ACLs, such as `system.nfs4_acl`? The owner named only
+  the two POSIX ones, so rule 17 is read as meaning those, and the option leaves the others out.
 
 ## Rules that must always hold
 1. The tree that I get is exactly what applying every layer in order would give, less the names
@@ -26,6 +27,8 @@ None.
 14. My tree has no name at or below one that I excluded.
 15. A pull without `--exclude` leaves nothing out of its plan, whatever an earlier pull excluded.
 16. A pull never changes the content of a file that has a name outside my folder.
+17. Unless I give `--skip-unsupported`, each ACL that my image has as an extended attribute arrives, or
+    the pull fails.
 
 ## Other rules
 Applying layers:
@@ -83,6 +86,8 @@ Pulling:
 - A pull that fails on an extended attribute names it and its file, and also `--skip-unsupported` if
   that would help. It doesn't help with a full disk, a lack of rights, or a value that's too large,
   such as a Mac's resource fork of over 64 KiB.
+- If an entry's mode and its access ACL disagree, the mode decides the rights of the owner, the mask and
+  others, as after a `chmod`.
 - A tree doesn't inherit the ACLs of the folder that it's pulled into.
 - A pull takes over the names `spool` and `rootfs.partial` in its folder, whatever was there.
 - A `spool` that has another name is copied, which takes that much room again. Its pieces count as resumed.

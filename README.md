@@ -73,6 +73,8 @@ upgrades from an older tree.
   images need root or `--unprivileged`. It can't make devices, or extended attributes on links and
   pipes. `--skip-unsupported` leaves those out, and each attribute that the disk rejects as
   unsupported, such as a Mac's. It also accepts the nearest time that the disk can hold.
+- **`--unprivileged`** leaves out owners, set-ID bits, and all extended attributes but `user.` ones and
+  POSIX ACLs (`system.posix_acl_access` and `system.posix_acl_default`).
 - There's no sign-in or encryption, so serve only on a network that you trust.
 
 ## Protocol
@@ -149,6 +151,8 @@ stop where a reply is turned into JSON.
 - If the disk refuses an extended attribute, the build fails, unless the disk calls it unsupported and
   you gave `--skip-unsupported`. Without `--unprivileged`, setting up a file or a folder tries each of its
   extended attributes. That this is done for every one, and to the right file, is only tested.
+- Without `--skip-unsupported`, a build only succeeds once the disk has accepted each POSIX ACL in its
+  plan, even with `--unprivileged`. That each is on the right file, and stays there, is only tested.
 
 **Checked on every use:**
 - A piece's digest, before the server sends it and before a host writes it, and the digests of plans and
@@ -177,5 +181,6 @@ layers a host says it holds, and building the tree inside its folder.
   were. Snapshots are also taken between two writes, and resumed from under simulated faults.
 - Pulls are tried with times and attributes that a real disk can't hold, and below a folder with a
   default ACL. The builder is tried with drawn answers to each attribute, and its messages are read.
+  ACLs are pulled in every order with other attributes, also by root with no capabilities.
 - Parts of 255 and 256 bytes are drawn in several spellings and kinds of entry, then added and pulled.
 - Repetitive layers are timed against a plain one, and a small plan while a large one is worked out.

@@ -10,6 +10,9 @@ import ./piece { Checked, Piece }
 import ./tree { Survivor }
 import ./writing
 
+const access_acl = "system.posix_acl_access"
+const default_acl = "system.posix_acl_default"
+
 // This is a version number and no entries. Linux removes an ACL that's set to it.
 const empty_acl: [u8; 4] = [2, 0, 0, 0]
 
@@ -61,6 +64,10 @@ pub NotKept is Shown {
 }
 
 pub fn Leeway.check_supported(self, survivors: [Survivor]) {
+  claim if succeeds and not @skip_unsupported {
+    every survivor in survivors { is_supported(survivor.node) }
+  }
+
   if @skip_unsupported { return }
   for survivor in survivors {
     if is_supported(survivor.node) { continue }
@@ -98,11 +105,14 @@ pub fn build<E>(
     if folder.names[0] != layer.top { top.make_folders(below_top(folder.names[0]), durable: false) }
   }
 
-  for survivor in survivors {
+  for at, survivor in survivors {
+    invariant leeway.skip_unsupported
+      or every made in survivors[..at] { made.node.kind is :folder or has_set_acls(made.node) }
+
     path = below_top(survivor.names[0])
     match survivor.node.kind {
       :folder | :char_device(_, _) | :block_device(_, _) => continue
-      :file(pieces) => writing.write_new(top, path, pieces.size, at => read_piece(pieces[at]).bytes)
+      :file(pieces) => writing.write_new(top, path, pieces.size, n => read_piece(pieces[n]).bytes)
       :symlink(target) => make_symlink(top, path, target)
       :pipe => make_pipe(top, path)
     }
@@ -112,7 +122,11 @@ pub fn build<E>(
   }
 
   // Folders come last and innermost first, since a mode may shut us out and a write changes a time.
-  for folder in reverse folders {
+  for at, folder in reverse folders {
+    invariant leeway.skip_unsupported or every made in folders[at..] { has_set_acls(made.node) }
+    invariant leeway.skip_unsupported
+      or every made in survivors { made.node.kind is :folder or has_set_acls(made.node) }
+
     set_attributes(top, below_top(folder.names[0]), folder.node, leeway)
   }
 }
@@ -127,7 +141,7 @@ spec fn has_set_acls(made: Node) -> Bool {
 // A new folder inherits its parent's default ACL, and would hand it down to all that's made in it.
 fn remove_acls(top: io.Folder) {
   found = file_details.attributes(top) catch io.Error { reason: :unsupported, .. } { return }
-  for name in ["system.posix_acl_default", "system.posix_acl_access"] {
+  for name in [default_acl, access_acl] {
     if not found.any(listed => listed == name) { continue }
     removed = FileControl.set_attribute(top.handle, name, empty_acl)
     if removed is :failed(reason) { fail top.error("", reason) }
@@ -167,6 +181,8 @@ fn set_attributes(top: io.Folder, path: Str, made: Node, leeway: Leeway) {
     }
   }
 
+  claim if succeeds and is_supported(made) and not leeway.skip_unsupported { has_set_acls(made) }
+
   wanted = made.attributes
   if not leeway.unprivileged {
     file_details.set_metadata(
@@ -179,8 +195,9 @@ fn set_attributes(top: io.Folder, path: Str, made: Node, leeway: Leeway) {
     }
   }
 
-  for extended in wanted.extended {
-    is_allowed = not leeway.unprivileged or extended.name.starts_with("user.")
+  // The access ACL sets the mode too, so it comes after the other attributes.
+  for extended in wanted.extended.sorted_by(each => each.name == access_acl) {
+    is_allowed = not leeway.unprivileged or may_owner_set(extended.name)
     if is_allowed and is_supported(made) { set_extended(top, path, made, extended, leeway) }
   }
 
@@ -200,6 +217,10 @@ fn set_attributes(top: io.Folder, path: Str, made: Node, leeway: Leeway) {
   if not leeway.skip_unsupported and kept.modified != wanted.modified {
     fail NotKept.time(top.name_of(path))
   }
+}
+
+fn may_owner_set(attribute: Str) -> Bool {
+  attribute.starts_with("user.") or attribute == access_acl or attribute == default_acl
 }
 
 fn set_extended(top: io.Folder, path: Str, made: Node, extended: Extended, leeway: Leeway) {

@@ -141,6 +141,19 @@ test "an attribute is left out just if it's unsupported and that was asked, or e
   }
 }
 
+test "an unprivileged build treats an ACL that's refused as it does any other attribute" {
+  name = each("user.k", "system.posix_acl_access", "system.posix_acl_default")
+  reason = each(system.FsError.unsupported, system.FsError.denied)
+  leeway = Leeway { unprivileged: true, skip_unsupported: each(false, true) }
+  FileControl.set_attribute.answer_next(:failed(reason))
+  failure = failure_of(with_extended(survivor(["./a"], :folder), ["trusted.a", name]), leeway)
+  if reason is :unsupported and leeway.skip_unsupported {
+    expect failure is none
+  } else {
+    expect failure is some(message) and message.contains(name)
+  }
+}
+
 test "an attribute is named, and isn't left out, if its file can't be opened to set it" {
   top = io.Folder.open_or_create("out/top")
   wanted = with_extended(survivor(["./a"], each(:file([]), :folder)), ["user.k"]).node
