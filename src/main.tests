@@ -1227,3 +1227,34 @@ test "whatever fails, a snapshot keeps its spool, and those pieces aren't fetche
     expect_app("desk")
   })
 }
+
+const with_x = archive([file("x", "first")])
+const with_y = archive([file("y", "second!")])
+
+// The folder A holds the image's first layer, and B its second. C has the first, cut short.
+fn with_two_held(scene: fn()) {
+  with_server(() => {
+    add("two", [with_x, with_y])
+    desk().write_file("A/{Digest.of(with_x)}", with_x)
+    desk().write_file("B/{Digest.of(with_y)}", with_y)
+    desk().write_file("C/{Digest.of(with_x)}", with_x[..100])
+    scene()
+  })
+}
+
+test "held folders add up, and a layer comes from the first that has it" with scenarios {
+  with_two_held(() => {
+    (first, second, fetched) =
+      each(("A", "B", 0), ("B", "A", 0), ("A", "A", 7), ("A", "C", 7), ("C", "A", 12))
+    expect pull_into("a", "two", "--held {first} --held {second}")
+      == counted(3, fetched, 12 - fetched, 0)
+    expect tree_at("a/rootfs") == "x=first y=second!"
+  })
+}
+
+test "each held folder has to be there" with scenarios {
+  with_two_held(() => {
+    refused = pull_into("out", "two", each("--held missing --held B", "--held B --held missing"))
+    expect refused.exit_code == 1 and refused.stderr.contains("missing") and not has_rootfs("desk")
+  })
+}
