@@ -1258,3 +1258,38 @@ test "each held folder has to be there" with scenarios {
     expect refused.exit_code == 1 and refused.stderr.contains("missing") and not has_rootfs("desk")
   })
 }
+
+// Any two of these share a piece, so it matters which of them a plan names.
+const overlapping: List<List<u8>> = [
+  archive([file("a", "1"), file("b", "22")]),
+  archive([file("c", "22"), file("d", "4444")]),
+  archive([file("e", "4444"), file("f", "1")]),
+]
+
+type HeldCopy = absent | sound | cut_short
+
+test "spreading held layers over several folders never changes what's sent" (
+  folders: [[HeldCopy; 3]; 3],
+) with scenarios {
+  with_server(() => {
+    add("app", overlapping)
+    desk().run_function(
+      () => for name in ["held0", "held1", "held2", "all"] { io.make_folders("./{name}") }
+    )
+
+    // The first folder is written last, so `all` has the first copy of each layer.
+    for number, copies in reverse folders {
+      for at, layer in overlapping {
+        if copies[at] is :absent { continue }
+        content = if copies[at] is :sound { layer[..] } else { layer[..100] }
+        for name in ["held{number}", "all"] {
+          desk().write_file("{name}/{Digest.of(layer)}", content)
+        }
+      }
+    }
+
+    spread = pull_into("a", "app", "--held held0 --held held1 --held held2")
+    expect spread.exit_code == 0 and spread == pull_into("b", "app", "--held all")
+    expect tree_at("a/rootfs") == "a=1 b=22 c=22 d=4444 e=4444 f=1"
+  })
+}
