@@ -29,6 +29,7 @@
 16. A pull never changes the content of a file that has a name outside my folder.
 17. Unless I give `--skip-unsupported`, each ACL that my image has as an extended attribute arrives, or
     the pull fails.
+18. Spreading my held layers over several folders never changes what I'm sent.
 
 ## Other rules
 Applying layers:

@@ -48,7 +48,8 @@ upgrades from an older tree.
 - **Whiteouts** follow the symbolic links of lower layers, as writes do. So a layer that swaps a link
   for a folder has to list the folder, or delete the link, before anything below that name.
 - **Held layers** are uncompressed, and named by their SHA-256, as in a store's layers/ folder. Any
-  layer that the store has is of use, even one from another image or an older version.
+  layer that the store has is of use, even one from another image or an older version. `--held` may
+  be given more than once. If several of its folders have the same layer, only the first is used for it.
 - **`--reuse FOLDER`** copies the pieces that it finds in that folder's regular files, at any depth, and
   may be given more than once. Each file is cut 256 KiB at a time from its start, and only content
   counts. Symbolic links, pipes, devices, other file systems and what you can't read are passed over,
@@ -177,6 +178,7 @@ layers a host says it holds, and building the tree inside its folder.
   with a file that changes at each step. Mounts, and a user who isn't root, are tried on a simulated disk.
 - Each is also pulled with names excluded, and compared with deleting those from the unpacked tree, as
   are the bytes on the wire. Excluding is tried on hostile plans, and with a list that changes after a fault.
+- Sound and damaged layers are drawn into several held folders, and compared with holding them in one.
 - Files with drawn contents are hard-linked to each of the pull's own names, and have to stay as they
   were. Snapshots are also taken between two writes, and resumed from under simulated faults.
 - Pulls are tried with times and attributes that a real disk can't hold, and below a folder with a

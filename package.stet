@@ -3,5 +3,5 @@ stet 55 sha384:26ddffcae810c9e652173bd82c143449b901fbec22662ef3d37be99e9c436ea6b
 limits src/main.stet
   may listen on $--listen
   may connect to $--server
-  may read args, $--held, each $--reuse
+  may read args, each $--held, each $--reuse
   may edit $--store, $--into

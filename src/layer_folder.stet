@@ -1,30 +1,42 @@
-// Reads pieces from a folder of archives that are named by their digests.
+// Reads pieces from folders of archives that are named by their digests.
 import io
 import ./digest { Digest }
 import ./piece { Checked, Piece }
 import ./sources { Place }
 
+// Gives each layer the first of the folders that has it. Files with other names are ignored.
+//
+// The layers are sorted, since their order decides which one a plan takes a piece from, and that
+// mustn't depend on the folders that they're in.
+pub fn locate(folders: [Path]) -> Map<Digest, Path> {
+  var found = List<(Digest, Path)>()
+  for folder in folders {
+    for name in io.list_names(folder) {
+      if Digest.read(name) is some(id) { found.push((id, folder)) }
+    }
+  }
+
+  found.sort_by(((id, _)) => id.text())
+  found.dedup_by(((id, _)) => id)
+  Map.of_pairs(found)
+}
+
 // It keeps one archive open, since the next piece is usually in the same one.
-pub type LayerFolder { folder: Path, latest: OpenLayer? = none }
+pub type LayerReader { latest: OpenLayer? = none }
 
 type OpenLayer { id: Digest, file: io.File }
 
-pub fn LayerFolder.new(folder: Path) -> LayerFolder { LayerFolder { folder } }
-
-// Files with other names are ignored.
-pub fn LayerFolder.list(self) -> List<Digest> {
-  io.list_names(@folder).filter_map(name => Digest.read(name))
-}
+pub fn LayerReader.new() -> LayerReader { LayerReader {} }
 
 // Returns none if the archive is damaged at that place.
-pub fn LayerFolder.read(edit self, wanted: Piece, place: Place) -> Checked? {
+pub fn LayerReader.read(edit self, folder: Path, wanted: Piece, place: Place) -> Checked? {
   claim if succeeds and result is some(found) { found.piece == wanted }
 
   if @latest is some(open) and open.id == place.layer {
     return wanted.read_from(open.file, place.offset)
   }
 
-  file = io.open("{@folder}/{place.layer}")
+  file = io.open("{folder}/{place.layer}")
   content = wanted.read_from(file, place.offset)
   @latest = OpenLayer { id: place.layer, file }
   content

@@ -35,7 +35,7 @@ data Serve {
 data Pull {
   server: settings.Peer,  // the server to ask
   into: cli.File,         // the folder in which to make rootfs
-  held: cli.File?,        // a folder of layers that this host has, each named by its SHA-256
+  held: List<cli.File>,   // a folder of layers that this host has, each named by its SHA-256
   // a folder whose files may have pieces of the image, such as an older tree
   reuse: List<cli.File>,
   replace: Bool,  // reuse the rootfs that's there, swap the new one in, and remove the old one
@@ -63,7 +63,7 @@ fn main() {
       summary = pulling.pull(pulling.Job {
         server,
         image,
-        held: options.held?.path(),
+        held: options.held.map(folder => folder.path()),
         reuse: options.reuse.map(folder => folder.path()),
         into: options.into.path(),
         replace: options.replace,

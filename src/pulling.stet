@@ -10,9 +10,10 @@ import settings { Peer }
 import unix { Metadata }
 import ./building { Leeway }
 import ./client { Plan }
+import ./digest { Digest }
 import ./discarding { discard }
 import ./excluding
-import ./layer_folder { LayerFolder }
+import ./layer_folder { LayerReader }
 import ./piece { Checked, Piece }
 import ./reusing { Reused }
 import ./sources
@@ -22,7 +23,7 @@ import ./store { ImageName }
 pub data Job {
   server: Peer,
   image: ImageName,
-  held: Path?,
+  held: List<Path>,
   reuse: List<Path>,
   into: Path,
   replace: Bool,
@@ -130,8 +131,8 @@ pub fn pull(job: Job) -> Summary {
     reused.insert(0, Reused.open("{job.into}/rootfs"))
   }
 
-  held = job.held.map(path => LayerFolder.new(path))
-  whole = client.request_plan(job.server, job.image, held?.list() else [])
+  held = layer_folder.locate(job.held)
+  whole = client.request_plan(job.server, job.image, held.keys())
   plan = excluding.leave_out(whole, job.exclude)
 
   var supply = Supply { held, reused, spool: Spool.open(job.into) }
@@ -270,23 +271,30 @@ spec fn is_on_host(part: Piece, received: Spool) -> Bool {
 }
 
 // The pieces that are on this host.
-type Supply { held: LayerFolder?, reused: List<Reused>, spool: Spool }
+type Supply {
+  held: Map<Digest, Path>,  // the folder of each held layer
+  reader: LayerReader = LayerReader.new(),
+  reused: List<Reused>,
+  spool: Spool,
+}
 
 fn Supply.read(edit self, plan: Plan, wanted: Piece) -> Checked? {
   claim if succeeds and result is some(found) { found.piece == wanted }
 
   // It doesn't give up on a piece of a held layer without trying the place that the plan gives.
-  claim if succeeds and result is none and not @spool.has(wanted) and old @held is not none {
-    if plan.local.get(wanted) is some(place) { LayerFolder.read(_, wanted, place) returned none }
+  claim if succeeds and result is none and not @spool.has(wanted) {
+    if plan.local.get(wanted) is some(place) and @held.has(place.layer) {
+      LayerReader.read(_, _, wanted, place) returned none
+    }
   }
 
-  claim (@held is none) == (old @held is none)
+  claim identical(@held, old @held)
 
   if @spool.has(wanted) { return @spool.read(wanted) }
   for edit reused in @reused {
     if reused.read(wanted) is some(content) { return content }
   }
 
-  edit layers = @held else return none
-  layers.read(wanted, try plan.local.get(wanted))
+  place = try plan.local.get(wanted)
+  @reader.read(try @held.get(place.layer), wanted, place)
 }

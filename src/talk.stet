@@ -9,7 +9,7 @@ import server/slots
 import ./catalog
 import ./digest { Digest }
 import ./image { Image }
-import ./layer_folder { LayerFolder }
+import ./layer_folder { LayerReader }
 import ./piece { Checked, Piece }
 import ./protocol { LocalCopy, Refusal, Reply, Request }
 import ./sources
@@ -29,7 +29,7 @@ const max_plan_wait = 1m
 const max_plan_time = 30m
 
 pub fn handle_connection(edit connection: Connection, images: Store) {
-  claim never uses LayerFolder.read except [send_pieces]
+  claim never uses LayerReader.read except [send_pieces]
   claim never uses send_pieces except [answer]
 
   loop {
@@ -182,10 +182,11 @@ fn send_pieces(edit connection: Connection, images: Store, wanted: Image, pieces
   claim before send_piece(_, content) { pieces.get(send_piece.calls.size) == content.piece }
   claim if succeeds { send_piece.calls.size == pieces.size }
 
-  var archives = LayerFolder.new(images.archives())
+  archives = images.archives()
+  var reader = LayerReader.new()
   for asked in pieces {
     place = wanted.in_store.place_of(asked) else fail Refusal.not_surviving
-    found = archives.read(asked, place) else fail Damaged { file: "layers/{place.layer}" }
+    found = reader.read(archives, asked, place) else fail Damaged { file: "layers/{place.layer}" }
     send_piece(edit connection, found)
   }
 }
