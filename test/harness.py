@@ -36,8 +36,10 @@ def write_layer(path, entries):
     return path
 
 
-def run(*arguments):
-    return subprocess.run([PROGRAM, *arguments], check=True, stdout=subprocess.PIPE, text=True).stdout
+def run(*arguments, seconds=None):
+    """`seconds` limits the processor's time, so that a disk which other scripts keep busy doesn't count."""
+    limit = ["sh", "-c", f'ulimit -t {seconds} && exec "$@"', "sh"] if seconds else []
+    return subprocess.run([*limit, PROGRAM, *arguments], check=True, stdout=subprocess.PIPE, text=True).stdout
 
 
 def add(image, archives):
@@ -53,9 +55,10 @@ def pull_arguments(image, into, held=(), port=PORT):
     return arguments if IS_ROOT else arguments + ["--unprivileged"]
 
 
-def pull(image, into, held=(), port=PORT, options=()):
+def pull(image, into, held=(), port=PORT, options=(), seconds=None):
     """Returns the number of names, and the bytes fetched, copied and resumed."""
-    return tuple(map(int, re.findall(r"\d+", run(*pull_arguments(image, into, held, port), *options))))
+    summary = run(*pull_arguments(image, into, held, port), *options, seconds=seconds)
+    return tuple(map(int, re.findall(r"\d+", summary)))
 
 
 @contextlib.contextmanager

@@ -84,10 +84,37 @@ def check_small_change():
     assert pathlib.Path("model/rootfs/renamed").read_bytes() == content
 
 
+def check_huge_sparse_file():
+    for image in ["logs1", "logs2"]:
+        entries = [entry("var/log", type=tarfile.DIRTYPE, mode=0o755), entry("bin/tool", os.urandom(300_000))]
+        add(image, [write_layer("logs.tar", entries)])
+    pull("logs1", "logs")
+    with open("logs/rootfs/var/log/lastlog", "wb") as lastlog:
+        for offset in [0, (292 << 30) - 292]:
+            lastlog.seek(offset)
+            lastlog.write(b"x" * 292)
+    assert pull("logs2", "beside", options=["--reuse", "logs/rootfs"], seconds=5) == (5, 300_000, 0, 0)
+    assert pull("logs2", "logs", options=["--replace"], seconds=5) == (5, 300_000, 0, 0)
+
+
+def check_limits_on_sparse_files():
+    add("letters", [write_layer("letters.tar", [entry("f", b"a" * PIECE_SIZE)])])
+    os.mkdir("holes")
+    cases = [(PIECE_SIZE, 64 << 20, PIECE_SIZE), (PIECE_SIZE, (64 << 20) + 1, 0), (8 << 20, (64 << 20) + 1, PIECE_SIZE)]
+    for letters, length, copied in cases:
+        with open("holes/f", "wb") as file:
+            file.write(b"a" * letters)
+            file.truncate(length)
+        counts = pull("letters", f"from-{letters}-{length}", options=["--reuse", "holes"])
+        assert counts == (2, PIECE_SIZE - copied, copied, 0), (letters, length)
+
+
 with server():
     add_versions()
     check_reused_folders()
     check_small_change()
+    check_huge_sparse_file()
+    check_limits_on_sparse_files()
     if IS_ROOT:
         check_failed_upgrade()
         check_used_tree()
