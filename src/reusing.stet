@@ -29,6 +29,14 @@ pub fn Reused.has(self, wanted: Piece) -> Bool { @places.has(wanted) }
 pub fn Reused.search(edit self, wanted: [Piece], skipped: [Metadata]) {
   claim never uses files except [files.read]
 
+  // No file is read beyond both 64 MiB and 16 times the room that it takes on disk.
+  claim before io.File.read_exact(_, at, size) {
+    last file_trees.metadata_of returned some(about)
+      and at + size <= max(64 << 20, 16 * 512 * about.blocks)
+  }
+
+  claim never uses Disk.read_at except [io.File.read_exact]
+
   var search = Search {
     mount: Mount.of(@top.handle),
     lacking: Set.of(wanted),
