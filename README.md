@@ -54,6 +54,8 @@ upgrades from an older tree.
   may be given more than once. Each file is cut 256 KiB at a time from its start, and only content
   counts. Symbolic links, pipes, devices, other file systems and what you can't read are passed over,
   and so are the pull's own `spool` and `rootfs.partial`. The new tree shares no file with the folder.
+  A file isn't searched if it's longer than 64 MiB and also takes less than a sixteenth of its length on
+  disk, as `du` counts. Its pieces come from elsewhere, or are fetched.
 - **`--replace`** reuses the rootfs that's there, swaps the new one in, in one step, and removes the old
   one with whatever you added or edited there. **Nothing should be running or mounted in a tree that's
   being replaced.** If some of it can't be removed, the pull exits with 1 and says where that lies.
@@ -143,6 +145,8 @@ stop where a reply is turned into JSON.
   and splitting the list into requests, are only tested.
 - Searching a reused folder and reading from it change no file. That the rest of the pull leaves the
   folder alone is only tested.
+- A search reads no file beyond both 64 MiB and 16 times the room that it takes on disk. That the other
+  files are searched is only tested.
 - The tree is built from the named image's plan, with all of its names but the excluded ones. It's built
   with `--unprivileged` or `--skip-unsupported` just if you gave them.
 - Nothing gets the name rootfs until a tree has been built and synced, and nothing is swapped without

@@ -73,6 +73,7 @@ fn Search.visit(edit self, entry: WalkEntry) -> WalkAction {
   about = file_trees.metadata_of(entry) else return :skip
   if @seen.has((about.device, about.inode)) { return :skip }
   if about.kind is :folder and about.device != @mount.device { return :skip }
+  if about.kind is not :folder and is_mostly_holes(about) { return :skip }
 
   opened = file_trees.open_entry(entry) else return :skip
   if not @mount.has(opened.handle) { return :skip }
@@ -81,6 +82,11 @@ fn Search.visit(edit self, entry: WalkEntry) -> WalkAction {
   @cut(opened, about.size, Frozen.of(system.decode_file_name(entry.relative_path)))
   if about.links > 1 { @seen.add((about.device, about.inode)) }
   :skip
+}
+
+// Holes take as long to search as data does, and a file may have terabytes of them.
+fn is_mostly_holes(about: Metadata) -> Bool {
+  about.size > 64 << 20 and about.blocks < about.size.ceil_div(16 * 512)
 }
 
 // It stops at `size`, so a file that keeps growing can't hold up the pull.

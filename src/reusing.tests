@@ -91,6 +91,26 @@ test "a file is read once whatever its names, and not at all if its size is of n
   expect found(["z"]).is_empty() and Disk.read_at.calls.size == 1
 }
 
+test "a file of over 64 MiB is only searched if it takes a sixteenth of that on disk" {
+  (size, on_disk, is_searched) = each(
+    (64 << 20, 0, true),
+    ((64 << 20) + 1, 0, false),
+    ((64 << 20) + 1, 4 << 20, false),
+    ((64 << 20) + 1, (4 << 20) + 512, true),
+    (1 << 40, (1 << 36) - 512, false),
+    (1 << 40, 1 << 36, true),
+  )
+
+  letters = "a".repeat(piece.max_size)
+  Fs.write_file("x/a", letters)
+  write_files(["b"])
+  about = file_details.metadata("x/a", follow: false) else panic("it was written")
+  var reused = Reused.open("x")
+  FileInfo.stat.answer_next(:ok(Metadata { ..about, size, blocks: on_disk / 512 }))
+  reused.search([Piece.of(letters), Piece.of("b")], [])
+  expect reused.has(Piece.of(letters)) == is_searched and reused.has(Piece.of("b"))
+}
+
 test "a piece isn't read once its file has changed" {
   write_files(["a", "b"])
   var reused = searched(["a", "b"])
