@@ -109,12 +109,39 @@ def check_limits_on_sparse_files():
         assert counts == (2, PIECE_SIZE - copied, copied, 0), (letters, length)
 
 
+def nest(top, name, levels, fill=lambda folder: None):
+    """Calls `fill` with each folder's handle, since the paths are too long to use."""
+    folder = os.open(top, os.O_RDONLY)
+    for _ in range(levels):
+        os.mkdir(name, dir_fd=folder)
+        inner = os.open(name, os.O_RDONLY, dir_fd=folder)
+        os.close(folder)
+        folder = inner
+        fill(folder)
+    os.symlink(os.path.abspath("trees"), "elsewhere", dir_fd=folder)
+    os.close(folder)
+
+
+def check_nested_folders():
+    add("app", [write_layer("app.tar", [entry("f", b"new")])])
+    before = details("trees")
+    pull("app", "nested")
+    nest("nested/rootfs", "d", 3000)
+    assert pull("app", "nested", options=["--replace"], seconds=10) == (2, 0, 3, 0)
+
+    os.makedirs("left/rootfs.partial")
+    nest("left/rootfs.partial", "d", 3000)
+    assert pull("app", "left", seconds=10) == (2, 3, 0, 0)
+    assert os.listdir("nested") == os.listdir("left") == ["rootfs"] and details("trees") == before
+
+
 with server():
     add_versions()
     check_reused_folders()
     check_small_change()
     check_huge_sparse_file()
     check_limits_on_sparse_files()
+    check_nested_folders()
     if IS_ROOT:
         check_failed_upgrade()
         check_used_tree()
