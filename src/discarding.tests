@@ -72,3 +72,38 @@ test "a power cut can't bring a half-removed tree back to the name that it was s
   Disk.restart(each(0..10))
   expect io.list_names("out/rootfs").join(" ") is "a b" | "new"
 }
+
+type Depth = Int where 0 <= it <= 100
+
+// What each folder of a nest is like. Its names may be those that a removal would pick.
+type Nest { depth: Depth, name: NestName, is_locked: Bool, has_siblings: Bool }
+type NestName = letter | number | longest
+
+// Makes the nest in out/old, with links to out/other, and returns how many names it has.
+fn Nest.make(self) -> Int {
+  name = match @name {
+    :letter => "d"
+    :number => "1"
+    :longest => "d".repeat(255)
+  }
+
+  var folder = io.Folder.open_or_create("out/old")
+  for _ in 0..@depth {
+    folder.make_folders(name)
+    _ = FileControl.any_link_in("/here/out/other", folder.handle, "link")
+    if @has_siblings { folder.make_folders("2/3") }
+    if @is_locked { file_details.set_metadata(folder, mode: 0o500) }
+    folder = folder.subfolder(name)
+  }
+
+  1 + @depth * if @has_siblings { 4 } else { 2 }
+}
+
+test "whatever a tree's shape, it's all removed, with a few calls for each name" (nest: Nest) {
+  write_files(["other/kept"])
+  names = nest.make()
+  opened_before = Disk.open.calls.size
+  discard_old()
+  expect Disk.open.calls.size - opened_before <= 10 + 5 * names
+  expect names_left() == "other other/kept"
+}

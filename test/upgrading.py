@@ -2,6 +2,7 @@
 """Tries --reuse and --replace on a real disk."""
 import os
 import pathlib
+import resource
 import stat
 import subprocess
 import tarfile
@@ -135,6 +136,20 @@ def check_nested_folders():
     assert os.listdir("nested") == os.listdir("left") == ["rootfs"] and details("trees") == before
 
 
+def check_largest_nests():
+    """These would take minutes if a name cost more for being deep, and fail with a handle for each level."""
+    def add_siblings(folder):
+        os.mkdir("a", dir_fd=folder)
+        os.mkdir("z", dir_fd=folder)
+
+    resource.setrlimit(resource.RLIMIT_NOFILE, (128, 128))
+    for shape in [("d", 30_000), ("d" * 255, 5000, add_siblings)]:
+        os.mkdir("left/rootfs.partial")
+        nest("left/rootfs.partial", *shape)
+        assert pull("app", "left", options=["--replace"], seconds=30) == (2, 0, 3, 0)
+        assert os.listdir("left") == ["rootfs"]
+
+
 with server():
     add_versions()
     check_reused_folders()
@@ -145,3 +160,4 @@ with server():
     if IS_ROOT:
         check_failed_upgrade()
         check_used_tree()
+    check_largest_nests()  # It lowers a limit for good, so it comes last.
