@@ -114,6 +114,7 @@ Reusing and replacing:
 - Any mount counts as another file system, even a bind mount from the same disk. So does a Btrfs subvolume.
 - That the disk can't swap is only found once the new tree is built. It's left in `rootfs.partial`.
 - What's left of an old tree lies in `rootfs.partial`. Until it can be removed, later pulls there fail.
+  What lay over 32 levels down may by then have been moved into a numbered folder at its top.
 
 Excluding:
 - A file that has a hard link outside the excluded names is made under that name. A piece is left out

@@ -189,4 +189,5 @@ layers a host says it holds, and building the tree inside its folder.
   default ACL. The builder is tried with drawn answers to each attribute, and its messages are read.
   ACLs are pulled in every order with other attributes, also by root with no capabilities.
 - Parts of 255 and 256 bytes are drawn in several spellings and kinds of entry, then added and pulled.
+- Old trees of drawn shapes are removed, and the calls counted. A real disk gets one of 30,000 levels.
 - Repetitive layers are timed against a plain one, and a small plan while a large one is worked out.

@@ -107,3 +107,17 @@ test "whatever a tree's shape, it's all removed, with a few calls for each name"
   expect Disk.open.calls.size - opened_before <= 10 + 5 * names
   expect names_left() == "other other/kept"
 }
+
+test "another file system is left as it was at any depth, and is named where it then lies" {
+  depth = max_open_levels + each(-1..=1)
+  path = "old/" + "d/".repeat(depth) + "disk"
+  write_files(["{path}/kept"])
+  Fs.mount("out/{path}")
+
+  for _ in 0..2 {
+    expect discard_old() fails io.Error { .. }
+    kept = io.walk("out", _ => true).filter(entry => entry.stat.kind is :file)
+    expect kept.size == 1 and kept[0].name.ends_with("/disk/kept")
+    discard_old() catch left { expect "{left.path}/kept" == "out/{kept[0].name}" }
+  }
+}

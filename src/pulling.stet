@@ -96,7 +96,7 @@ pub fn pull(job: Job) -> Summary {
 
   claim before io.Folder.rename_new(_, _, _, _, _) { io.Folder.sync_tree returned _ }
   claim before io.Folder.swap(_, _, _, _) { job.replace and io.Folder.sync_tree returned _ }
-  claim before io.Folder.rename(_, _, to, _, _) { to == "spool" }
+  claim before io.Folder.rename(_, _, to, _, _) { to != "rootfs" }
   claim if succeeds {
     io.Folder.rename_new returned _ or io.Folder.swap returned true
   }
