@@ -109,7 +109,8 @@ Reusing and replacing:
 - A folder that `--reuse` or `--held` names has to be there on every run, even if an earlier run's swap
   removed it.
 - A reused folder may itself be a symbolic link, unless that lies in the pull's folder and leads out of it.
-- If a folder's names change while the search is over about 64 levels below it, the rest of it is passed over.
+- If a folder's names change while the search is over about 64 levels below it, the rest may be passed over.
+- Searching nested folders takes time with the square of their depth: about 4 s for 10,000 levels of `d`.
 - A file that the disk fails to read is passed over from there on. Running out of open files fails the pull.
 - Any mount counts as another file system, even a bind mount from the same disk. So does a Btrfs subvolume.
 - That the disk can't swap is only found once the new tree is built. It's left in `rootfs.partial`.

@@ -44,13 +44,12 @@ pub fn Reused.search(edit self, wanted: [Piece], skipped: [Metadata]) {
     seen: Set.of(skipped.map(about => (about.device, about.inode))),
   }
 
-  file_trees.walk_in(@top, entry => {
-    if search.lacking.is_empty() { return :stop }
-    search.visit(entry) catch unread {
+  search.walk(@top, prefix: "")
+  while search.waiting.pop_front() is some(next) {
+    search.walk(next.top, next.prefix) catch unread {
       if not is_unreadable(unread.reason) { fail unread }
-      :skip
     }
-  })
+  }
 
   @places = take search.found
 }
@@ -64,9 +63,28 @@ type Search {
   sizes: Set<PieceSize>,  // A piece of any other size needn't be read.
   seen: Set<(Int, Int)>,  // by device and inode, so that a file with many names is read once
   found: Map<Piece, Place> = Map(),
+  waiting: Deque<Subtree> = Deque(),
 }
 
-fn Search.visit(edit self, entry: WalkEntry) -> WalkAction {
+// A walk that goes much deeper closes the folders above, and is slow to open them all again. So a
+// folder at this depth waits for a walk of its own, unless too many are holding a handle already.
+const max_walk_depth = 32
+const max_waiting = 16
+
+type Subtree { top: io.Folder, prefix: Text }
+
+// `prefix` leads from the reused folder to `top`.
+fn Search.walk(edit self, top: io.Folder, prefix: Str) {
+  file_trees.walk_in(top, entry => {
+    if @lacking.is_empty() { return :stop }
+    @visit(top, prefix, entry) catch unread {
+      if not is_unreadable(unread.reason) { fail unread }
+      :skip
+    }
+  })
+}
+
+fn Search.visit(edit self, top: io.Folder, prefix: Str, entry: WalkEntry) -> WalkAction {
   if entry.event is :failed(reason) { fail file_trees.error_at(entry, reason) }
   if entry.event is not :found(:file | :folder) { return :skip }
 
@@ -77,9 +95,15 @@ fn Search.visit(edit self, entry: WalkEntry) -> WalkAction {
 
   opened = file_trees.open_entry(entry) else return :skip
   if not @mount.has(opened.handle) { return :skip }
-  if about.kind is :folder { return :enter }
 
-  @cut(opened, about.size, Frozen.of(system.decode_file_name(entry.relative_path)))
+  path = system.decode_file_name(entry.relative_path)
+  if about.kind is :folder {
+    if entry.depth < max_walk_depth or @waiting.size >= max_waiting { return :enter }
+    @waiting.push_back(Subtree { top: top.subfolder(path), prefix: "{prefix}{path}/" })
+    return :skip
+  }
+
+  @cut(opened, about.size, Frozen.of(prefix + path))
   if about.links > 1 { @seen.add((about.device, about.inode)) }
   :skip
 }

@@ -124,3 +124,19 @@ test "a piece isn't read once its file has changed" {
 
   expect reused.read(Piece.of("a")) is none and reused.read(Piece.of("b")) is not none
 }
+
+test "a nest is searched all through, with a few calls for each name, however deep or wide" {
+  (depth, width) = each((31, 1), (32, 1), (33, 1), (400, 1), (70, 20))
+  var contents = List<Text>()
+  for branch in 0..width {
+    for level in 1..=depth {
+      if level < depth and level % 16 > 1 { continue }
+      contents.push("{branch} {level}")
+      Fs.write_file("x/{branch}/" + "d/".repeat(level - 1) + "f", "{branch} {level}")
+    }
+  }
+
+  var reused = searched(contents + ["absent"])
+  expect Disk.open.calls.size <= 10 + 2 * width * depth + 2 * contents.size
+  expect contents.all(text => reused.read(Piece.of(text)) is not none)
+}
