@@ -1293,3 +1293,23 @@ test "spreading held layers over several folders never changes what's sent" (
     expect tree_at("a/rootfs") == "a=1 b=22 c=22 d=4444 e=4444 f=1"
   })
 }
+
+test "a spool that's a folder or a pipe fails the pull, and stays" with scenarios {
+  with_server(() => {
+    add("app", [one_file])
+    has_tree = each(false, true)
+    if has_tree { expect pull_into("b", "app").exit_code == 0 }
+    kind = each("full folder", "empty folder", "pipe")
+    desk().run_function(() => {
+      io.make_folders("b")
+      if kind == "pipe" { return file_details.make_pipe("b/spool", 0o600) }
+      io.make_folders("b/spool")
+      if kind == "full folder" { io.save("b/spool/mail", "mine") }
+    })
+
+    before = details_at("b")
+    refused = pull_into("b", "app", each("", "--replace"))
+    expect details_at("b") == before
+    expect refused.exit_code == 1 and refused.stderr.contains("spool")
+  })
+}
