@@ -159,9 +159,10 @@ spec fn has_one_name(file: io.File) -> Bool {
     and about.links <= 1
 }
 
-// Whether the spool has a piece that can't be found in rootfs.
+// Whether the spool has a piece that can't be found in rootfs. Fails if it's a folder, a pipe or
+// the like.
 fn has_unfinished_upgrade(folder: io.Folder, into: Path) -> Bool {
-  if folder.stat("spool")?.kind != :file { return false }
+  if folder.stat("spool")?.kind is none | some(:link) { return false }
   received = spool.pieces_in(folder.open("spool"))
   var finished = Reused.open("{into}/rootfs") catch _ { return not received.is_empty() }
   finished.search(received, skipped: [])
