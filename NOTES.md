@@ -10,14 +10,16 @@
 2. Content with no surviving name is never sent, even to a host that asks for it.
 3. Deleting, replacing or excluding one name of a file never takes the file from its other names.
 4. I'm never sent bytes that I have: not those in a layer that I hold, not those from a pull that
-   was cut off, and not the same piece twice.
+   was cut off, and not the same piece twice. A piece that's damaged in a held layer may be fetched,
+   even if another has it.
 5. A damaged piece never gets into my tree, whether the server, the network or my own disk damaged it.
 6. My tree appears whole or not at all, and pulling again finishes the job.
 7. No image and no server can make a pull write outside the folder that I named.
 8. What a layer deletes or empties through a lower layer's link is gone from my tree, and is never
    sent unless another name keeps it.
 9. `--skip-unsupported` never leaves out anything that this program could have made.
-10. An image that `add` refuses never replaces the one that I had.
+10. An image that `add` refuses never replaces the one that I had. A disk error at its last step is no
+    refusal, and may leave either image.
 11. Whatever a reused folder has in it, my tree is exactly what a fresh pull gives, and I'm never sent
     a piece that the rules for reuse find there.
 12. Reusing a folder changes nothing in it but times of access, apart from the pull's own work in the
@@ -44,6 +46,7 @@ Applying layers:
   That holds even if the layer deleted the old link first, or later puts the old target back.
 - Emptying a link that's followed empties the folder that it leads to, and the link stays. If it
   leads to a file or to nothing, nothing is removed. A loop is refused.
+- So a layer that empties a link before listing it as a folder empties the link's target.
 - An emptied link that lies in the folder that it leads to, as `bin/X11` may, goes with the rest, unless
   the whiteout's layer has listed it again.
 - A folder that's written into but never listed gets mode 755, owner 0 and time 0. If a lower layer
@@ -59,6 +62,8 @@ Applying layers:
 - Extension headers are read as Go reads them. Only an entry's last pax header counts, a GNU long name
   outranks it, and an empty value overrides nothing. Global headers, and what `tar --acls` and
   `tar --selinux` add, are ignored.
+- `add` doesn't judge whether a host can set an attribute. Unlike Go, it doesn't guess at a name whose
+  start an older writer put in the wrong field of a GNU header, so such a file lands in another folder.
 
 Serving:
 - Anyone who reaches the port may pull any image, and requests have no quota. The cache keeps about
@@ -80,8 +85,8 @@ Serving:
 
 Pulling:
 - A pull that resumes reads the whole plan again, and builds the tree again.
-- A piece that's damaged in a held layer is fetched. A held layer that the pull would copy from, but
-  that can't be read, fails the pull. So does one that's a symbolic link out of the held folder.
+- A piece is only tried in one held layer. A held layer that the pull would copy from, but that can't
+  be read, fails the pull. So does one that's a symbolic link out of its held folder.
 - Fetched pieces are on the disk twice until the pull ends. A power cut may lose the latest of them,
   which are then fetched again. So are all those after a damaged length in the spool.
 - A pull that fails on an extended attribute names it and its file, and also `--skip-unsupported` if
@@ -90,7 +95,8 @@ Pulling:
 - If an entry's mode and its access ACL disagree, the mode decides the rights of the owner, the mask and
   others, as after a `chmod`.
 - A tree doesn't inherit the ACLs of the folder that it's pulled into.
-- A pull takes over the names `spool` and `rootfs.partial` in its folder, whatever was there.
+- A `spool` that this user can't read fails the pull. So does one that they can't write, unless it has
+  another name.
 - A `spool` that has another name is copied, which takes that much room again. Its pieces count as resumed.
 - If a snapshot links to a file that a pull is writing, the pull goes on in a new file. Only a write
   that's under way as the link is made, of one piece at most, still reaches the snapshot.

@@ -47,6 +47,7 @@ upgrades from an older tree.
   of a surviving name has over 255 bytes.
 - **Whiteouts** follow the symbolic links of lower layers, as writes do. So a layer that swaps a link
   for a folder has to list the folder, or delete the link, before anything below that name.
+  If it empties the link first, it empties the link's target.
 - **Held layers** are uncompressed, and named by their SHA-256, as in a store's layers/ folder. Any
   layer that the store has is of use, even one from another image or an older version. `--held` may
   be given more than once. If several of its folders have the same layer, only the first is used for it.
@@ -69,15 +70,22 @@ upgrades from an older tree.
   - With `--replace`, the old tree's NAME goes with the rest of that tree. No pull remembers an earlier
     one's list, so give it again to resume or to upgrade.
 - **The summary** counts each distinct piece once: as resumed if an unfinished pull had fetched it, else
-  as copied if it came from a held layer or a reused file, else as fetched.
+  as copied if it came from a held layer or a reused file, else as fetched. Its names include any
+  devices that were skipped.
+- **A pull takes over two names in its folder, with no warning.** Whatever is named `rootfs.partial` is
+  removed, with all that's in it, and so is a file or a link named `spool`. That file's other names keep
+  what they had. A `spool` that's a folder, a pipe or a socket fails the pull, and stays.
 - **To resume** a pull that was cut off, run it again. A snapshot of it, as `cp -al` makes, keeps what
   it had.
-- **A pull is exact, or fails.** That covers owners, modes, times and extended attributes, so most
+- **A pull is exact, or fails,** but for `tar --acls`, below. That covers owners, modes, times and extended attributes, so most
   images need root or `--unprivileged`. It can't make devices, or extended attributes on links and
   pipes. `--skip-unsupported` leaves those out, and each attribute that the disk rejects as
   unsupported, such as a Mac's. It also accepts the nearest time that the disk can hold.
 - **`--unprivileged`** leaves out owners, set-ID bits, and all extended attributes but `user.` ones and
-  POSIX ACLs (`system.posix_acl_access` and `system.posix_acl_default`).
+  POSIX ACLs (`system.posix_acl_access` and `system.posix_acl_default`). Any attribute on a link or a
+  pipe still needs `--skip-unsupported`.
+- **The ACLs that `tar --acls` adds as text are ignored, which can widen a group's access:** the group
+  gets the rights of the ACL's mask. Make layers with `tar --xattrs`, which keeps ACLs.
 - There's no sign-in or encryption, so serve only on a network that you trust.
 
 ## Protocol
@@ -149,8 +157,8 @@ stop where a reply is turned into JSON.
   files are searched is only tested.
 - The tree is built from the named image's plan, with all of its names but the excluded ones. It's built
   with `--unprivileged` or `--skip-unsupported` just if you gave them.
-- Nothing gets the name rootfs until a tree has been built and synced, and nothing is swapped without
-  `--replace`. That this tree is the one which becomes rootfs is only tested.
+- Nothing is renamed to rootfs, or swapped, until a tree has been built and synced. Nothing is swapped
+  without `--replace`. That this tree is the one which becomes rootfs is only tested.
 - The step that removes an old or unfinished tree is only run on `rootfs.partial`, and first syncs the
   folder above it. That all of that tree is removed, and no other, is only tested.
 - If the disk refuses an extended attribute, the build fails, unless the disk calls it unsupported and

@@ -1,4 +1,6 @@
 # Reviews
+The bugs and questions in the two reviews of 2027-01-08 have since been fixed or settled. README.md and
+NOTES.md say what holds now.
 
 ## 2027-01-08, of fc99e65
 I ran the built program as root, on ext4. These all gave the right answer:
