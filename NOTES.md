@@ -98,7 +98,7 @@ Pulling:
 - A `spool` that this user can't read fails the pull. So does one that they can't write, unless it has
   another name.
 - A `spool` that has another name is copied, which takes that much room again. Its pieces count as resumed.
-- If a snapshot links to a file that a pull is writing, the pull goes on in a new file. Only a write
+- If a snapshot links to a file that a pull is writing, the pull writes a new one. Only a write
   that's under way as the link is made, of one piece at most, still reaches the snapshot.
 - A pull fails if another pull is using its folder.
 - A pull that's refused for want of `--replace` removes a leftover spool, unless that has a piece which

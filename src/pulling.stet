@@ -109,8 +109,9 @@ pub fn pull(job: Job) -> Summary {
   claim before io.File.add(file, _) { has_one_name(file) }
   claim before io.File.write_at(file, _, _) { has_one_name(file) }
   claim before io.File.resize(file, _) { has_one_name(file) }
-  claim never uses Disk.write_at except [io.File.add, io.File.write_at]
+  claim never uses Fs.write except [io.File.add, io.File.write_at]
   claim never uses Disk.resize except [io.File.resize]
+  claim never uses Disk.truncate_and_reopen
 
   // All that's fetched is chosen by one call of `gather`.
   claim never uses client.fetch except [gather]
