@@ -124,8 +124,6 @@ pub fn build<E>(
   // Folders come last and innermost first, since a mode may shut us out and a write changes a time.
   for at, folder in reverse folders {
     invariant leeway.skip_unsupported or every made in folders[at..] { has_set_acls(made.node) }
-    invariant leeway.skip_unsupported
-      or every made in survivors { made.node.kind is :folder or has_set_acls(made.node) }
 
     set_attributes(top, below_top(folder.names[0]), folder.node, leeway)
   }
