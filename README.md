@@ -77,10 +77,10 @@ upgrades from an older tree.
   what they had. A `spool` that's a folder, a pipe or a socket fails the pull, and stays.
 - **To resume** a pull that was cut off, run it again. A snapshot of it, as `cp -al` makes, keeps what
   it had.
-- **A pull is exact, or fails,** but for `tar --acls`, below. That covers owners, modes, times and extended attributes, so most
-  images need root or `--unprivileged`. It can't make devices, or extended attributes on links and
-  pipes. `--skip-unsupported` leaves those out, and each attribute that the disk rejects as
-  unsupported, such as a Mac's. It also accepts the nearest time that the disk can hold.
+- **A pull is exact, or fails,** but for `tar --acls`, below. That covers owners, modes, times and
+  extended attributes, so most images need root or `--unprivileged`. It can't make devices, or extended
+  attributes on links and pipes. `--skip-unsupported` leaves those out, and each attribute that the disk
+  rejects as unsupported, such as a Mac's. It also accepts the nearest time that the disk can hold.
 - **`--unprivileged`** leaves out owners, set-ID bits, and all extended attributes but `user.` ones and
   POSIX ACLs (`system.posix_acl_access` and `system.posix_acl_default`). Any attribute on a link or a
   pipe still needs `--skip-unsupported`.

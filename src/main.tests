@@ -1187,9 +1187,18 @@ test "no pull changes a file that has a name elsewhere, whatever it's called in 
     expect pull_into("a", "v2", options.join(" ")).exit_code == if replace { 0 } else { 1 }
     expect tree_at("a/rootfs/etc") == if replace { "conf=two!" } else { "conf=one key=secret" }
 
-    expect desk().read_file_bytes("keep/f") == kept.bytes()
+    expect desk().run_function(() => io.read("keep/f")) == kept.bytes()
     after = details_at("keep")["f"]
     expect (after.mode, after.modified) == (before.mode, before.modified)
+  })
+}
+
+test "a refused pull leaves alone a file that's named both spool and in its tree" with scenarios {
+  with_v1_pulled(() => {
+    desk().write_file("keep/f", "mine")
+    make_hard_link("keep/f", "a/rootfs/f")
+    make_hard_link("keep/f", "a/spool")
+    expect pull_into("a", "v2").stderr.contains("--replace") and tree_at("keep") == "f=mine"
   })
 }
 
@@ -1223,7 +1232,7 @@ test "whatever fails, a snapshot keeps its spool, and those pieces aren't fetche
       expect pull("desk").exit_code == 0 and names_in("out") == ["rootfs"]
     }
 
-    expect desk().read_file_bytes("snapshot") == spooled
+    expect desk().run_function(() => io.read("snapshot")) == spooled
     expect_app("desk")
   })
 }
