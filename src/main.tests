@@ -8,7 +8,7 @@ import unix
 import server/scenarios {
   CommandResult, checkpoint, host, main_host, run_command, send_sigterm, write_bytes, write_file,
 }
-import ./archives { archive, file, folder, hard_link, patched, symlink }
+import ./archives { archive, device, file, folder, hard_link, long_name, long_target, symlink }
 import ./digest { Digest }
 import ./piece { Piece }
 import ./protocol { FetchRequest, PlanRequest, Reply, Request }
@@ -198,7 +198,7 @@ fn is_in_memory(image: Str, layer: [u8]) -> Bool {
 }
 
 // Its plan is too large for a connection's buffers.
-const bulky = archive([archives.entry('L', "", "a/".repeat(600) + "b"), file("cut", "A")])
+const bulky = archive([long_name("a/".repeat(600) + "b"), file("cut", "A")])
 
 // Sends a request, and doesn't read the answer until `scene` has ended.
 fn with_slow_host(request: Request, scene: fn()) {
@@ -266,6 +266,11 @@ test "a piece that was damaged in the store isn't sent" with scenarios {
     damage(main_host(), "store/layers/{Digest.of(base)}", "TOOL", "FOOL")
     expect fetch("host", "app", ["TOOL"]) == refusal("store_fault")
   })
+}
+
+// Returns a spool that has these pieces.
+fn spool_of(contents: [Str]) -> List<u8> {
+  contents.flat_map(content => concat([u32(content.size).be_bytes(), content]))
 }
 
 const pull_app = "pull app --server server:8090 --into out"
@@ -380,8 +385,6 @@ test "a whiteout spares a link that its layer only listed again" with scenarios 
   })
 }
 
-fn long_name(name: [u8]) -> List<u8> { archives.entry('L', "", name) }
-fn long_target(target: [u8]) -> List<u8> { archives.entry('K', "", content: target) }
 fn long_file(name: [u8]) -> List<u8> { long_name(name) + file("cut") }
 
 test "an image with over 255 bytes in a part of a name doesn't replace a good one" with scenarios {
@@ -497,8 +500,7 @@ fn has_rootfs(machine: Str) -> Bool { host(machine).run_function(() => io.exists
 
 test "whatever fails, the tree is whole or absent, and another pull finishes it" with scenarios {
   with_server(() => {
-    read_only =
-      archive([patched(folder("bin"), 100, "0000555"), patched(folder("."), 100, "0000555")])
+    read_only = archive([folder("bin", mode: 0o555), folder(".", mode: 0o555)])
     add("app", [base, update, read_only])
     first = simulate(() => pull("desk"))
     if first.exit_code == 0 { expect has_rootfs("desk") }
@@ -565,7 +567,7 @@ test "a pull fails if its image loses a piece, and the next reuses what it fetch
     process = pull_across_replacement([base, update])
     expect process.wait_for_exit(5s) == 1
     expect process.stderr().contains("changed since the plan") and not has_rootfs("desk")
-    expect host("desk").read_file_bytes("out/spool") == concat([u32(4).be_bytes(), "TOOL"])
+    expect host("desk").read_file_bytes("out/spool") == spool_of(["TOOL"])
 
     expect pull("desk") == pulled(5, 0, 4)
     expect_app("desk")
@@ -786,7 +788,7 @@ test "a reused folder may hold the pull's own, whose unfinished tree isn't searc
 test "a pull's own spool isn't searched, and its pieces count as resumed even if reused"
     with scenarios {
   with_v1_pulled(() => {
-    record = concat([u32(3).be_bytes(), "one"])
+    record = spool_of(["one"])
     add("odd", [archive([file("p", record), file("q", "one"), file("r", "other")])])
     desk().write_file("b/spool", record)
     desk().write_file(each("c/spool", "c/rootfs.partial/r"), "other")
@@ -885,13 +887,12 @@ test "a disk that can't swap keeps the old tree" with scenarios {
 test "a user who isn't root replaces a tree with parts that they can't read or write"
     with scenarios {
   with_server(() => {
-    top_mode = each("0000755", "0000555")
     add("locked", [
       archive([
-        patched(folder("."), 100, top_mode),
-        patched(folder("ro"), 100, "0000555"),
-        patched(file("ro/f", "open"), 100, "0000444"),
-        patched(file("shadow", "hidden"), 100, "0000000"),
+        folder(".", mode: each(0o755, 0o555)),
+        folder("ro", mode: 0o555),
+        file("ro/f", "open", mode: 0o444),
+        file("shadow", "hidden", mode: 0),
       ]),
     ])
     desk().edit_disk((edit disk) => disk.user = 1000)
@@ -962,7 +963,7 @@ test "forgetting --replace loses nothing that an unfinished upgrade fetched" wit
 
 test "a pull that finds its tree finished removes the spool that was left" with scenarios {
   with_v1_pulled(() => {
-    desk().write_file("a/spool", concat([u32(3).be_bytes(), each("one", "o")]))
+    desk().write_file("a/spool", spool_of(["one"]).replace("one", each("one", "o")))
     expect pull_into("a", "v1").stderr.contains("--replace") and names_in("a") == ["rootfs"]
   })
 }
@@ -976,13 +977,9 @@ test "a link named spool doesn't lead a pull to write in a reused folder" with s
   })
 }
 
-// Its mode is 750, its owner 7 and its time 1000.
-const usr =
-  patched(patched(patched(folder("usr"), 100, "0000750"), 108, "0000007"), 136, "00000001750")
-
-const with_docs = archive([
+const docs_layer = archive([
   file("bin/tool", "program"),
-  usr,
+  folder("usr", mode: 0o750, user: 7, modified: 1000),
   file("usr/doc/guide", "read me!"),
   file("usr/doc/en/faq", "why"),
   file("usr/docs", "index"),
@@ -996,7 +993,7 @@ const lean_tree = "bin/ bin/tool=program etc/ etc/conf=on help@ usr/ usr/docs=in
 // The server has an app with documents. Any `more` entries make a third layer.
 fn with_documented_app(more: [List<u8>], scene: fn()) {
   with_server(() => {
-    var layers: List<List<u8>> = [with_docs, archive([file("etc/conf", "on")])]
+    var layers: List<List<u8>> = [docs_layer, archive([file("etc/conf", "on")])]
     if not more.is_empty() { layers.push(archive(more)) }
     add("app", layers)
     scene()
@@ -1007,7 +1004,7 @@ test "an excluded folder isn't made, and its content isn't fetched" with scenari
   with_documented_app([], () => {
     // The server can't send these now, so a pull that asked for one would fail.
     for content in ["read me!", "why"] {
-      damage(main_host(), "store/layers/{Digest.of(with_docs)}", content, content.upper_ascii())
+      damage(main_host(), "store/layers/{Digest.of(docs_layer)}", content, content.upper_ascii())
     }
 
     expect pull_into("a", "app", "--exclude " + each("usr/doc", "/usr/doc/", "./usr/doc"))
@@ -1044,8 +1041,8 @@ test "a name that matches nothing gives what a plain pull gives" with scenarios 
 
 test "what's excluded isn't copied from a held layer" with scenarios {
   with_documented_app([], () => {
-    held = "held/{Digest.of(with_docs)}"
-    desk().write_file(held, with_docs)
+    held = "held/{Digest.of(docs_layer)}"
+    desk().write_file(held, docs_layer)
     expect pull_into("a", "app", "--held held --exclude usr/doc") == counted(8, 2, 12, 0)
     expect tree_at("a/rootfs") == lean_tree
 
@@ -1055,7 +1052,7 @@ test "what's excluded isn't copied from a held layer" with scenarios {
 }
 
 test "an excluded device doesn't need --skip-unsupported" with scenarios {
-  with_documented_app([archives.entry('3', "dev/null")], () => {
+  with_documented_app([device("dev/null")], () => {
     expect pull_into("a", "app", each("", "--exclude usr/doc")).exit_code == 1
     expect pull_into("b", "app", "--exclude dev/null") == counted(13, 25, 0, 0)
     expect names_in("b/rootfs/dev").is_empty()
@@ -1084,7 +1081,7 @@ test "a replaced tree loses what's excluded, and the next pull brings it back" w
 test "an old tree's excluded folder still supplies a file that's kept" with scenarios {
   with_documented_app([], () => {
     expect pull_into("a", "app") == counted(12, 25, 0, 0)
-    add("next", [with_docs, archive([file("z", "why")])])
+    add("next", [docs_layer, archive([file("z", "why")])])
     (into, option) = each(("a", "--replace"), ("b", "--reuse a/rootfs"))
     expect pull_into(into, "next", "{option} --exclude usr/doc") == counted(7, 0, 15, 0)
   })
@@ -1104,7 +1101,7 @@ test "a bad name to exclude is a bad argument, and changes nothing" with scenari
 test "a resumed pull drops what an unfinished one had of a name that's now excluded"
     with scenarios {
   with_documented_app([], () => {
-    desk().write_file("a/spool", concat([u32(3).be_bytes(), "why", u32(2).be_bytes(), "on"]))
+    desk().write_file("a/spool", spool_of(["why", "on"]))
     desk().write_file("a/rootfs.partial/usr/doc/en/faq", "why")
     expect pull_into("a", "app", "--exclude usr/doc") == counted(8, 12, 0, 2)
     expect tree_at("a/rootfs") == lean_tree and names_in("a") == ["rootfs"]
@@ -1153,9 +1150,7 @@ fn KeptPiece.content(self) -> Str {
   }
 }
 
-fn Kept.bytes(self) -> List<u8> {
-  @records.flat_map(kept => concat([u32(kept.content().size).be_bytes(), kept.content()])) + @tail
-}
+fn Kept.bytes(self) -> List<u8> { spool_of(@records.map(kept => kept.content())) + @tail }
 
 type OwnName = spool | partial | in_partial | in_rootfs
 
@@ -1216,7 +1211,7 @@ test "whatever fails, a snapshot keeps its spool, and those pieces aren't fetche
     with scenarios {
   with_server(() => {
     add("app", [base, update])
-    spooled = concat([u32(4).be_bytes(), "TOOL", u32(5).be_bytes(), "HEL"])
+    spooled = spool_of(["TOOL", "HELLO"]).replace("HELLO", "HEL")  // Its last piece is cut short.
     desk().run_function(() => {
       io.make_folders("out")
       io.save("snapshot", spooled)
@@ -1237,16 +1232,16 @@ test "whatever fails, a snapshot keeps its spool, and those pieces aren't fetche
   })
 }
 
-const with_x = archive([file("x", "first")])
-const with_y = archive([file("y", "second!")])
+const x_layer = archive([file("x", "first")])
+const y_layer = archive([file("y", "second!")])
 
 // The folder A holds the image's first layer, and B its second. C has the first, cut short.
 fn with_two_held(scene: fn()) {
   with_server(() => {
-    add("two", [with_x, with_y])
-    desk().write_file("A/{Digest.of(with_x)}", with_x)
-    desk().write_file("B/{Digest.of(with_y)}", with_y)
-    desk().write_file("C/{Digest.of(with_x)}", with_x[..100])
+    add("two", [x_layer, y_layer])
+    desk().write_file("A/{Digest.of(x_layer)}", x_layer)
+    desk().write_file("B/{Digest.of(y_layer)}", y_layer)
+    desk().write_file("C/{Digest.of(x_layer)}", x_layer[..100])
     scene()
   })
 }
