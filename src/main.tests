@@ -50,6 +50,9 @@ const update = archive([
   file("etc/issue", "HELLO"),
 ])
 
+// The tree that `base` and `update` give.
+const app_tree = "bin/ bin/alias=TOOL etc/ etc/issue=HELLO etc/motd=HELLO"
+
 const plan_of_app = `{"plan":{"image":"app"}}`
 
 test "a host is told an image's layers" with scenarios {
@@ -273,71 +276,72 @@ fn spool_of(contents: [Str]) -> List<u8> {
   contents.flat_map(content => concat([u32(content.size).be_bytes(), content]))
 }
 
-const pull_app = "pull app --server server:8090 --into out"
+// The host that pulls, unless a test names another.
+fn desk() -> scenarios.TestHost { host("desk") }
 
-fn pull(machine: Str, options: Str = "") -> CommandResult {
-  host(machine).run_command("{pull_app} {options}")
+fn pull_command(image: Str, into: Str, options: Str = "") -> Text {
+  "pull {image} --server server:8090 --into {into} {options}"
 }
 
-fn pulled(fetched: Int, copied: Int, resumed: Int) -> CommandResult {
-  CommandResult { stdout: "6 names: {fetched} bytes fetched, {copied} copied, {resumed} resumed\n" }
+fn pull(image: Str, into: Str, options: Str = "", machine: Str = "desk") -> CommandResult {
+  host(machine).run_command(pull_command(image, into, options))
 }
 
-// Checks for the tree that `base` and `update` give.
-fn expect_app(machine: Str) {
-  files = host(machine).run_function(() => {
-    top = io.Folder.open_to_read("out/rootfs")
-    top
-      .walk(_ => true)
-      .filter(entry => entry.stat.kind is :file)
-      .map(entry => "{entry.name}={top.read_text(entry.name)}")
+// What a pull that succeeds prints.
+fn counted(names: Int, fetched: Int, copied: Int, resumed: Int) -> CommandResult {
+  CommandResult {
+    stdout: "{names} names: {fetched} bytes fetched, {copied} copied, {resumed} resumed\n",
+  }
+}
+
+// Puts a layer in a held folder, with other content if it's to be damaged.
+fn hold(held: Str, layer: [u8], content: [u8]? = none) {
+  desk().write_file("{held}/{Digest.of(layer)}", content else layer)
+}
+
+// Lists a file as name=content, a folder as name/ and anything else as name@.
+fn tree_at(path: Path, machine: Str = "desk") -> Text {
+  host(machine).run_function(() => {
+    top = io.Folder.open_to_read(path)
+    lines = top.walk(_ => true).map(entry => match entry.stat.kind {
+      :file => "{entry.name}={top.read_text(entry.name)}"
+      :folder => "{entry.name}/"
+      else => "{entry.name}@"
+    })
+
+    lines.join(" ")
   })
-
-  expect files == ["bin/alias=TOOL", "etc/issue=HELLO", "etc/motd=HELLO"]
 }
+
+fn has_rootfs(into: Path) -> Bool { desk().run_function(() => io.exists("{into}/rootfs")) }
 
 test "a pull builds the tree, and never replaces a finished one" with scenarios {
   with_server(() => {
-    expect pull("desk").stderr == "error: the server has no image of that name\n"
+    expect pull("app", "a").stderr == "error: the server has no image of that name\n"
     add("app", [base, update])
-    expect pull("desk") == pulled(9, 0, 0)
-    expect host("desk").read_file_bytes("out/spool") is none
+    expect pull("app", "a") == counted(6, 9, 0, 0)
+    expect desk().read_file_bytes("a/spool") is none
 
     add("app", [base])
-    expect pull("desk") == CommandResult {
+    expect pull("app", "a") == CommandResult {
       exit_code: 1,
       stderr: "error: the folder already has a rootfs (see --replace)\n",
     }
 
-    expect_app("desk")
+    expect tree_at("a/rootfs") == app_tree
   })
 }
 
 test "a pull copies from a held layer, and fetches what's damaged there" with scenarios {
   with_server(() => {
     add("app", [base, update])
-    for machine in ["sound", "damaged"] { host(machine).write_file("held/{Digest.of(base)}", base) }
-    damage(host("damaged"), "held/{Digest.of(base)}", "TOOL", "FOOL")
+    hold("sound", base)
+    hold("damaged", base, content: base.replace("TOOL", "FOOL"))
 
-    expect pull("sound", "--held held") == pulled(5, 4, 0)
-    expect pull("damaged", "--held held") == pulled(9, 0, 0)
-    for machine in ["sound", "damaged"] { expect_app(machine) }
+    expect pull("app", "a", "--held sound") == counted(6, 5, 4, 0)
+    expect pull("app", "b", "--held damaged") == counted(6, 9, 0, 0)
+    expect tree_at("a/rootfs") == app_tree and tree_at("b/rootfs") == app_tree
   })
-}
-
-// Pulls with nothing held. `listing` has each name below the top, as `ls -F` marks it.
-fn expect_pull(listing: [Str], fetched: Int) {
-  summary = "{listing.size + 1} names: {fetched} bytes fetched, 0 copied, 0 resumed\n"
-  expect pull("desk") == CommandResult { stdout: summary }
-  found = host("desk").run_function(() => {
-    io.Folder.open_to_read("out/rootfs").walk(_ => true).map(entry => match entry.stat.kind {
-      :file => entry.name
-      :folder => "{entry.name}/"
-      else => "{entry.name}@"
-    })
-  })
-
-  expect found.join(" ") == listing.join(" ")
 }
 
 const lib = symlink("lib", "usr")
@@ -347,7 +351,8 @@ const linked = archive(linked_entries)
 test "a file that's deleted through a link which is listed again isn't sent" with scenarios {
   with_server(() => {
     add("app", [linked, archive([lib, file("lib/.wh.key")])])
-    expect_pull(["lib@", "usr/", "usr/tool"], fetched: 4)
+    expect pull("app", "a") == counted(4, 4, 0, 0)
+    expect tree_at("a/rootfs") == "lib@ usr/ usr/tool=tool"
     expect fetch("host", "app", ["secret"]) == refusal("not_surviving")
   })
 }
@@ -356,7 +361,8 @@ test "emptying a link empties its folder of the lower layers' files" with scenar
   with_server(() => {
     entries = [lib, file("lib/new", "new"), file("lib/.wh..wh..opq")]
     add("app", [linked, archive(entries[each(0, 1)..])])
-    expect_pull(["lib@", "usr/", "usr/new"], fetched: 3)
+    expect pull("app", "a") == counted(4, 3, 0, 0)
+    expect tree_at("a/rootfs") == "lib@ usr/ usr/new=new"
     expect fetch("host", "app", ["secret"]) == refusal("not_surviving")
   })
 }
@@ -364,7 +370,8 @@ test "emptying a link empties its folder of the lower layers' files" with scenar
 test "a folder that replaces a link is emptied, and the link's target isn't" with scenarios {
   with_server(() => {
     add("app", [linked, archive([folder("lib"), file("lib/.wh..wh..opq"), file("lib/new", "new")])])
-    expect_pull(["lib/", "lib/new", "usr/", "usr/key", "usr/tool"], fetched: 13)
+    expect pull("app", "a") == counted(6, 13, 0, 0)
+    expect tree_at("a/rootfs") == "lib/ lib/new=new usr/ usr/key=secret usr/tool=tool"
   })
 }
 
@@ -374,14 +381,16 @@ test "no whiteout follows a link that its layer gave another target" with scenar
       archive(linked_entries + [file("opt/key", "other")]),
       archive([symlink("lib", "opt"), file("lib/.wh.key"), file("lib/.wh..wh..opq")]),
     ])
-    expect_pull(["lib@", "opt/", "opt/key", "usr/", "usr/key", "usr/tool"], fetched: 15)
+    expect pull("app", "a") == counted(7, 15, 0, 0)
+    expect tree_at("a/rootfs") == "lib@ opt/ opt/key=other usr/ usr/key=secret usr/tool=tool"
   })
 }
 
 test "a whiteout spares a link that its layer only listed again" with scenarios {
   with_server(() => {
     add("app", [linked, archive([lib, file(".wh.lib")])])
-    expect_pull(["lib@", "usr/", "usr/key", "usr/tool"], fetched: 10)
+    expect pull("app", "a") == counted(5, 10, 0, 0)
+    expect tree_at("a/rootfs") == "lib@ usr/ usr/key=secret usr/tool=tool"
   })
 }
 
@@ -393,7 +402,8 @@ test "an image with over 255 bytes in a part of a name doesn't replace a good on
     name = each("a".repeat(256), "é".repeat(128), "b/".repeat(1000) + "a".repeat(256))
     refused = run_command(add_command("app", [archive([long_file(name)])]))
     expect refused.exit_code == 1 and refused.stderr.contains(name)
-    expect_pull(["lib@", "usr/", "usr/key", "usr/tool"], fetched: 10)
+    expect pull("app", "a") == counted(5, 10, 0, 0)
+    expect tree_at("a/rootfs") == "lib@ usr/ usr/key=secret usr/tool=tool"
   })
 }
 
@@ -401,7 +411,8 @@ test "a name of 255 bytes that aren't UTF-8 is added and pulled" with scenarios 
   with_server(() => {
     name = List.filled(255, u8(0xff))
     add("app", [archive([long_file(name)])])
-    expect_pull([system.decode_file_name(name)], fetched: 0)
+    expect pull("app", "a") == counted(2, 0, 0, 0)
+    expect tree_at("a/rootfs") == "{system.decode_file_name(name)}="
   })
 }
 
@@ -409,7 +420,8 @@ test "a name that's too long does no harm if a higher layer deletes it" with sce
   with_server(() => {
     name = "a".repeat(256)
     add("app", [archive([long_file(name)]), archive([long_file(".wh.{name}")])])
-    expect_pull([], fetched: 0)
+    expect pull("app", "a") == counted(1, 0, 0, 0)
+    expect tree_at("a/rootfs") == ""
   })
 }
 
@@ -458,14 +470,14 @@ test "whatever its names, an image is either pulled or refused, and a refused on
     expect run_command(add_command("app", layers)).exit_code == if is_refused { 1 } else { 0 }
     expect ask("host", plan_of_app)
       .starts_with(layers_line(if is_refused { [linked] } else { layers }))
-    expect pull("desk").exit_code == 0
+    expect pull("app", "a").exit_code == 0
   })
 }
 
 // Starts a pull from a server that the test plays, and answers its request for a plan.
 fn start_pull_with_plan(plan_text: Str) -> scenarios.HostProcess {
   scenarios.listen_at("plan", 9000)
-  process = host("desk").start_command("pull app --server server:9000 --into out")
+  process = desk().start_command("pull app --server server:9000 --into a")
   _ = write_bytes("plan", "", 5s)
   scenarios.listen_at("fetch", 9000)
   _ = write_bytes("plan", plan_text, 5s)
@@ -480,10 +492,10 @@ test "a pull that's cut off or sent a damaged piece resumes with just the rest" 
     _ = write_bytes("fetch", piece_reply("TOOL") + second, 5s)
     scenarios.close("fetch")
     expect process.wait_for_exit(5s) == 1
-    expect process.stderr().contains("pull again to resume") and not has_rootfs("desk")
+    expect process.stderr().contains("pull again to resume") and not has_rootfs("a")
 
-    expect pull("desk") == pulled(5, 0, 4)
-    expect_app("desk")
+    expect pull("app", "a") == counted(6, 5, 0, 4)
+    expect tree_at("a/rootfs") == app_tree
   })
 }
 
@@ -492,24 +504,22 @@ test "a plan that was damaged on its way isn't followed" with scenarios {
     add("app", [base, update])
     process = start_pull_with_plan(ask("host", plan_of_app).replace("motd", "mode"))
     expect process.wait_for_exit(5s) == 1
-    expect process.stderr().contains("answer was damaged") and not has_rootfs("desk")
+    expect process.stderr().contains("answer was damaged") and not has_rootfs("a")
   })
 }
-
-fn has_rootfs(machine: Str) -> Bool { host(machine).run_function(() => io.exists("out/rootfs")) }
 
 test "whatever fails, the tree is whole or absent, and another pull finishes it" with scenarios {
   with_server(() => {
     read_only = archive([folder("bin", mode: 0o555), folder(".", mode: 0o555)])
     add("app", [base, update, read_only])
-    first = simulate(() => pull("desk"))
-    if first.exit_code == 0 { expect has_rootfs("desk") }
-    if not has_rootfs("desk") {
-      expect pull("desk").exit_code == 0
-      host("desk").power_loss()
+    first = simulate(() => pull("app", "a"))
+    if first.exit_code == 0 { expect has_rootfs("a") }
+    if not has_rootfs("a") {
+      expect pull("app", "a").exit_code == 0
+      desk().power_loss()
     }
 
-    expect_app("desk")
+    expect tree_at("a/rootfs") == app_tree
   })
 }
 
@@ -519,11 +529,11 @@ test "whatever fails during an add, hosts get the old image or the new one" with
     command = add_command("app", [base, update])
     added = simulate(() => run_command(command))
 
-    expect pull("desk").exit_code == 0
+    expect pull("app", "a").exit_code == 0
     if added.exit_code != 0 and ask("host", plan_of_app).starts_with(layers_line([base])) {
-      expect host("desk").read_file("out/rootfs/etc/motd") == "OLD"
+      expect desk().read_file("a/rootfs/etc/motd") == "OLD"
     } else {
-      expect_app("desk")
+      expect tree_at("a/rootfs") == app_tree
     }
   })
 }
@@ -532,22 +542,23 @@ test "hosts pull at the same time, and only one of two pulls gets a folder" with
   with_server(() => {
     add("app", [base, update])
     machines = ["desk", "desk", "laptop"]
-    results = simulate(only: [], () => tasks.map(machines, machine => pull(machine)))
+    results =
+      simulate(only: [], () => tasks.map(machines, machine => pull("app", "a", machine: machine)))
     expect results[..2].map(result => result.exit_code).sorted() == [0, 1]
-    expect results[2] == pulled(9, 0, 0)
-    for machine in machines { expect_app(machine) }
+    expect results[2] == counted(6, 9, 0, 0)
+    for machine in machines { expect tree_at("a/rootfs", machine) == app_tree }
   })
 }
 
 // Lets a pull get its plan, and replaces the image before the pull can fetch anything.
 fn pull_across_replacement(layers: [List<u8>]) -> scenarios.HostProcess {
-  host("desk").write_file("out/spool", "")
-  expect host("desk").edit_disk((edit disk) => disk.stall("out/spool"))
-  process = host("desk").start_command(pull_app)
+  desk().write_file("a/spool", "")
+  expect desk().edit_disk((edit disk) => disk.stall("a/spool"))
+  process = desk().start_command(pull_command("app", "a"))
   expect process.wait_for_exit(2s) is none
 
   add("app", layers)
-  _ = host("desk").edit_disk((edit disk) => disk.stall(none))
+  _ = desk().edit_disk((edit disk) => disk.stall(none))
   process
 }
 
@@ -557,7 +568,7 @@ test "a pull delivers the old tree if its image is replaced by one that has its 
     add("app", [base, update])
     process = pull_across_replacement([archive([file("a", "TOOL"), file("b", "HELLO")])])
     expect process.wait_for_exit(5s) == 0
-    expect_app("desk")
+    expect tree_at("a/rootfs") == app_tree
   })
 }
 
@@ -566,11 +577,11 @@ test "a pull fails if its image loses a piece, and the next reuses what it fetch
     add("app", [base])
     process = pull_across_replacement([base, update])
     expect process.wait_for_exit(5s) == 1
-    expect process.stderr().contains("changed since the plan") and not has_rootfs("desk")
-    expect host("desk").read_file_bytes("out/spool") == spool_of(["TOOL"])
+    expect process.stderr().contains("changed since the plan") and not has_rootfs("a")
+    expect desk().read_file_bytes("a/spool") == spool_of(["TOOL"])
 
-    expect pull("desk") == pulled(5, 0, 4)
-    expect_app("desk")
+    expect pull("app", "a") == counted(6, 5, 0, 4)
+    expect tree_at("a/rootfs") == app_tree
   })
 }
 
@@ -578,15 +589,15 @@ test "a held layer that can't be read fails the pull, before anything is fetched
   with_server(() => {
     add("app", [base, update])
     held = "held/{Digest.of(base)}"
-    host("desk").write_file(held, base)
+    desk().write_file(held, base)
     unreadable = each(held, "held")
-    host("desk").edit_disk((edit disk) => disk.denied = [unreadable])
-    refused = pull("desk", "--held held")
+    desk().edit_disk((edit disk) => disk.denied = [unreadable])
+    refused = pull("app", "a", "--held held")
     expect refused.exit_code == 1 and refused.stderr.contains(unreadable)
-    expect (host("desk").read_file("out/spool") else "") == "" and not has_rootfs("desk")
+    expect (desk().read_file("a/spool") else "") == "" and not has_rootfs("a")
 
-    host("desk").edit_disk((edit disk) => disk.denied = [])
-    expect pull("desk", "--held held") == pulled(5, 4, 0)
+    desk().edit_disk((edit disk) => disk.denied = [])
+    expect pull("app", "a", "--held held") == counted(6, 5, 4, 0)
   })
 }
 
@@ -594,35 +605,35 @@ test "what's missing from a held layer that was cut short is fetched" with scena
   with_server(() => {
     add("app", [base, update])
     start = base.find_bytes("TOOL") else panic("the base has the tool")
-    host("desk").write_file("held/{Digest.of(base)}", base[..each(0, start + 3)])
-    expect pull("desk", "--held held") == pulled(9, 0, 0)
-    expect_app("desk")
+    hold("held", base, content: base[..each(0, start + 3)])
+    expect pull("app", "a", "--held held") == counted(6, 9, 0, 0)
+    expect tree_at("a/rootfs") == app_tree
   })
 }
 
 test "a piece that's damaged on the host after it was gathered isn't built in" with scenarios {
   with_server(() => {
     add("app", [base, update])
-    desk = host("desk")
-    desk.write_file("held/{Digest.of(base)}", base)
-    desk.write_file("out/rootfs.partial/stale", "")
-    expect desk.edit_disk((edit disk) => disk.stall("out/rootfs.partial"))
-    process = desk.start_command("{pull_app} --held held")
+    hold("held", base)
+    desk().write_file("a/rootfs.partial/stale", "")
+    expect desk().edit_disk((edit disk) => disk.stall("a/rootfs.partial"))
+    process = desk().start_command(pull_command("app", "a", "--held held"))
     expect process.wait_for_exit(2s) is none
 
     is_held = each(true, false)
     if is_held {
-      damage(desk, "held/{Digest.of(base)}", "TOOL", "FOOL")
+      damage(desk(), "held/{Digest.of(base)}", "TOOL", "FOOL")
     } else {
-      damage(desk, "out/spool", "HELLO", "JELLO")
+      damage(desk(), "a/spool", "HELLO", "JELLO")
     }
 
-    _ = desk.edit_disk((edit disk) => disk.stall(none))
+    _ = desk().edit_disk((edit disk) => disk.stall(none))
     expect process.wait_for_exit(5s) == 1
-    expect process.stderr().contains("changed during the pull") and not has_rootfs("desk")
+    expect process.stderr().contains("changed during the pull") and not has_rootfs("a")
 
-    expect pull("desk", "--held held") == if is_held { pulled(4, 0, 5) } else { pulled(5, 4, 0) }
-    expect_app("desk")
+    expect pull("app", "a", "--held held")
+      == if is_held { counted(6, 4, 0, 5) } else { counted(6, 5, 4, 0) }
+    expect tree_at("a/rootfs") == app_tree
   })
 }
 
@@ -634,11 +645,11 @@ test "adding an image again repairs each of its files in the store" with scenari
       "store/" + each("images/app", "layers/{id}", "index/{id}.changes", "index/{id}.offsets"),
       "",
     )
-    expect pull("desk").stderr == "error: the server can't read its copy of the image\n"
+    expect pull("app", "a").stderr == "error: the server can't read its copy of the image\n"
 
     add("app", [base, update])
-    expect pull("desk") == pulled(9, 0, 0)
-    expect_app("desk")
+    expect pull("app", "a") == counted(6, 9, 0, 0)
+    expect tree_at("a/rootfs") == app_tree
   })
 }
 
@@ -653,38 +664,13 @@ const second_layer = archive([file("etc/conf", "two!"), file("etc/.wh.key")])
 const v1_tree = "bin/ bin/alias=program bin/tool=program etc/ etc/conf=one etc/key=secret"
 const v2_tree = "bin/ bin/alias=program bin/tool=program etc/ etc/conf=two!"
 
-fn desk() -> scenarios.TestHost { host("desk") }
-
-fn pull_into(into: Str, image: Str, options: Str = "") -> CommandResult {
-  desk().run_command("pull {image} --server server:8090 --into {into} {options}")
-}
-
-fn counted(names: Int, fetched: Int, copied: Int, resumed: Int) -> CommandResult {
-  CommandResult {
-    stdout: "{names} names: {fetched} bytes fetched, {copied} copied, {resumed} resumed\n",
-  }
-}
-
 // The server has v1 and v2, and the host has pulled v1 into the folder `a`.
 fn with_v1_pulled(scene: fn()) {
   with_server(() => {
     add("v1", [first_layer])
     add("v2", [first_layer, second_layer])
-    expect pull_into("a", "v1") == counted(7, 16, 0, 0)
+    expect pull("v1", "a") == counted(7, 16, 0, 0)
     scene()
-  })
-}
-
-fn tree_at(path: Path) -> Text {
-  desk().run_function(() => {
-    top = io.Folder.open_to_read(path)
-    lines = top.walk(_ => true).map(entry => match entry.stat.kind {
-      :file => "{entry.name}={top.read_text(entry.name)}"
-      :folder => "{entry.name}/"
-      else => "{entry.name}@"
-    })
-
-    lines.join(" ")
   })
 }
 
@@ -706,7 +692,7 @@ test "a pull copies from a reused tree, which it neither changes nor shares" wit
   with_v1_pulled(() => {
     make_link("/here/a/rootfs", "current")
     before = details_at("a")
-    expect pull_into("b", "v2", "--reuse " + each("a/rootfs", "a", "current", "a --reuse a"))
+    expect pull("v2", "b", "--reuse " + each("a/rootfs", "a", "current", "a --reuse a"))
       == counted(6, 4, 7, 0)
     expect tree_at("b/rootfs") == v2_tree and tree_at("a/rootfs") == v1_tree
     expect details_at("a") == before
@@ -723,7 +709,7 @@ test "a reused file that was edited gives nothing, though it has its old size an
       file_details.set_times("a/rootfs/bin/tool", before.modified, before.accessed)
     })
 
-    expect pull_into("b", "v2", "--reuse a/rootfs") == counted(6, 11, 0, 0)
+    expect pull("v2", "b", "--reuse a/rootfs") == counted(6, 11, 0, 0)
     expect tree_at("b/rootfs") == v2_tree
     expect tree_at("a/rootfs") == v1_tree.replace("program", "PROGRAM")
   })
@@ -736,7 +722,7 @@ test "a file's pieces are gathered from several reused folders" with scenarios {
     desk().write_file("x/p", b + a)
     desk().write_file("y/deep/q", a + "end")
     desk().write_file("y/r", "z" + c)
-    expect pull_into("b", "large", "--reuse x --reuse y") == counted(2, 262_144, 524_291, 0)
+    expect pull("large", "b", "--reuse x --reuse y") == counted(2, 262_144, 524_291, 0)
     expect desk().read_file("b/rootfs/f") == "{a}{b}{c}end"
   })
 }
@@ -748,18 +734,18 @@ test "a reused folder's links and pipes give nothing, and a held layer adds to i
     make_link("/here/a/rootfs", "x/tree")
     make_link("/here/a/rootfs/bin/tool", "x/tool")
     make_link("/here/x", "x/itself")
-    expect pull_into("b", "v2", "--reuse x") == counted(6, 7, 4, 0)
+    expect pull("v2", "b", "--reuse x") == counted(6, 7, 4, 0)
 
-    desk().write_file("held/{Digest.of(first_layer)}", first_layer)
-    expect pull_into("c", "v2", "--reuse x --held held") == counted(6, 0, 11, 0)
+    hold("held", first_layer)
+    expect pull("v2", "c", "--reuse x --held held") == counted(6, 0, 11, 0)
     expect tree_at("b/rootfs") == v2_tree and tree_at("c/rootfs") == v2_tree
   })
 }
 
 test "a piece that's damaged in a held layer is copied from a reused file" with scenarios {
   with_v1_pulled(() => {
-    desk().write_file("held/{Digest.of(first_layer)}", first_layer.replace("program", "PROGRAM"))
-    expect pull_into("b", "v2", "--reuse a --held held") == counted(6, 4, 7, 0)
+    hold("held", first_layer, content: first_layer.replace("program", "PROGRAM"))
+    expect pull("v2", "b", "--reuse a --held held") == counted(6, 4, 7, 0)
     expect tree_at("b/rootfs") == v2_tree
   })
 }
@@ -767,7 +753,7 @@ test "a piece that's damaged in a held layer is copied from a reused file" with 
 test "a reused folder that can't be read is named, and nothing is fetched" with scenarios {
   with_v1_pulled(() => {
     unreadable = each("missing", "a/rootfs/etc/conf", "fresh")
-    refused = pull_into("fresh", "v2", "--reuse a --reuse {unreadable}")
+    refused = pull("v2", "fresh", "--reuse a --reuse {unreadable}")
     expect refused.exit_code == 1 and refused.stderr.contains(unreadable)
     expect names_in(".") == ["a"]
   })
@@ -780,7 +766,7 @@ test "a reused folder may hold the pull's own, whose unfinished tree isn't searc
     desk().write_file("trees/2/rootfs.partial/etc/conf", "two!")
     desk().run_function(() => io.rename("a", "trees/1"))
     more = each("", "--reuse trees/2/rootfs.partial", "--reuse trees/2/rootfs.partial/etc")
-    expect pull_into("trees/2", "v2", "--reuse trees {more}") == counted(6, 4, 7, 0)
+    expect pull("v2", "trees/2", "--reuse trees {more}") == counted(6, 4, 7, 0)
     expect names_in("trees/2") == ["rootfs"] and tree_at("trees/2/rootfs") == v2_tree
   })
 }
@@ -792,7 +778,7 @@ test "a pull's own spool isn't searched, and its pieces count as resumed even if
     add("odd", [archive([file("p", record), file("q", "one"), file("r", "other")])])
     desk().write_file("b/spool", record)
     desk().write_file(each("c/spool", "c/rootfs.partial/r"), "other")
-    expect pull_into("b", "odd", "--reuse .") == counted(4, 7, 5, 3)
+    expect pull("odd", "b", "--reuse .") == counted(4, 7, 5, 3)
   })
 }
 
@@ -806,7 +792,7 @@ test "a reused file that changes at any moment only fails a pull that it was to 
     (first, _) = sim.pause_at_file_operation(
       operation,
       1m,
-      () => pull_into("b", "v2", "--reuse x"),
+      () => pull("v2", "b", "--reuse x"),
       _ => {
         desk().edit_disk((edit disk) => {
           if is_removed {
@@ -825,7 +811,7 @@ test "a reused file that changes at any moment only fails a pull that it was to 
 
     if first.exit_code != 0 {
       expect is_needed and first.exit_code == 1 and first.stderr.contains("changed during the pull")
-      expect pull_into("b", "v2", "--reuse x") == counted(6, 4, 0, 7)
+      expect pull("v2", "b", "--reuse x") == counted(6, 4, 0, 7)
     }
 
     expect tree_at("b/rootfs") == v2_tree
@@ -837,24 +823,24 @@ test "a tree is replaced on request, with all that was added to it" with scenari
     for path in ["a/notes", "a/rootfs/junk", "elsewhere/d/f"] { desk().write_file(path, "mine") }
     make_link("/here/elsewhere", "a/rootfs/out")
     elsewhere = details_at("elsewhere")
-    refused = pull_into("a", "v2")
+    refused = pull("v2", "a")
     expect refused.exit_code == 1 and refused.stderr.contains("--replace")
 
-    expect pull_into("a", "v2", "--replace " + each("", "--reuse a")) == counted(6, 4, 7, 0)
+    expect pull("v2", "a", "--replace " + each("", "--reuse a")) == counted(6, 4, 7, 0)
     expect tree_at("a/rootfs") == v2_tree and names_in("a") == ["notes", "rootfs"]
     expect details_at("elsewhere") == elsewhere
 
-    expect pull_into("a", "v2", "--replace") == counted(6, 0, 11, 0)
-    expect pull_into("a", "v1", "--replace") == counted(7, 9, 7, 0)
+    expect pull("v2", "a", "--replace") == counted(6, 0, 11, 0)
+    expect pull("v1", "a", "--replace") == counted(7, 9, 7, 0)
     expect tree_at("a/rootfs") == v1_tree and names_in("a") == ["notes", "rootfs"]
   })
 }
 
 test "with nothing to replace, a pull is an ordinary one" with scenarios {
   with_v1_pulled(() => {
-    expect pull_into("b", "v2", "--replace") == counted(6, 11, 0, 0)
+    expect pull("v2", "b", "--replace") == counted(6, 11, 0, 0)
     expect tree_at("b/rootfs") == v2_tree and names_in("b") == ["rootfs"]
-    expect pull_into("a", "v2", "--replace --reuse b") == counted(6, 0, 11, 0)
+    expect pull("v2", "a", "--replace --reuse b") == counted(6, 0, 11, 0)
   })
 }
 
@@ -868,7 +854,7 @@ test "a link or a file named rootfs isn't replaced" with scenarios {
     }
 
     before = details_at(".")
-    refused = pull_into("b", "v2", "--replace")
+    refused = pull("v2", "b", "--replace")
     expect refused.exit_code == 1 and refused.stderr.contains("isn't a folder")
     expect details_at(".") == before
   })
@@ -878,7 +864,7 @@ test "a disk that can't swap keeps the old tree" with scenarios {
   with_v1_pulled(() => {
     before = details_at("a/rootfs")
     desk().edit_disk((edit disk) => disk.supports_swaps = false)
-    refused = pull_into("a", "v2", "--replace")
+    refused = pull("v2", "a", "--replace")
     expect refused.exit_code == 1 and refused.stderr.contains("can't swap")
     expect details_at("a/rootfs") == before and tree_at("a/rootfs") == v1_tree
   })
@@ -896,8 +882,8 @@ test "a user who isn't root replaces a tree with parts that they can't read or w
       ]),
     ])
     desk().edit_disk((edit disk) => disk.user = 1000)
-    expect pull_into("a", "locked", "--unprivileged") == counted(4, 10, 0, 0)
-    expect pull_into("a", "locked", "--unprivileged --replace") == counted(4, 6, 4, 0)
+    expect pull("locked", "a", "--unprivileged") == counted(4, 10, 0, 0)
+    expect pull("locked", "a", "--unprivileged --replace") == counted(4, 6, 4, 0)
     expect names_in("a") == ["rootfs"]
   })
 }
@@ -905,7 +891,7 @@ test "a user who isn't root replaces a tree with parts that they can't read or w
 test "a rootfs that can't be read is named, and isn't replaced" with scenarios {
   with_v1_pulled(() => {
     desk().run_function(() => file_details.chmod("a/rootfs", 0))
-    refused = pull_into("a", "v2", "--replace")
+    refused = pull("v2", "a", "--replace")
     expect refused.exit_code == 1 and refused.stderr.contains("a/rootfs")
     expect names_in("a") == ["rootfs"]
   })
@@ -916,11 +902,11 @@ test "what's mounted in a replaced tree is left alone, and the pull says where i
   with_v1_pulled(() => {
     desk().write_file("a/rootfs/data/f", "two!")
     desk().edit_disk((edit disk) => disk.mount("a/rootfs/data"))
-    left = pull_into("a", "v2", "--replace")
+    left = pull("v2", "a", "--replace")
     expect left.exit_code == 1 and left.stderr.contains("the new tree is in place")
     expect left.stderr.contains("a/rootfs.partial")
 
-    again = pull_into("a", "v2", "--replace")
+    again = pull("v2", "a", "--replace")
     expect again.exit_code == 1 and again.stderr.contains("a/rootfs.partial/data")
     expect tree_at("a/rootfs") == v2_tree and tree_at("a/rootfs.partial") == "data/ data/f=two!"
   })
@@ -929,12 +915,12 @@ test "what's mounted in a replaced tree is left alone, and the pull says where i
 test "whatever fails, rootfs is the old tree or the new, and the same command finishes"
     with scenarios {
   with_v1_pulled(() => {
-    first = simulate(() => pull_into("a", "v2", "--replace"))
+    first = simulate(() => pull("v2", "a", "--replace"))
     if each(false, true) { desk().power_loss() }
     found = tree_at("a/rootfs")
     expect found == v2_tree or (found == v1_tree and first.exit_code != 0)
 
-    expect pull_into("a", "v2", "--replace").exit_code == 0
+    expect pull("v2", "a", "--replace").exit_code == 0
     desk().power_loss()
     expect tree_at("a/rootfs") == v2_tree and names_in("a") == ["rootfs"]
   })
@@ -943,7 +929,7 @@ test "whatever fails, rootfs is the old tree or the new, and the same command fi
 test "of two pulls that replace one tree at once, each finishes or is turned away" with scenarios {
   with_v1_pulled(() => {
     results =
-      simulate(only: [], () => tasks.map(["v1", "v2"], image => pull_into("a", image, "--replace")))
+      simulate(only: [], () => tasks.map(["v1", "v2"], image => pull(image, "a", "--replace")))
     expect results.all(result => result.exit_code == 0 or result.stderr.contains("another pull"))
     expect [v1_tree, v2_tree].find(tree_at("a/rootfs")) is some(at) and results[at].exit_code == 0
     expect names_in("a") == ["rootfs"]
@@ -953,18 +939,18 @@ test "of two pulls that replace one tree at once, each finishes or is turned awa
 test "forgetting --replace loses nothing that an unfinished upgrade fetched" with scenarios {
   with_v1_pulled(() => {
     desk().edit_disk((edit disk) => disk.supports_swaps = false)
-    expect pull_into("a", "v2", "--replace").exit_code == 1
+    expect pull("v2", "a", "--replace").exit_code == 1
     desk().edit_disk((edit disk) => disk.supports_swaps = true)
 
-    expect pull_into("a", "v2").stderr.contains("--replace")
-    expect pull_into("a", "v2", "--replace") == counted(6, 0, 7, 4)
+    expect pull("v2", "a").stderr.contains("--replace")
+    expect pull("v2", "a", "--replace") == counted(6, 0, 7, 4)
   })
 }
 
 test "a pull that finds its tree finished removes the spool that was left" with scenarios {
   with_v1_pulled(() => {
     desk().write_file("a/spool", spool_of(["one"]).replace("one", each("one", "o")))
-    expect pull_into("a", "v1").stderr.contains("--replace") and names_in("a") == ["rootfs"]
+    expect pull("v1", "a").stderr.contains("--replace") and names_in("a") == ["rootfs"]
   })
 }
 
@@ -972,7 +958,7 @@ test "a link named spool doesn't lead a pull to write in a reused folder" with s
   with_v1_pulled(() => {
     desk().write_file("a/spare/f", "mine")
     make_link("/here/a/spare/f", "a/spool")
-    expect pull_into("a", "v2", "--replace --reuse a/spare") == counted(6, 4, 7, 0)
+    expect pull("v2", "a", "--replace --reuse a/spare") == counted(6, 4, 7, 0)
     expect tree_at("a/spare") == "f=mine"
   })
 }
@@ -1007,7 +993,7 @@ test "an excluded folder isn't made, and its content isn't fetched" with scenari
       damage(main_host(), "store/layers/{Digest.of(docs_layer)}", content, content.upper_ascii())
     }
 
-    expect pull_into("a", "app", "--exclude " + each("usr/doc", "/usr/doc/", "./usr/doc"))
+    expect pull("app", "a", "--exclude " + each("usr/doc", "/usr/doc/", "./usr/doc"))
       == counted(8, 14, 0, 0)
     expect tree_at("a/rootfs") == lean_tree
   })
@@ -1015,7 +1001,7 @@ test "an excluded folder isn't made, and its content isn't fetched" with scenari
 
 test "a folder keeps its attributes when all that it held is excluded" with scenarios {
   with_documented_app([], () => {
-    expect pull_into("a", "app", "--exclude usr/doc --exclude usr/doc/en --exclude usr/docs")
+    expect pull("app", "a", "--exclude usr/doc --exclude usr/doc/en --exclude usr/docs")
       == counted(7, 9, 0, 0)
     expect names_in("a/rootfs/usr").is_empty()
     kept = details_at("a/rootfs")["usr"]
@@ -1025,7 +1011,7 @@ test "a folder keeps its attributes when all that it held is excluded" with scen
 
 test "excluding a symbolic link leaves out just the link" with scenarios {
   with_documented_app([], () => {
-    expect pull_into("a", "app", "--exclude " + each("help", "help/")) == counted(11, 25, 0, 0)
+    expect pull("app", "a", "--exclude " + each("help", "help/")) == counted(11, 25, 0, 0)
     expect tree_at("a/rootfs") == whole_tree.replace("help@ ", "")
   })
 }
@@ -1033,8 +1019,8 @@ test "excluding a symbolic link leaves out just the link" with scenarios {
 test "a name that matches nothing gives what a plain pull gives" with scenarios {
   with_documented_app([], () => {
     name = each("help/guide", "usr/do*", "missing", "doc", "usr/do", "USR", "usr/docs/x")
-    expect pull_into("a", "app") == counted(12, 25, 0, 0)
-    expect pull_into("b", "app", "--exclude '{name}'") == counted(12, 25, 0, 0)
+    expect pull("app", "a") == counted(12, 25, 0, 0)
+    expect pull("app", "b", "--exclude '{name}'") == counted(12, 25, 0, 0)
     expect tree_at("a/rootfs") == whole_tree and tree_at("b/rootfs") == whole_tree
   })
 }
@@ -1043,18 +1029,18 @@ test "what's excluded isn't copied from a held layer" with scenarios {
   with_documented_app([], () => {
     held = "held/{Digest.of(docs_layer)}"
     desk().write_file(held, docs_layer)
-    expect pull_into("a", "app", "--held held --exclude usr/doc") == counted(8, 2, 12, 0)
+    expect pull("app", "a", "--held held --exclude usr/doc") == counted(8, 2, 12, 0)
     expect tree_at("a/rootfs") == lean_tree
 
     desk().edit_disk((edit disk) => disk.denied = [held])
-    expect pull_into("b", "app", "--held held --exclude usr --exclude bin") == counted(4, 2, 0, 0)
+    expect pull("app", "b", "--held held --exclude usr --exclude bin") == counted(4, 2, 0, 0)
   })
 }
 
 test "an excluded device doesn't need --skip-unsupported" with scenarios {
   with_documented_app([device("dev/null")], () => {
-    expect pull_into("a", "app", each("", "--exclude usr/doc")).exit_code == 1
-    expect pull_into("b", "app", "--exclude dev/null") == counted(13, 25, 0, 0)
+    expect pull("app", "a", each("", "--exclude usr/doc")).exit_code == 1
+    expect pull("app", "b", "--exclude dev/null") == counted(13, 25, 0, 0)
     expect names_in("b/rootfs/dev").is_empty()
   })
 }
@@ -1062,7 +1048,7 @@ test "an excluded device doesn't need --skip-unsupported" with scenarios {
 test "a hard link or a copy outside an excluded folder still has its content" with scenarios {
   more = [hard_link("x", "usr/doc/guide"), hard_link("y", "x"), file("z", "why")]
   with_documented_app(more, () => {
-    expect pull_into("a", "app", "--exclude usr/doc") == counted(11, 25, 0, 0)
+    expect pull("app", "a", "--exclude usr/doc") == counted(11, 25, 0, 0)
     expect tree_at("a/rootfs") == "{lean_tree} x=read me! y=read me! z=why"
     expect details_at("a/rootfs")["x"].links == 2
   })
@@ -1070,29 +1056,29 @@ test "a hard link or a copy outside an excluded folder still has its content" wi
 
 test "a replaced tree loses what's excluded, and the next pull brings it back" with scenarios {
   with_documented_app([], () => {
-    expect pull_into("a", "app") == counted(12, 25, 0, 0)
-    expect pull_into("a", "app", "--replace --exclude usr/doc") == counted(8, 0, 14, 0)
+    expect pull("app", "a") == counted(12, 25, 0, 0)
+    expect pull("app", "a", "--replace --exclude usr/doc") == counted(8, 0, 14, 0)
     expect tree_at("a/rootfs") == lean_tree and names_in("a") == ["rootfs"]
-    expect pull_into("a", "app", "--replace") == counted(12, 11, 14, 0)
+    expect pull("app", "a", "--replace") == counted(12, 11, 14, 0)
     expect tree_at("a/rootfs") == whole_tree
   })
 }
 
 test "an old tree's excluded folder still supplies a file that's kept" with scenarios {
   with_documented_app([], () => {
-    expect pull_into("a", "app") == counted(12, 25, 0, 0)
+    expect pull("app", "a") == counted(12, 25, 0, 0)
     add("next", [docs_layer, archive([file("z", "why")])])
     (into, option) = each(("a", "--replace"), ("b", "--reuse a/rootfs"))
-    expect pull_into(into, "next", "{option} --exclude usr/doc") == counted(7, 0, 15, 0)
+    expect pull("next", into, "{option} --exclude usr/doc") == counted(7, 0, 15, 0)
   })
 }
 
 test "a bad name to exclude is a bad argument, and changes nothing" with scenarios {
   with_documented_app([], () => {
-    expect pull_into("b", "app") == counted(12, 25, 0, 0)
+    expect pull("app", "b") == counted(12, 25, 0, 0)
     before = details_at(".")
     name = each("", "/", ".", "usr/../bin")
-    refused = pull_into(each("b", "new"), "app", "--replace --exclude '{name}' --exclude etc")
+    refused = pull("app", each("b", "new"), "--replace --exclude '{name}' --exclude etc")
     expect refused.exit_code == 2 and refused.stderr.contains("--exclude")
     expect details_at(".") == before and tree_at("b/rootfs") == whole_tree
   })
@@ -1103,7 +1089,7 @@ test "a resumed pull drops what an unfinished one had of a name that's now exclu
   with_documented_app([], () => {
     desk().write_file("a/spool", spool_of(["why", "on"]))
     desk().write_file("a/rootfs.partial/usr/doc/en/faq", "why")
-    expect pull_into("a", "app", "--exclude usr/doc") == counted(8, 12, 0, 2)
+    expect pull("app", "a", "--exclude usr/doc") == counted(8, 12, 0, 2)
     expect tree_at("a/rootfs") == lean_tree and names_in("a") == ["rootfs"]
   })
 }
@@ -1111,8 +1097,8 @@ test "a resumed pull drops what an unfinished one had of a name that's now exclu
 test "whatever fails, the next pull goes by its own list of excluded names" with scenarios {
   with_documented_app([], () => {
     (first, second) = each(("", "--exclude usr/doc"), ("--exclude usr/doc", ""))
-    _ = simulate(() => pull_into("a", "app", first))
-    expect pull_into("a", "app", "--replace {second}").exit_code == 0
+    _ = simulate(() => pull("app", "a", first))
+    expect pull("app", "a", "--replace {second}").exit_code == 0
     expect tree_at("a/rootfs") == if second.is_empty() { whole_tree } else { lean_tree }
   })
 }
@@ -1131,7 +1117,7 @@ test "a file that's also named spool keeps its content, mode and time" with scen
     make_hard_link("keep/f", "a/spool")
     before = details_at("keep")["f"]
 
-    expect pull_into("a", "app", each("", "--reuse keep")) == counted(2, 3, 0, 0)
+    expect pull("app", "a", each("", "--reuse keep")) == counted(2, 3, 0, 0)
     expect tree_at("keep") == "f=my precious data" and names_in("a") == ["rootfs"]
     after = details_at("keep")["f"]
     expect (after.mode, after.modified) == (before.mode, before.modified)
@@ -1179,7 +1165,7 @@ test "no pull changes a file that has a name elsewhere, whatever it's called in 
 
     before = details_at("keep")["f"]
     options = [if replace { "--replace" } else { "" }, if reuse { "--reuse keep" } else { "" }]
-    expect pull_into("a", "v2", options.join(" ")).exit_code == if replace { 0 } else { 1 }
+    expect pull("v2", "a", options.join(" ")).exit_code == if replace { 0 } else { 1 }
     expect tree_at("a/rootfs/etc") == if replace { "conf=two!" } else { "conf=one key=secret" }
 
     expect desk().run_function(() => io.read("keep/f")) == kept.bytes()
@@ -1193,7 +1179,7 @@ test "a refused pull leaves alone a file that's named both spool and in its tree
     desk().write_file("keep/f", "mine")
     make_hard_link("keep/f", "a/rootfs/f")
     make_hard_link("keep/f", "a/spool")
-    expect pull_into("a", "v2").stderr.contains("--replace") and tree_at("keep") == "f=mine"
+    expect pull("v2", "a").stderr.contains("--replace") and tree_at("keep") == "f=mine"
   })
 }
 
@@ -1203,7 +1189,7 @@ test "a file that's also named spool still supplies a pull that reuses it" with 
     desk().write_file("a/spool", "new")
     desk().run_function(() => io.make_folders("keep"))
     make_hard_link("a/spool", "keep/f")
-    expect pull_into("a", "app", "--reuse keep") == counted(2, 0, 3, 0)
+    expect pull("app", "a", "--reuse keep") == counted(2, 0, 3, 0)
   })
 }
 
@@ -1213,22 +1199,22 @@ test "whatever fails, a snapshot keeps its spool, and those pieces aren't fetche
     add("app", [base, update])
     spooled = spool_of(["TOOL", "HELLO"]).replace("HELLO", "HEL")  // Its last piece is cut short.
     desk().run_function(() => {
-      io.make_folders("out")
+      io.make_folders("a")
       io.save("snapshot", spooled)
-      file_details.make_hard_link("snapshot", "out/spool")
+      file_details.make_hard_link("snapshot", "a/spool")
       io.sync_tree(".")
     })
 
     // The server can't send this now, so a pull that asked for it would fail.
     damage(main_host(), "store/layers/{Digest.of(base)}", "TOOL", "FOOL")
-    _ = simulate(() => pull("desk"))
+    _ = simulate(() => pull("app", "a"))
     if each(false, true) { desk().power_loss() }
-    if not has_rootfs("desk") {
-      expect pull("desk").exit_code == 0 and names_in("out") == ["rootfs"]
+    if not has_rootfs("a") {
+      expect pull("app", "a").exit_code == 0 and names_in("a") == ["rootfs"]
     }
 
     expect desk().run_function(() => io.read("snapshot")) == spooled
-    expect_app("desk")
+    expect tree_at("a/rootfs") == app_tree
   })
 }
 
@@ -1239,9 +1225,9 @@ const y_layer = archive([file("y", "second!")])
 fn with_two_held(scene: fn()) {
   with_server(() => {
     add("two", [x_layer, y_layer])
-    desk().write_file("A/{Digest.of(x_layer)}", x_layer)
-    desk().write_file("B/{Digest.of(y_layer)}", y_layer)
-    desk().write_file("C/{Digest.of(x_layer)}", x_layer[..100])
+    hold("A", x_layer)
+    hold("B", y_layer)
+    hold("C", x_layer, content: x_layer[..100])
     scene()
   })
 }
@@ -1250,7 +1236,7 @@ test "held folders add up, and a layer comes from the first that has it" with sc
   with_two_held(() => {
     (first, second, fetched) =
       each(("A", "B", 0), ("B", "A", 0), ("A", "A", 7), ("A", "C", 7), ("C", "A", 12))
-    expect pull_into("a", "two", "--held {first} --held {second}")
+    expect pull("two", "a", "--held {first} --held {second}")
       == counted(3, fetched, 12 - fetched, 0)
     expect tree_at("a/rootfs") == "x=first y=second!"
   })
@@ -1258,8 +1244,8 @@ test "held folders add up, and a layer comes from the first that has it" with sc
 
 test "each held folder has to be there" with scenarios {
   with_two_held(() => {
-    refused = pull_into("out", "two", each("--held missing --held B", "--held B --held missing"))
-    expect refused.exit_code == 1 and refused.stderr.contains("missing") and not has_rootfs("desk")
+    refused = pull("two", "a", each("--held missing --held B", "--held B --held missing"))
+    expect refused.exit_code == 1 and refused.stderr.contains("missing") and not has_rootfs("a")
   })
 }
 
@@ -1286,14 +1272,12 @@ test "spreading held layers over several folders never changes what's sent" (
       for at, layer in overlapping {
         if copies[at] is :absent { continue }
         content = if copies[at] is :sound { layer[..] } else { layer[..100] }
-        for name in ["held{number}", "all"] {
-          desk().write_file("{name}/{Digest.of(layer)}", content)
-        }
+        for name in ["held{number}", "all"] { hold(name, layer, content) }
       }
     }
 
-    spread = pull_into("a", "app", "--held held0 --held held1 --held held2")
-    expect spread.exit_code == 0 and spread == pull_into("b", "app", "--held all")
+    spread = pull("app", "a", "--held held0 --held held1 --held held2")
+    expect spread.exit_code == 0 and spread == pull("app", "b", "--held all")
     expect tree_at("a/rootfs") == "a=1 b=22 c=22 d=4444 e=4444 f=1"
   })
 }
@@ -1302,7 +1286,7 @@ test "a spool that's a folder or a pipe fails the pull, and stays" with scenario
   with_server(() => {
     add("app", [one_file])
     has_tree = each(false, true)
-    if has_tree { expect pull_into("b", "app").exit_code == 0 }
+    if has_tree { expect pull("app", "b").exit_code == 0 }
     kind = each("full folder", "empty folder", "pipe")
     desk().run_function(() => {
       io.make_folders("b")
@@ -1312,7 +1296,7 @@ test "a spool that's a folder or a pipe fails the pull, and stays" with scenario
     })
 
     before = details_at("b")
-    refused = pull_into("b", "app", each("", "--replace"))
+    refused = pull("app", "b", each("", "--replace"))
     expect details_at("b") == before
     expect refused.exit_code == 1 and refused.stderr.contains("spool")
   })
