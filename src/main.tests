@@ -1,306 +1,122 @@
-// These tests run the real main on a simulated network, disk and clock.
+// The steps that the tests in scenes/ share. Those run the real main on a simulated network, disk
+// and clock.
 import file_details
 import io
 import json
-import net
 import sim
+import system
+import tasks
 import unix
-import server/scenarios {
-  CommandResult, checkpoint, host, main_host, run_command, send_sigterm, write_bytes, write_file,
-}
-import ./archives { archive, device, file, folder, hard_link, long_name, long_target, symlink }
+import server/scenarios { CommandResult, host, main_host, run_command, write_bytes, write_file }
+import ./archives { archive, device, file, folder, hard_link, symlink }
 import ./digest { Digest }
 import ./piece { Piece }
-import ./protocol { FetchRequest, PlanRequest, Reply, Request }
+import ./protocol { FetchRequest, Reply, Request }
+import ./scenes/images {
+  app_tree, base, first_layer, lib, linked, linked_entries, one_file, second_layer, update, v1_tree,
+  v2_tree,
+}
 
-fn with_server(scene: fn()) {
+// The server
+
+pub fn with_server(scene: fn()) {
   scenarios.run(main, settings: ["serve", "--store", "store", "--listen", "0.0.0.0:8090"], scene)
 }
 
-// Sends a line on the named connection, which stays open, and returns the answer.
-fn ask(connection: Str, line: Str) -> Text {
-  write_bytes(connection, "{line}\n", 5s).bytes().utf8_lossy()
-}
-
-fn refusal(name: Str) -> Text { "\{\"refused\":\"{name}\"}\n" }
-
-fn layers_line(layers: [List<u8>]) -> Text {
-  Reply.layers(layers.map(bytes => Digest.of(bytes))).line()
-}
-
 // Puts the layers on the server's disk, and returns the command that adds them.
-fn add_command(name: Str, layers: [List<u8>]) -> Text {
+pub fn add_command(name: Str, layers: [List<u8>]) -> Text {
   for bytes in layers { write_file("{Digest.of(bytes)}.tar", bytes) }
   "add --store store {name} " + layers.map(bytes => "{Digest.of(bytes)}.tar").join(" ")
 }
 
-fn add(name: Str, layers: [List<u8>]) {
+pub fn add(name: Str, layers: [List<u8>]) {
   added = run_command(add_command(name, layers))
   expect added.exit_code == 0
   expect added.stdout == layers.map(bytes => "{Digest.of(bytes)}\n").join("")
 }
 
-const base = archive([file("etc/key", "SECRET"), file("bin/tool", "TOOL"), file("etc/motd", "OLD")])
-
-const update = archive([
-  file("etc/.wh.key"),
-  hard_link("bin/alias", "bin/tool"),
-  file("bin/.wh.tool"),
-  file("etc/motd", "HELLO"),
-  file("etc/issue", "HELLO"),
-])
-
-// The tree that `base` and `update` give.
-const app_tree = "bin/ bin/alias=TOOL etc/ etc/issue=HELLO etc/motd=HELLO"
-
-const plan_of_app = `{"plan":{"image":"app"}}`
-
-test "a host is told an image's layers" with scenarios {
+// The server has v1 and v2, and the host has pulled v1 into the folder `a`.
+pub fn with_v1_pulled(scene: fn()) {
   with_server(() => {
-    add("app", [base])
-    expect ask("host", plan_of_app).starts_with(layers_line([base]))
-
-    // A shutdown doesn't wait for the host, which is still connected.
-    since = checkpoint()
-    send_sigterm()
-    expect since.exit_codes() == [0] and checkpoint().at - since.at < 1000
+    add("v1", [first_layer])
+    add("v2", [first_layer, second_layer])
+    expect pull("v1", "a") == counted(7, 16, 0, 0)
+    scene()
   })
 }
 
-test "an unknown image isn't confused with a damaged one" with scenarios {
-  with_server(() => {
-    expect ask("first", plan_of_app) == refusal("unknown_image")
-    write_file("store/images/app", "garbage")
-    expect ask("second", plan_of_app) == refusal("store_fault")
-  })
+// Talking to the server
+
+// Sends a line on the named connection, which stays open, and returns the answer.
+pub fn ask(connection: Str, line: Str) -> Text {
+  write_bytes(connection, "{line}\n", 5s).bytes().utf8_lossy()
 }
 
-test "a bad request is refused, and ends the connection" with scenarios {
-  with_server(() => {
-    lines: List<Text> = [
-      "hello",
-      `{"plan":{"image":"../app"}}`,
-      `{"plan":{"image":"app","holds":[]}}`,
-      " ".repeat(protocol.max_request_size) + plan_of_app,
-    ]
-    for index, line in lines {
-      reply = write_bytes("host-{index}", "{line}\n{plan_of_app}\n", 5s)
-      expect reply.bytes() == refusal("bad_request") and reply.is_closed()
-    }
-  })
-}
+pub const plan_of_app = `{"plan":{"image":"app"}}`
 
-test "a request may have 1 MiB and no more" with scenarios {
-  with_server(() => {
-    add("app", [base])
-    largest = plan_of_app.pad_start(1 << 20)
-    expect ask("first", largest).starts_with(layers_line([base]))
-    expect ask("second", " {largest}") == refusal("bad_request")
-  })
-}
-
-test "an image that can't be applied doesn't replace the one that has its name" with scenarios {
-  with_server(() => {
-    add("app", [base])
-    refused = run_command(add_command("app", [update]))
-    expect refused.exit_code == 1
-      and refused.stderr.contains("hard link to something that isn't there")
-    expect run_command(add_command("app", [base[..1024]])).exit_code == 1
-    expect ask("host", plan_of_app).starts_with(layers_line([base]))
-  })
-}
-
-test "images that are added at the same time keep their own layers" with scenarios {
-  with_server(() => {
-    layers = [base, archive([file("other", "OTHER")])]
-    commands = [add_command("a", [layers[0]]), add_command("b", [layers[1]])]
-    results = simulate(only: [], () => tasks.map(commands, command => run_command(command)))
-    expect results.all(result => result.exit_code == 0)
-    for bytes in layers {
-      expect scenarios.read_file_bytes("store/layers/{Digest.of(bytes)}") == bytes
-    }
-  })
-}
-
-fn plan(image: Str, held: [List<u8>]) -> List<Reply> {
-  request = Request.plan(PlanRequest { image, held: held.map(bytes => Digest.of(bytes)) })
-  ask("planner", json.encode(request)).lines().map(line => json.decode<Reply>(line))
-}
-
-fn remote_pieces(replies: [Reply]) -> List<Piece> {
-  replies.filter_map(reply => if reply is :remote(lacking) { lacking } else { none })
-}
-
-test "a plan has the surviving names, and each surviving piece once" with scenarios {
-  with_server(() => {
-    add("app", [base, update])
-    replies = plan("app", [])
-    expect remote_pieces(replies) == [Piece.of("TOOL"), Piece.of("HELLO")]
-    expect replies.flat_map(reply => if reply is :make(survivor) { survivor.names } else { [] })
-      == [".", "./bin", "./bin/alias", "./etc", "./etc/issue", "./etc/motd"]
-  })
-}
-
-test "a plan copies from held layers, even those of another image" with scenarios {
-  with_server(() => {
-    other = archive([file("greeting", "HELLO")])
-    add("app", [base, update])
-    expect remote_pieces(plan("app", [base, other])) == [Piece.of("HELLO")]
-
-    add("other", [other])
-    replies = plan("app", [base, other])
-    expect remote_pieces(replies).is_empty()
-    expect replies[2] is :local(local)
-      and local.piece == Piece.of("HELLO")
-      and local.from.layer == Digest.of(other)
-      and local.from.offset == 512
-  })
-}
-
-fn damage(machine: scenarios.TestHost, path: Str, from: Str, to: Str) {
-  saved = machine.read_file_bytes(path) else panic("there's no such file")
-  expect saved.contains(from)
-  machine.write_file(path, saved.replace(from, to))
-}
-
-test "a damaged index gives no plan, until the image is added again" with scenarios {
-  with_server(() => {
-    add("app", [base])
-    damage(main_host(), "store/index/{Digest.of(base)}.changes", "motd", "mode")
-    expect ask("host", plan_of_app) == refusal("store_fault")
-
-    add("app", [base])
-    expect plan("app", []).last() is some(:end(_))
-  })
-}
-
-test "an image is loaded once, for all of the hosts that ask for it" with scenarios {
-  with_server(() => {
-    add("app", [base])
-    first = ask("first", plan_of_app)
-    write_file("store/index/{Digest.of(base)}.changes", "not read again")
-    expect ask("second", plan_of_app) == first
-  })
-}
-
-// Asks for as many other images as the cache holds.
-fn fill_cache() {
-  layers = [archive([file("zero")]), archive([file("one")])]
-  add("other", layers)
-  for number in 0..256 {
-    ids = number.to_radix(2, 8).bytes.map(bit => "\"{Digest.of(layers[bit - '0'])}\"")
-    write_file("store/images/other", "\{\"layers\":[{ids.join(",")}]}")
-    expect plan("other", []).last() is some(:end(_))
-  }
-}
-
-// Whether the server can answer for an image of one layer without loading it.
-fn is_in_memory(image: Str, layer: [u8]) -> Bool {
-  write_file("store/index/{Digest.of(layer)}.changes", "can't be loaded")
-  fetch("prober", image, ["never stored"]) == refusal("not_surviving")
-}
-
-// Its plan is too large for a connection's buffers.
-const bulky = archive([long_name("a/".repeat(600) + "b"), file("cut", "A")])
-
-// Sends a request, and doesn't read the answer until `scene` has ended.
-fn with_slow_host(request: Request, scene: fn()) {
-  tasks.cancel_when(
-    () => {
-      _ = tasks.sleep(1s)
-      scene()
-    },
-    () => host("slow").run_function(() => {
-      socket = net.connect("server", 8090)
-      expect Net.write(socket, request.line()) is :sent
-      _ = tasks.sleep(50s)
-    }),
-  )
-}
-
-test "an image stays in memory just until its last host has gone, whatever they asked for"
-    with scenarios {
-  requests: List<Request> = [
-    :plan(PlanRequest { image: "app" }),
-    :fetch(FetchRequest { image: "alias", pieces: List.filled(5000, Piece.of("A")) }),
-  ]
-
-  with_server(() => {
-    for name in ["app", "alias"] { add(name, [bulky]) }
-    with_slow_host(each(requests), () => {
-      with_slow_host(each(requests), () => {})
-      fill_cache()
-      expect is_in_memory("app", bulky) and is_in_memory("alias", bulky)
-    })
-
-    fill_cache()
-    expect not is_in_memory("app", bulky)
-  })
-}
-
-fn fetch(connection: Str, image: Str, contents: [Str]) -> Text {
+pub fn fetch(connection: Str, image: Str, contents: [Str]) -> Text {
   request = Request.fetch(FetchRequest { image, pieces: contents.map(text => Piece.of(text)) })
   ask(connection, json.encode(request))
 }
 
-fn piece_reply(content: Str) -> Text { Reply.piece(Piece.of(content)).line() + content }
+pub fn refusal(name: Str) -> Text { "\{\"refused\":\"{name}\"}\n" }
 
-test "surviving pieces are sent, and deleted or replaced ones are refused" with scenarios {
-  with_server(() => {
-    add("app", [base, update])
-    expect fetch("host", "app", ["HELLO", "TOOL"]) == piece_reply("HELLO") + piece_reply("TOOL")
-    expect fetch("host", "app", [each("SECRET", "OLD", "never stored")]) == refusal("not_surviving")
-  })
+pub fn layers_line(layers: [List<u8>]) -> Text {
+  Reply.layers(layers.map(bytes => Digest.of(bytes))).line()
 }
 
-test "a piece is refused as soon as its image deletes it, even on an open connection"
-    with scenarios {
-  with_server(() => {
-    add("app", [base])
-    expect fetch("host", "app", ["SECRET"]) == piece_reply("SECRET")
-    add("app", [base, update])
-    expect fetch("host", "app", ["SECRET"]) == refusal("not_surviving")
-  })
-}
+pub fn piece_reply(content: Str) -> Text { Reply.piece(Piece.of(content)).line() + content }
 
-test "a piece that was damaged in the store isn't sent" with scenarios {
-  with_server(() => {
-    add("app", [base, update])
-    damage(main_host(), "store/layers/{Digest.of(base)}", "TOOL", "FOOL")
-    expect fetch("host", "app", ["TOOL"]) == refusal("store_fault")
-  })
-}
-
-// Returns a spool that has these pieces.
-fn spool_of(contents: [Str]) -> List<u8> {
-  contents.flat_map(content => concat([u32(content.size).be_bytes(), content]))
-}
+// Pulling
 
 // The host that pulls, unless a test names another.
-fn desk() -> scenarios.TestHost { host("desk") }
+pub fn desk() -> scenarios.TestHost { host("desk") }
 
-fn pull_command(image: Str, into: Str, options: Str = "") -> Text {
+pub fn pull_command(image: Str, into: Str, options: Str = "") -> Text {
   "pull {image} --server server:8090 --into {into} {options}"
 }
 
-fn pull(image: Str, into: Str, options: Str = "", machine: Str = "desk") -> CommandResult {
+pub fn pull(image: Str, into: Str, options: Str = "", machine: Str = "desk") -> CommandResult {
   host(machine).run_command(pull_command(image, into, options))
 }
 
 // What a pull that succeeds prints.
-fn counted(names: Int, fetched: Int, copied: Int, resumed: Int) -> CommandResult {
+pub fn counted(names: Int, fetched: Int, copied: Int, resumed: Int) -> CommandResult {
   CommandResult {
     stdout: "{names} names: {fetched} bytes fetched, {copied} copied, {resumed} resumed\n",
   }
 }
 
+// Setting up a host's disk
+
 // Puts a layer in a held folder, with other content if it's to be damaged.
-fn hold(held: Str, layer: [u8], content: [u8]? = none) {
+pub fn hold(held: Str, layer: [u8], content: [u8]? = none) {
   desk().write_file("{held}/{Digest.of(layer)}", content else layer)
 }
 
+// Returns a spool that has these pieces.
+pub fn spool_of(contents: [Str]) -> List<u8> {
+  contents.flat_map(content => concat([u32(content.size).be_bytes(), content]))
+}
+
+pub fn make_link(target: Path, at: Path) {
+  desk().run_function(() => file_details.make_symlink(target, at))
+}
+
+pub fn make_hard_link(from: Path, at: Path) {
+  desk().run_function(() => file_details.make_hard_link(from, at))
+}
+
+pub fn damage(machine: scenarios.TestHost, path: Str, from: Str, to: Str) {
+  saved = machine.read_file_bytes(path) else panic("there's no such file")
+  expect saved.contains(from)
+  machine.write_file(path, saved.replace(from, to))
+}
+
+// Reading a host's disk
+
 // Lists a file as name=content, a folder as name/ and anything else as name@.
-fn tree_at(path: Path, machine: Str = "desk") -> Text {
+pub fn tree_at(path: Path, machine: Str = "desk") -> Text {
   host(machine).run_function(() => {
     top = io.Folder.open_to_read(path)
     lines = top.walk(_ => true).map(entry => match entry.stat.kind {
@@ -313,7 +129,17 @@ fn tree_at(path: Path, machine: Str = "desk") -> Text {
   })
 }
 
-fn has_rootfs(into: Path) -> Bool { desk().run_function(() => io.exists("{into}/rootfs")) }
+pub fn has_rootfs(into: Path) -> Bool { desk().run_function(() => io.exists("{into}/rootfs")) }
+
+pub fn names_in(path: Path) -> List<Text> { desk().run_function(() => io.list_names(path)) }
+
+// All that `stat` says of each name below the folder, but for its time of access.
+pub fn details_at(path: Path) -> Map<Text, unix.Metadata> {
+  desk().run_function(() => Map.of(io.walk(path, _ => true), entry => {
+    about = file_details.metadata(entry.path, follow: false) else panic("it was listed")
+    (entry.name, unix.Metadata { ..about, accessed: about.modified })
+  }))
+}
 
 test "a pull builds the tree, and never replaces a finished one" with scenarios {
   with_server(() => {
@@ -343,10 +169,6 @@ test "a pull copies from a held layer, and fetches what's damaged there" with sc
     expect tree_at("a/rootfs") == app_tree and tree_at("b/rootfs") == app_tree
   })
 }
-
-const lib = symlink("lib", "usr")
-const linked_entries: List<List<u8>> = [file("usr/key", "secret"), file("usr/tool", "tool"), lib]
-const linked = archive(linked_entries)
 
 test "a file that's deleted through a link which is listed again isn't sent" with scenarios {
   with_server(() => {
@@ -391,86 +213,6 @@ test "a whiteout spares a link that its layer only listed again" with scenarios 
     add("app", [linked, archive([lib, file(".wh.lib")])])
     expect pull("app", "a") == counted(5, 10, 0, 0)
     expect tree_at("a/rootfs") == "lib@ usr/ usr/key=secret usr/tool=tool"
-  })
-}
-
-fn long_file(name: [u8]) -> List<u8> { long_name(name) + file("cut") }
-
-test "an image with over 255 bytes in a part of a name doesn't replace a good one" with scenarios {
-  with_server(() => {
-    add("app", [linked])
-    name = each("a".repeat(256), "é".repeat(128), "b/".repeat(1000) + "a".repeat(256))
-    refused = run_command(add_command("app", [archive([long_file(name)])]))
-    expect refused.exit_code == 1 and refused.stderr.contains(name)
-    expect pull("app", "a") == counted(5, 10, 0, 0)
-    expect tree_at("a/rootfs") == "lib@ usr/ usr/key=secret usr/tool=tool"
-  })
-}
-
-test "a name of 255 bytes that aren't UTF-8 is added and pulled" with scenarios {
-  with_server(() => {
-    name = List.filled(255, u8(0xff))
-    add("app", [archive([long_file(name)])])
-    expect pull("app", "a") == counted(2, 0, 0, 0)
-    expect tree_at("a/rootfs") == "{system.decode_file_name(name)}="
-  })
-}
-
-test "a name that's too long does no harm if a higher layer deletes it" with scenarios {
-  with_server(() => {
-    name = "a".repeat(256)
-    add("app", [archive([long_file(name)]), archive([long_file(".wh.{name}")])])
-    expect pull("app", "a") == counted(1, 0, 0, 0)
-    expect tree_at("a/rootfs") == ""
-  })
-}
-
-// The ways in which a part gets into a name. Each puts it in the folder `d`.
-type Way = file | folder | symlink | hard_link | implied_folder | links_target
-
-fn entries_with(part: [u8], way: Way) -> List<u8> {
-  name = concat(["d/", part])
-  match way {
-    :file => long_file(name)
-    :folder => long_name(name) + folder("cut")
-    :symlink => long_name(name) + symlink("cut", "a")
-    :hard_link => file("a") + long_name(name) + hard_link("cut", "a")
-    :implied_folder => long_file(concat([name, "/a"]))
-    :links_target => long_target(name) + symlink("link", "cut") + file("link/a")
-  }
-}
-
-type Spelling = letters | two_byte_letters | not_utf8 | like_an_escape
-
-fn part_of(size: Size, spelling: Spelling) -> List<u8> {
-  unit: List<u8> = match spelling {
-    :letters => ['a']
-    :two_byte_letters => copy "é".bytes
-    :not_utf8 => [0xff]
-    :like_an_escape => copy "\u{10feff}".bytes
-  }
-
-  List.filled_by(size, at => unit[at % unit.size])
-}
-
-test "whatever its names, an image is either pulled or refused, and a refused one changes nothing" (
-  way: Way,
-  spelling: Spelling,
-  is_long: Bool,
-  is_deleted: Bool,
-) with scenarios {
-  with_server(() => {
-    add("app", [linked])
-    var layers: List<List<u8>> = [
-      archive([entries_with(part_of(if is_long { 256 } else { 255 }, spelling), way)]),
-    ]
-    if is_deleted { layers.push(archive([file(".wh.d")])) }
-
-    is_refused = is_long and not is_deleted
-    expect run_command(add_command("app", layers)).exit_code == if is_refused { 1 } else { 0 }
-    expect ask("host", plan_of_app)
-      .starts_with(layers_line(if is_refused { [linked] } else { layers }))
-    expect pull("app", "a").exit_code == 0
   })
 }
 
@@ -520,21 +262,6 @@ test "whatever fails, the tree is whole or absent, and another pull finishes it"
     }
 
     expect tree_at("a/rootfs") == app_tree
-  })
-}
-
-test "whatever fails during an add, hosts get the old image or the new one" with scenarios {
-  with_server(() => {
-    add("app", [base])
-    command = add_command("app", [base, update])
-    added = simulate(() => run_command(command))
-
-    expect pull("app", "a").exit_code == 0
-    if added.exit_code != 0 and ask("host", plan_of_app).starts_with(layers_line([base])) {
-      expect desk().read_file("a/rootfs/etc/motd") == "OLD"
-    } else {
-      expect tree_at("a/rootfs") == app_tree
-    }
   })
 }
 
@@ -635,57 +362,6 @@ test "a piece that's damaged on the host after it was gathered isn't built in" w
       == if is_held { counted(6, 4, 0, 5) } else { counted(6, 5, 4, 0) }
     expect tree_at("a/rootfs") == app_tree
   })
-}
-
-test "adding an image again repairs each of its files in the store" with scenarios {
-  with_server(() => {
-    add("app", [base, update])
-    id = Digest.of(base)
-    write_file(
-      "store/" + each("images/app", "layers/{id}", "index/{id}.changes", "index/{id}.offsets"),
-      "",
-    )
-    expect pull("app", "a").stderr == "error: the server can't read its copy of the image\n"
-
-    add("app", [base, update])
-    expect pull("app", "a") == counted(6, 9, 0, 0)
-    expect tree_at("a/rootfs") == app_tree
-  })
-}
-
-const first_layer = archive([
-  file("bin/tool", "program"),
-  hard_link("bin/alias", "bin/tool"),
-  file("etc/conf", "one"),
-  file("etc/key", "secret"),
-])
-
-const second_layer = archive([file("etc/conf", "two!"), file("etc/.wh.key")])
-const v1_tree = "bin/ bin/alias=program bin/tool=program etc/ etc/conf=one etc/key=secret"
-const v2_tree = "bin/ bin/alias=program bin/tool=program etc/ etc/conf=two!"
-
-// The server has v1 and v2, and the host has pulled v1 into the folder `a`.
-fn with_v1_pulled(scene: fn()) {
-  with_server(() => {
-    add("v1", [first_layer])
-    add("v2", [first_layer, second_layer])
-    expect pull("v1", "a") == counted(7, 16, 0, 0)
-    scene()
-  })
-}
-
-// All that `stat` says of each name below the folder, but for its time of access.
-fn details_at(path: Path) -> Map<Text, unix.Metadata> {
-  desk().run_function(() => Map.of(io.walk(path, _ => true), entry => {
-    about = file_details.metadata(entry.path, follow: false) else panic("it was listed")
-    (entry.name, unix.Metadata { ..about, accessed: about.modified })
-  }))
-}
-
-fn names_in(path: Path) -> List<Text> { desk().run_function(() => io.list_names(path)) }
-
-fn make_link(target: Path, at: Path) {
-  desk().run_function(() => file_details.make_symlink(target, at))
 }
 
 test "a pull copies from a reused tree, which it neither changes nor shares" with scenarios {
@@ -1101,12 +777,6 @@ test "whatever fails, the next pull goes by its own list of excluded names" with
     expect pull("app", "a", "--replace {second}").exit_code == 0
     expect tree_at("a/rootfs") == if second.is_empty() { whole_tree } else { lean_tree }
   })
-}
-
-const one_file = archive([file("f", "new")])
-
-fn make_hard_link(from: Path, at: Path) {
-  desk().run_function(() => file_details.make_hard_link(from, at))
 }
 
 test "a file that's also named spool keeps its content, mode and time" with scenarios {
