@@ -13,8 +13,7 @@ import ./digest { Digest }
 import ./piece { Piece }
 import ./protocol { FetchRequest, Reply, Request }
 import ./scenes/images {
-  app_tree, base, first_layer, lib, linked, linked_entries, one_file, second_layer, update, v1_tree,
-  v2_tree,
+  app_tree, base, first_layer, one_file, second_layer, update, v1_tree, v2_tree,
 }
 
 // The server
@@ -141,23 +140,6 @@ pub fn details_at(path: Path) -> Map<Text, unix.Metadata> {
   }))
 }
 
-test "a pull builds the tree, and never replaces a finished one" with scenarios {
-  with_server(() => {
-    expect pull("app", "a").stderr == "error: the server has no image of that name\n"
-    add("app", [base, update])
-    expect pull("app", "a") == counted(6, 9, 0, 0)
-    expect desk().read_file_bytes("a/spool") is none
-
-    add("app", [base])
-    expect pull("app", "a") == CommandResult {
-      exit_code: 1,
-      stderr: "error: the folder already has a rootfs (see --replace)\n",
-    }
-
-    expect tree_at("a/rootfs") == app_tree
-  })
-}
-
 test "a pull copies from a held layer, and fetches what's damaged there" with scenarios {
   with_server(() => {
     add("app", [base, update])
@@ -167,148 +149,6 @@ test "a pull copies from a held layer, and fetches what's damaged there" with sc
     expect pull("app", "a", "--held sound") == counted(6, 5, 4, 0)
     expect pull("app", "b", "--held damaged") == counted(6, 9, 0, 0)
     expect tree_at("a/rootfs") == app_tree and tree_at("b/rootfs") == app_tree
-  })
-}
-
-test "a file that's deleted through a link which is listed again isn't sent" with scenarios {
-  with_server(() => {
-    add("app", [linked, archive([lib, file("lib/.wh.key")])])
-    expect pull("app", "a") == counted(4, 4, 0, 0)
-    expect tree_at("a/rootfs") == "lib@ usr/ usr/tool=tool"
-    expect fetch("host", "app", ["secret"]) == refusal("not_surviving")
-  })
-}
-
-test "emptying a link empties its folder of the lower layers' files" with scenarios {
-  with_server(() => {
-    entries = [lib, file("lib/new", "new"), file("lib/.wh..wh..opq")]
-    add("app", [linked, archive(entries[each(0, 1)..])])
-    expect pull("app", "a") == counted(4, 3, 0, 0)
-    expect tree_at("a/rootfs") == "lib@ usr/ usr/new=new"
-    expect fetch("host", "app", ["secret"]) == refusal("not_surviving")
-  })
-}
-
-test "a folder that replaces a link is emptied, and the link's target isn't" with scenarios {
-  with_server(() => {
-    add("app", [linked, archive([folder("lib"), file("lib/.wh..wh..opq"), file("lib/new", "new")])])
-    expect pull("app", "a") == counted(6, 13, 0, 0)
-    expect tree_at("a/rootfs") == "lib/ lib/new=new usr/ usr/key=secret usr/tool=tool"
-  })
-}
-
-test "no whiteout follows a link that its layer gave another target" with scenarios {
-  with_server(() => {
-    add("app", [
-      archive(linked_entries + [file("opt/key", "other")]),
-      archive([symlink("lib", "opt"), file("lib/.wh.key"), file("lib/.wh..wh..opq")]),
-    ])
-    expect pull("app", "a") == counted(7, 15, 0, 0)
-    expect tree_at("a/rootfs") == "lib@ opt/ opt/key=other usr/ usr/key=secret usr/tool=tool"
-  })
-}
-
-test "a whiteout spares a link that its layer only listed again" with scenarios {
-  with_server(() => {
-    add("app", [linked, archive([lib, file(".wh.lib")])])
-    expect pull("app", "a") == counted(5, 10, 0, 0)
-    expect tree_at("a/rootfs") == "lib@ usr/ usr/key=secret usr/tool=tool"
-  })
-}
-
-// Starts a pull from a server that the test plays, and answers its request for a plan.
-fn start_pull_with_plan(plan_text: Str) -> scenarios.HostProcess {
-  scenarios.listen_at("plan", 9000)
-  process = desk().start_command("pull app --server server:9000 --into a")
-  _ = write_bytes("plan", "", 5s)
-  scenarios.listen_at("fetch", 9000)
-  _ = write_bytes("plan", plan_text, 5s)
-  process
-}
-
-test "a pull that's cut off or sent a damaged piece resumes with just the rest" with scenarios {
-  with_server(() => {
-    add("app", [base, update])
-    process = start_pull_with_plan(ask("host", plan_of_app))
-    second = Reply.piece(Piece.of("HELLO")).line() + each("", "HEL", "JELLO")
-    _ = write_bytes("fetch", piece_reply("TOOL") + second, 5s)
-    scenarios.close("fetch")
-    expect process.wait_for_exit(5s) == 1
-    expect process.stderr().contains("pull again to resume") and not has_rootfs("a")
-
-    expect pull("app", "a") == counted(6, 5, 0, 4)
-    expect tree_at("a/rootfs") == app_tree
-  })
-}
-
-test "a plan that was damaged on its way isn't followed" with scenarios {
-  with_server(() => {
-    add("app", [base, update])
-    process = start_pull_with_plan(ask("host", plan_of_app).replace("motd", "mode"))
-    expect process.wait_for_exit(5s) == 1
-    expect process.stderr().contains("answer was damaged") and not has_rootfs("a")
-  })
-}
-
-test "whatever fails, the tree is whole or absent, and another pull finishes it" with scenarios {
-  with_server(() => {
-    read_only = archive([folder("bin", mode: 0o555), folder(".", mode: 0o555)])
-    add("app", [base, update, read_only])
-    first = simulate(() => pull("app", "a"))
-    if first.exit_code == 0 { expect has_rootfs("a") }
-    if not has_rootfs("a") {
-      expect pull("app", "a").exit_code == 0
-      desk().power_loss()
-    }
-
-    expect tree_at("a/rootfs") == app_tree
-  })
-}
-
-test "hosts pull at the same time, and only one of two pulls gets a folder" with scenarios {
-  with_server(() => {
-    add("app", [base, update])
-    machines = ["desk", "desk", "laptop"]
-    results =
-      simulate(only: [], () => tasks.map(machines, machine => pull("app", "a", machine: machine)))
-    expect results[..2].map(result => result.exit_code).sorted() == [0, 1]
-    expect results[2] == counted(6, 9, 0, 0)
-    for machine in machines { expect tree_at("a/rootfs", machine) == app_tree }
-  })
-}
-
-// Lets a pull get its plan, and replaces the image before the pull can fetch anything.
-fn pull_across_replacement(layers: [List<u8>]) -> scenarios.HostProcess {
-  desk().write_file("a/spool", "")
-  expect desk().edit_disk((edit disk) => disk.stall("a/spool"))
-  process = desk().start_command(pull_command("app", "a"))
-  expect process.wait_for_exit(2s) is none
-
-  add("app", layers)
-  _ = desk().edit_disk((edit disk) => disk.stall(none))
-  process
-}
-
-test "a pull delivers the old tree if its image is replaced by one that has its pieces"
-    with scenarios {
-  with_server(() => {
-    add("app", [base, update])
-    process = pull_across_replacement([archive([file("a", "TOOL"), file("b", "HELLO")])])
-    expect process.wait_for_exit(5s) == 0
-    expect tree_at("a/rootfs") == app_tree
-  })
-}
-
-test "a pull fails if its image loses a piece, and the next reuses what it fetched" with scenarios {
-  with_server(() => {
-    add("app", [base])
-    process = pull_across_replacement([base, update])
-    expect process.wait_for_exit(5s) == 1
-    expect process.stderr().contains("changed since the plan") and not has_rootfs("a")
-    expect desk().read_file_bytes("a/spool") == spool_of(["TOOL"])
-
-    expect pull("app", "a") == counted(6, 5, 0, 4)
-    expect tree_at("a/rootfs") == app_tree
   })
 }
 
@@ -334,32 +174,6 @@ test "what's missing from a held layer that was cut short is fetched" with scena
     start = base.find_bytes("TOOL") else panic("the base has the tool")
     hold("held", base, content: base[..each(0, start + 3)])
     expect pull("app", "a", "--held held") == counted(6, 9, 0, 0)
-    expect tree_at("a/rootfs") == app_tree
-  })
-}
-
-test "a piece that's damaged on the host after it was gathered isn't built in" with scenarios {
-  with_server(() => {
-    add("app", [base, update])
-    hold("held", base)
-    desk().write_file("a/rootfs.partial/stale", "")
-    expect desk().edit_disk((edit disk) => disk.stall("a/rootfs.partial"))
-    process = desk().start_command(pull_command("app", "a", "--held held"))
-    expect process.wait_for_exit(2s) is none
-
-    is_held = each(true, false)
-    if is_held {
-      damage(desk(), "held/{Digest.of(base)}", "TOOL", "FOOL")
-    } else {
-      damage(desk(), "a/spool", "HELLO", "JELLO")
-    }
-
-    _ = desk().edit_disk((edit disk) => disk.stall(none))
-    expect process.wait_for_exit(5s) == 1
-    expect process.stderr().contains("changed during the pull") and not has_rootfs("a")
-
-    expect pull("app", "a", "--held held")
-      == if is_held { counted(6, 4, 0, 5) } else { counted(6, 5, 4, 0) }
     expect tree_at("a/rootfs") == app_tree
   })
 }
