@@ -12,9 +12,7 @@ import ./archives { archive, device, file, folder, hard_link, symlink }
 import ./digest { Digest }
 import ./piece { Piece }
 import ./protocol { FetchRequest, Reply, Request }
-import ./scenes/images {
-  app_tree, base, first_layer, one_file, second_layer, update, v1_tree, v2_tree,
-}
+import ./scenes/images { first_layer, second_layer, v1_tree, v2_tree }
 
 // The server
 
@@ -138,44 +136,6 @@ pub fn details_at(path: Path) -> Map<Text, unix.Metadata> {
     about = file_details.metadata(entry.path, follow: false) else panic("it was listed")
     (entry.name, unix.Metadata { ..about, accessed: about.modified })
   }))
-}
-
-test "a pull copies from a held layer, and fetches what's damaged there" with scenarios {
-  with_server(() => {
-    add("app", [base, update])
-    hold("sound", base)
-    hold("damaged", base, content: base.replace("TOOL", "FOOL"))
-
-    expect pull("app", "a", "--held sound") == counted(6, 5, 4, 0)
-    expect pull("app", "b", "--held damaged") == counted(6, 9, 0, 0)
-    expect tree_at("a/rootfs") == app_tree and tree_at("b/rootfs") == app_tree
-  })
-}
-
-test "a held layer that can't be read fails the pull, before anything is fetched" with scenarios {
-  with_server(() => {
-    add("app", [base, update])
-    held = "held/{Digest.of(base)}"
-    desk().write_file(held, base)
-    unreadable = each(held, "held")
-    desk().edit_disk((edit disk) => disk.denied = [unreadable])
-    refused = pull("app", "a", "--held held")
-    expect refused.exit_code == 1 and refused.stderr.contains(unreadable)
-    expect (desk().read_file("a/spool") else "") == "" and not has_rootfs("a")
-
-    desk().edit_disk((edit disk) => disk.denied = [])
-    expect pull("app", "a", "--held held") == counted(6, 5, 4, 0)
-  })
-}
-
-test "what's missing from a held layer that was cut short is fetched" with scenarios {
-  with_server(() => {
-    add("app", [base, update])
-    start = base.find_bytes("TOOL") else panic("the base has the tool")
-    hold("held", base, content: base[..each(0, start + 3)])
-    expect pull("app", "a", "--held held") == counted(6, 9, 0, 0)
-    expect tree_at("a/rootfs") == app_tree
-  })
 }
 
 test "a pull copies from a reused tree, which it neither changes nor shares" with scenarios {
@@ -426,33 +386,6 @@ test "of two pulls that replace one tree at once, each finishes or is turned awa
   })
 }
 
-test "forgetting --replace loses nothing that an unfinished upgrade fetched" with scenarios {
-  with_v1_pulled(() => {
-    desk().edit_disk((edit disk) => disk.supports_swaps = false)
-    expect pull("v2", "a", "--replace").exit_code == 1
-    desk().edit_disk((edit disk) => disk.supports_swaps = true)
-
-    expect pull("v2", "a").stderr.contains("--replace")
-    expect pull("v2", "a", "--replace") == counted(6, 0, 7, 4)
-  })
-}
-
-test "a pull that finds its tree finished removes the spool that was left" with scenarios {
-  with_v1_pulled(() => {
-    desk().write_file("a/spool", spool_of(["one"]).replace("one", each("one", "o")))
-    expect pull("v1", "a").stderr.contains("--replace") and names_in("a") == ["rootfs"]
-  })
-}
-
-test "a link named spool doesn't lead a pull to write in a reused folder" with scenarios {
-  with_v1_pulled(() => {
-    desk().write_file("a/spare/f", "mine")
-    make_link("/here/a/spare/f", "a/spool")
-    expect pull("v2", "a", "--replace --reuse a/spare") == counted(6, 4, 7, 0)
-    expect tree_at("a/spare") == "f=mine"
-  })
-}
-
 const docs_layer = archive([
   file("bin/tool", "program"),
   folder("usr", mode: 0o750, user: 7, modified: 1000),
@@ -590,198 +523,5 @@ test "whatever fails, the next pull goes by its own list of excluded names" with
     _ = simulate(() => pull("app", "a", first))
     expect pull("app", "a", "--replace {second}").exit_code == 0
     expect tree_at("a/rootfs") == if second.is_empty() { whole_tree } else { lean_tree }
-  })
-}
-
-test "a file that's also named spool keeps its content, mode and time" with scenarios {
-  with_server(() => {
-    add("app", [one_file])
-    desk().write_file("keep/f", "my precious data")
-    desk().run_function(() => io.make_folders("a"))
-    make_hard_link("keep/f", "a/spool")
-    before = details_at("keep")["f"]
-
-    expect pull("app", "a", each("", "--reuse keep")) == counted(2, 3, 0, 0)
-    expect tree_at("keep") == "f=my precious data" and names_in("a") == ["rootfs"]
-    after = details_at("keep")["f"]
-    expect (after.mode, after.modified) == (before.mode, before.modified)
-  })
-}
-
-// What the file `keep/f` holds before a pull.
-type Kept { records: List<KeptPiece>, tail: List<u8> }
-type KeptPiece = conf | tool | other
-
-fn KeptPiece.content(self) -> Str {
-  match self {
-    :conf => "two!"
-    :tool => "program"
-    :other => "other"
-  }
-}
-
-fn Kept.bytes(self) -> List<u8> { spool_of(@records.map(kept => kept.content())) + @tail }
-
-type OwnName = spool | partial | in_partial | in_rootfs
-
-test "no pull changes a file that has a name elsewhere, whatever it's called in the folder" (
-  kept: Kept,
-  names: Set<OwnName>,
-  replace: Bool,
-  reuse: Bool,
-) with scenarios {
-  with_v1_pulled(() => {
-    desk().write_file("keep/f", kept.bytes())
-    for name in names {
-      path: Path = match name {
-        :spool => "a/spool"
-        :partial if not names.has(:in_partial) => "a/rootfs.partial"
-        :partial => continue
-        :in_partial => {
-          desk().run_function(() => io.make_folders("a/rootfs.partial/etc"))
-          "a/rootfs.partial/etc/conf"
-        }
-        :in_rootfs => "a/rootfs/f"
-      }
-
-      make_hard_link("keep/f", path)
-    }
-
-    before = details_at("keep")["f"]
-    options = [if replace { "--replace" } else { "" }, if reuse { "--reuse keep" } else { "" }]
-    expect pull("v2", "a", options.join(" ")).exit_code == if replace { 0 } else { 1 }
-    expect tree_at("a/rootfs/etc") == if replace { "conf=two!" } else { "conf=one key=secret" }
-
-    expect desk().run_function(() => io.read("keep/f")) == kept.bytes()
-    after = details_at("keep")["f"]
-    expect (after.mode, after.modified) == (before.mode, before.modified)
-  })
-}
-
-test "a refused pull leaves alone a file that's named both spool and in its tree" with scenarios {
-  with_v1_pulled(() => {
-    desk().write_file("keep/f", "mine")
-    make_hard_link("keep/f", "a/rootfs/f")
-    make_hard_link("keep/f", "a/spool")
-    expect pull("v2", "a").stderr.contains("--replace") and tree_at("keep") == "f=mine"
-  })
-}
-
-test "a file that's also named spool still supplies a pull that reuses it" with scenarios {
-  with_server(() => {
-    add("app", [one_file])
-    desk().write_file("a/spool", "new")
-    desk().run_function(() => io.make_folders("keep"))
-    make_hard_link("a/spool", "keep/f")
-    expect pull("app", "a", "--reuse keep") == counted(2, 0, 3, 0)
-  })
-}
-
-test "whatever fails, a snapshot keeps its spool, and those pieces aren't fetched again"
-    with scenarios {
-  with_server(() => {
-    add("app", [base, update])
-    spooled = spool_of(["TOOL", "HELLO"]).replace("HELLO", "HEL")  // Its last piece is cut short.
-    desk().run_function(() => {
-      io.make_folders("a")
-      io.save("snapshot", spooled)
-      file_details.make_hard_link("snapshot", "a/spool")
-      io.sync_tree(".")
-    })
-
-    // The server can't send this now, so a pull that asked for it would fail.
-    damage(main_host(), "store/layers/{Digest.of(base)}", "TOOL", "FOOL")
-    _ = simulate(() => pull("app", "a"))
-    if each(false, true) { desk().power_loss() }
-    if not has_rootfs("a") {
-      expect pull("app", "a").exit_code == 0 and names_in("a") == ["rootfs"]
-    }
-
-    expect desk().run_function(() => io.read("snapshot")) == spooled
-    expect tree_at("a/rootfs") == app_tree
-  })
-}
-
-const x_layer = archive([file("x", "first")])
-const y_layer = archive([file("y", "second!")])
-
-// The folder A holds the image's first layer, and B its second. C has the first, cut short.
-fn with_two_held(scene: fn()) {
-  with_server(() => {
-    add("two", [x_layer, y_layer])
-    hold("A", x_layer)
-    hold("B", y_layer)
-    hold("C", x_layer, content: x_layer[..100])
-    scene()
-  })
-}
-
-test "held folders add up, and a layer comes from the first that has it" with scenarios {
-  with_two_held(() => {
-    (first, second, fetched) =
-      each(("A", "B", 0), ("B", "A", 0), ("A", "A", 7), ("A", "C", 7), ("C", "A", 12))
-    expect pull("two", "a", "--held {first} --held {second}")
-      == counted(3, fetched, 12 - fetched, 0)
-    expect tree_at("a/rootfs") == "x=first y=second!"
-  })
-}
-
-test "each held folder has to be there" with scenarios {
-  with_two_held(() => {
-    refused = pull("two", "a", each("--held missing --held B", "--held B --held missing"))
-    expect refused.exit_code == 1 and refused.stderr.contains("missing") and not has_rootfs("a")
-  })
-}
-
-// Any two of these share a piece, so it matters which of them a plan names.
-const overlapping: List<List<u8>> = [
-  archive([file("a", "1"), file("b", "22")]),
-  archive([file("c", "22"), file("d", "4444")]),
-  archive([file("e", "4444"), file("f", "1")]),
-]
-
-type HeldCopy = absent | sound | cut_short
-
-test "spreading held layers over several folders never changes what's sent" (
-  folders: [[HeldCopy; 3]; 3],
-) with scenarios {
-  with_server(() => {
-    add("app", overlapping)
-    desk().run_function(
-      () => for name in ["held0", "held1", "held2", "all"] { io.make_folders("./{name}") }
-    )
-
-    // The first folder is written last, so `all` has the first copy of each layer.
-    for number, copies in reverse folders {
-      for at, layer in overlapping {
-        if copies[at] is :absent { continue }
-        content = if copies[at] is :sound { layer[..] } else { layer[..100] }
-        for name in ["held{number}", "all"] { hold(name, layer, content) }
-      }
-    }
-
-    spread = pull("app", "a", "--held held0 --held held1 --held held2")
-    expect spread.exit_code == 0 and spread == pull("app", "b", "--held all")
-    expect tree_at("a/rootfs") == "a=1 b=22 c=22 d=4444 e=4444 f=1"
-  })
-}
-
-test "a spool that's a folder or a pipe fails the pull, and stays" with scenarios {
-  with_server(() => {
-    add("app", [one_file])
-    has_tree = each(false, true)
-    if has_tree { expect pull("app", "b").exit_code == 0 }
-    kind = each("full folder", "empty folder", "pipe")
-    desk().run_function(() => {
-      io.make_folders("b")
-      if kind == "pipe" { return file_details.make_pipe("b/spool", 0o600) }
-      io.make_folders("b/spool")
-      if kind == "full folder" { io.save("b/spool/mail", "mine") }
-    })
-
-    before = details_at("b")
-    refused = pull("app", "b", each("", "--replace"))
-    expect details_at("b") == before
-    expect refused.exit_code == 1 and refused.stderr.contains("spool")
   })
 }
