@@ -1,10 +1,11 @@
 // Pulls with --held.
+import file_details
 import io
-import server/scenarios
+import server/scenarios { write_file }
 import ../archives { archive, file }
 import ../digest { Digest }
-import ../main { add, counted, desk, has_rootfs, hold, pull, tree_at, with_server }
-import ./images { app_tree, base, update }
+import ../main { add, counted, desk, has_rootfs, hold, make_link, pull, tree_at, with_server }
+import ./images { app_tree, base, one_file, update }
 
 with scenarios
 
@@ -43,6 +44,53 @@ test "a held layer that can't be read fails the pull, before anything is fetched
 
     desk().edit_disk((edit disk) => disk.denied = [])
     expect pull("app", "a", "--held held") == counted(6, 5, 4, 0)
+  })
+}
+
+test "a held layer is only known by its digest in lower case, which may be a link in its folder" {
+  with_server(() => {
+    add("app", [one_file])
+    id = Digest.of(one_file).text()
+    for name in ["{id}.tar", id.upper_ascii()] { desk().write_file("H/{name}", one_file) }
+    expect pull("app", "a", "--held H") == counted(2, 3, 0, 0)
+
+    desk().run_function(() => {
+      file_details.make_symlink_below(io.Folder.open_to_edit("H"), at: id, to: "{id}.tar")
+    })
+
+    expect pull("app", "b", "--held H") == counted(2, 0, 3, 0)
+  })
+}
+
+test "a held layer that's a link out of its folder fails the pull, even if a reused file would do" {
+  with_server(() => {
+    add("app", [one_file])
+    id = Digest.of(one_file)
+    desk().write_file("elsewhere", one_file)
+    desk().write_file("x/f", "new")
+    desk().run_function(() => io.make_folders("L"))
+    make_link("/here/elsewhere", "L/{id}")
+
+    refused = pull("app", "a", "--held L " + each("", "--reuse x"))
+    expect refused.exit_code == 1 and refused.stderr.contains("{id}") and not has_rootfs("a")
+    expect pull("app", "b", "--reuse x") == counted(2, 0, 3, 0)
+  })
+}
+
+test "a held layer whose index is damaged in the store fails a pull of any image" {
+  with_server(() => {
+    other = archive([file("g", "other")])
+    add("app", [one_file])
+    add("other", [other])
+    hold("O", other)
+    write_file("store/index/{Digest.of(other)}.offsets", "")
+
+    refused = pull("app", "a", "--held O")
+    expect refused.exit_code == 1 and refused.stderr.contains("can't read its copy of the image")
+    expect pull("app", "b") == counted(2, 3, 0, 0)
+
+    add("other", [other])
+    expect pull("app", "c", "--held O") == counted(2, 3, 0, 0)
   })
 }
 

@@ -1,11 +1,12 @@
 // A plain pull, and one that meets a bad network, a bad disk or a changing image.
+import system { FileTime }
 import tasks
 import server/scenarios { CommandResult, write_bytes }
-import ../archives { archive, file, folder }
+import ../archives { archive, device, entry, file, folder, hard_link }
 import ../digest { Digest }
 import ../main {
-  add, ask, counted, damage, desk, has_rootfs, hold, piece_reply, plan_of_app, pull, pull_command,
-  spool_of, tree_at, with_server,
+  add, ask, counted, damage, desk, details_at, has_rootfs, hold, piece_reply, plan_of_app, pull,
+  pull_command, spool_of, tree_at, with_server,
 }
 import ../piece { Piece }
 import ../protocol { Reply }
@@ -27,6 +28,28 @@ test "a pull builds the tree, and never replaces a finished one" {
     }
 
     expect tree_at("a/rootfs") == app_tree
+  })
+}
+
+test "a device fails a pull before anything is fetched, or is skipped on request and still counted" {
+  with_server(() => {
+    add("app", [archive([file("f", "new"), device("null"), hard_link("void", "null")])])
+    refused = pull("app", "a")
+    expect refused.exit_code == 1 and refused.stderr.contains("--skip-unsupported")
+
+    // If the first pull had fetched the file, this one would count it as resumed.
+    expect pull("app", "a", "--skip-unsupported") == counted(4, 3, 0, 0)
+    expect tree_at("a/rootfs") == "f=new"
+  })
+}
+
+test "a global pax header changes no file's owner or time" {
+  with_server(() => {
+    global = entry('g', "", "8 uid=9\n11 mtime=5\n")
+    add("app", [archive([global, entry('0', "f", "new", user: 7, modified: 1000)])])
+    expect pull("app", "a") == counted(2, 3, 0, 0)
+    made = details_at("a/rootfs")["f"]
+    expect made.user == 7 and made.modified == FileTime.from_seconds(1000)
   })
 }
 

@@ -29,6 +29,21 @@ test "a pull that finds its tree finished removes the spool that was left" {
   })
 }
 
+test "a pull that finds its tree finished removes a link named spool, and not its target" {
+  with_server(() => {
+    add("app", [one_file])
+    expect pull("app", "a") == counted(2, 3, 0, 0)
+    desk().write_file("keep/f", "mine")
+    make_link("../keep/f", "a/spool")
+    before = details_at("keep")
+
+    refused = pull("app", "a")
+    expect refused.exit_code == 1 and refused.stderr.contains("--replace")
+    expect names_in("a") == ["rootfs"]
+    expect details_at("keep") == before and tree_at("keep") == "f=mine"
+  })
+}
+
 test "a link named spool doesn't lead a pull to write in a reused folder" {
   with_v1_pulled(() => {
     desk().write_file("a/spare/f", "mine")
