@@ -1,13 +1,7 @@
 // Pulls an image into a folder on a host.
-//
-//     spool             the pieces received so far
-//     rootfs.partial    the new tree while it's being built, or the old while it's being removed,
-//                       or a copy of a spool that has other names while that's being made
-//     rootfs            the finished tree
 import file_details
 import io
 import settings { Peer }
-import unix { Metadata }
 import ./building { Leeway }
 import ./client { Plan }
 import ./digest { Digest }
@@ -15,6 +9,7 @@ import ./discarding { discard }
 import ./excluding
 import ./layer_folder { LayerReader }
 import ./piece { Checked, Piece }
+import ./pull_folder { PullFolder }
 import ./reusing { Reused }
 import ./sources
 import ./spool { Spool }
@@ -40,26 +35,16 @@ pub Summary is Shown {
   }
 }
 
-pub type Failure = finished_already | in_use | changed | not_a_folder | no_swap
+pub type Failure = finished_already | not_a_folder | changed
 
 pub Failure is Shown {
   fn text(self) -> LogLine {
     match self {
       :finished_already => "the folder already has a rootfs (see --replace)"
-      :in_use => "another pull is using the folder"
+      :not_a_folder => "rootfs isn't a folder, so it can't be replaced"
       :changed =>
         "a held layer, a reused file or the spool changed during the pull, so pull again to resume"
-      :not_a_folder => "rootfs isn't a folder, so it can't be replaced"
-      :no_swap => "the disk can't swap two folders in one step, so rootfs wasn't replaced"
     }
-  }
-}
-
-pub data OldTreeLeft { path: Text, cause: io.Error }
-
-pub OldTreeLeft is Shown {
-  fn text(self) -> LogLine {
-    "the new tree is in place, but the rest of the old one lies in {@path} ({@cause})"
   }
 }
 
@@ -79,31 +64,28 @@ pub fn pull(job: Job) -> Summary {
 
   // No excluded name is built, and no piece is gathered for the sake of one.
   claim before building.build(_, survivors, _, _) { excluding.has_none_of(survivors, job.exclude) }
-  claim before gather(_, followed, _) {
+  claim before gather(_, followed, _, _) {
     job.exclude.is_empty()
       or (excluding.has_none_of(followed.survivors, job.exclude)
         and every part in followed.pieces() { sources.survives(part, followed.survivors) })
   }
 
-  claim before gather(_, followed, _) {
+  claim before gather(_, followed, _, _) {
     last excluding.leave_out returned rest and identical(followed, rest)
   }
 
-  // The tree only gets its final name after all of it has been built, and then synced.
-  claim before io.Folder.sync_tree(synced, part) {
-    part == "" and any building.build(built, _, _, _) returned _ { identical(built, synced) }
+  // Only a tree that has been built gets the final name, and only on request from an old one.
+  claim before PullFolder.finish_tree(_, top, has_old_tree) {
+    (job.replace or not has_old_tree)
+      and any building.build(built, _, _, _) returned _ { identical(built, top) }
   }
 
-  claim before io.Folder.rename_new(_, _, _, _, _) { io.Folder.sync_tree returned _ }
-  claim before io.Folder.swap(_, _, _, _) { job.replace and io.Folder.sync_tree returned _ }
+  claim PullFolder.finish_tree.calls.size <= 1 and (fails or PullFolder.finish_tree returned _)
+  claim never uses io.Folder.sync_tree except [PullFolder.finish_tree]
+  claim never uses io.Folder.rename_new except [PullFolder.finish_tree]
+  claim never uses io.Folder.swap except [PullFolder.finish_tree]
   claim before io.Folder.rename(_, _, to, _, _) { to != "rootfs" }
-  claim if succeeds {
-    io.Folder.rename_new returned _ or io.Folder.swap returned true
-  }
-
-  // No tree is discarded under the name rootfs, and one that was swapped out isn't forgotten.
   claim before discard(_, name) { name == "rootfs.partial" }
-  claim after io.Folder.swap(_, _, _, _) returned true { fails or discard returned _ }
 
   // A file is only written to if it had no other name when it was last looked at.
   claim before io.File.add(file, _) { has_one_name(file) }
@@ -118,39 +100,25 @@ pub fn pull(job: Job) -> Summary {
   claim gather.calls.size <= 1
 
   var reused = open_reused(job)
-  folder = io.Folder.open_or_create(job.into)
-  _lock = folder.lock(wait: 0s) catch io.Error { reason: :busy, .. } { fail Failure.in_use }
-  old_tree = folder.stat("rootfs")
-  if old_tree is some(found) {
-    if not job.replace {
-      // The last run may have been stopped just before it did this.
-      if not has_unfinished_upgrade(folder, job.into) { folder.remove("spool") }
-      fail Failure.finished_already
-    }
-
-    if found.kind is not :folder { fail Failure.not_a_folder }
-    reused.insert(0, Reused.open("{job.into}/rootfs"))
-  }
+  folder = PullFolder.open(job.into)
+  has_old_tree = check_old_tree(folder, job.replace)
+  if has_old_tree { reused.insert(0, Reused.open(folder.tree_path())) }
 
   held = layer_folder.locate(job.held)
   whole = client.request_plan(job.server, job.image, held.keys())
   plan = excluding.leave_out(whole, job.exclude)
 
-  var supply = Supply { held, reused, spool: Spool.open(job.into) }
-  summary = gather(job, plan, edit supply)
+  var supply = Supply { held, reused, spool: Spool.open(folder) }
+  summary = gather(job, plan, edit supply, folder)
 
-  discard(folder, "rootfs.partial")
-  folder.make_folders("rootfs.partial")
-  top = folder.subfolder("rootfs.partial")
+  top = folder.start_tree()
   building.build(
     top,
     plan.survivors,
     job.leeway,
     wanted => supply.read(plan, wanted) else fail Failure.changed,
   )
-  top.sync_tree()
-  if old_tree is none { folder.rename_new("rootfs.partial", "rootfs") } else { swap_in(folder) }
-  folder.remove("spool")
+  folder.finish_tree(top, has_old_tree)
   summary
 }
 
@@ -160,37 +128,37 @@ spec fn has_one_name(file: io.File) -> Bool {
     and about.links <= 1
 }
 
-// Whether the spool has a piece that can't be found in rootfs. Fails if it's a folder, a pipe or
-// the like.
-fn has_unfinished_upgrade(folder: io.Folder, into: Path) -> Bool {
-  if folder.stat("spool")?.kind is none | some(:link) { return false }
-  received = spool.pieces_in(folder.open("spool"))
-  var finished = Reused.open("{into}/rootfs") catch _ { return not received.is_empty() }
+// Returns whether there's an old tree, and fails if that can't be replaced.
+fn check_old_tree(folder: PullFolder, may_replace: Bool) -> Bool {
+  found = folder.find_tree() else return false
+  if not may_replace {
+    // The last run may have been stopped just before it did this.
+    if not has_unfinished_upgrade(folder) { folder.remove_spool() }
+    fail Failure.finished_already
+  }
+
+  if found.kind is not :folder { fail Failure.not_a_folder }
+  true
+}
+
+// Whether the spool has a piece that can't be found in the finished tree.
+fn has_unfinished_upgrade(folder: PullFolder) -> Bool {
+  received = spool.leftover_pieces(folder) else return false
+  var finished = Reused.open(folder.tree_path()) catch _ { return not received.is_empty() }
   finished.search(received, skipped: [])
   received.any(part => not finished.has(part))
 }
 
-fn swap_in(folder: io.Folder) {
-  // `discard` syncs the swap, so a failure here means that the old tree is still in place.
-  if not folder.swap("rootfs.partial", "rootfs", durable: false) { fail Failure.no_swap }
-  discard(folder, "rootfs.partial") catch cause {
-    fail OldTreeLeft { path: folder.name_of("rootfs.partial"), cause }
-  }
-}
-
-// A folder in the pull's own rootfs.partial is left out, since it will be gone before the build.
+// A folder that this pull clears away is left out, since it will be gone before the build.
 fn open_reused(job: Job) -> List<Reused> {
-  partial: Path = "{job.into}/rootfs.partial"
   job.reuse.filter_map(path => {
     reused = Reused.open(path)
-    is_own =
-      file_details.metadata(partial, follow: false)?.kind == :folder and io.is_within(path, partial)
-    if is_own { none } else { reused }
+    if pull_folder.will_clear(job.into, path) { none } else { reused }
   })
 }
 
 // Fetches whatever the host can't supply, which includes any piece that's damaged in a held layer.
-fn gather(job: Job, plan: Plan, edit supply: Supply) -> Summary {
+fn gather(job: Job, plan: Plan, edit supply: Supply, folder: PullFolder) -> Summary {
   // It asks for a piece only if the spool lacks it and reading it from a held layer gave nothing.
   claim before client.fetch(_, _, asked, _) {
     every part in asked {
@@ -230,7 +198,7 @@ fn gather(job: Job, plan: Plan, edit supply: Supply) -> Summary {
     }
   }
 
-  unfound = search_reused(edit supply.reused, lacking, job.into)
+  unfound = search_reused(edit supply.reused, lacking, folder)
   client.fetch(job.server, job.image, unfound, content => supply.spool.add(content))
   fetched = unfound.sum(each => each.size)
   Summary {
@@ -242,7 +210,7 @@ fn gather(job: Job, plan: Plan, edit supply: Supply) -> Summary {
 }
 
 // Returns the pieces that none of the folders has.
-fn search_reused(edit folders: [Reused], wanted: [Piece], into: Path) -> List<Piece> {
+fn search_reused(edit folders: [Reused], wanted: [Piece], folder: PullFolder) -> List<Piece> {
   claim if succeeds {
     every part: Piece {
       result.has(part) == (wanted.has(part) and not is_found(part, folders))
@@ -252,7 +220,7 @@ fn search_reused(edit folders: [Reused], wanted: [Piece], into: Path) -> List<Pi
 
   var lacking = copy wanted
   for at in 0..folders.size {
-    folders[at].search(lacking, skipped: own_work(into))
+    folders[at].search(lacking, skipped: folder.unfinished_work())
     lacking.retain(part => not folders[at].has(part))
   }
 
@@ -261,11 +229,6 @@ fn search_reused(edit folders: [Reused], wanted: [Piece], into: Path) -> List<Pi
 
 spec fn is_found(part: Piece, folders: [Reused]) -> Bool {
   any folder in folders { folder.has(part) }
-}
-
-fn own_work(into: Path) -> List<Metadata> {
-  paths: List<Path> = ["{into}/spool", "{into}/rootfs.partial"]
-  paths.filter_map(path => file_details.metadata(path, follow: false))
 }
 
 spec fn is_on_host(part: Piece, received: Spool) -> Bool {

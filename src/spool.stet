@@ -5,45 +5,50 @@
 // a damaged size loses the records after it too.
 import file_details
 import io
-import ./discarding { discard }
 import ./piece { Checked, Offsets, Piece, PieceSize }
+import ./pull_folder { PullFolder }
 import ./writing { is_shared }
 
 const header_size = 4
 
-// `into` is the pull's folder.
-pub type Spool { into: Path, file: io.File, offsets: Offsets, end: Size }
+pub type Spool { folder: read PullFolder, file: io.File, offsets: Offsets, end: Size }
 
-// Takes over the name `spool`. Any other name of that file, or one that it leads to, keeps what it
+// Takes over the spool's name. Any other name of that file, or one that it leads to, keeps what it
 // has.
-pub fn Spool.open(into: Path) -> Spool {
-  path: Path = "{into}/spool"
-  found = file_details.metadata(path, follow: false)
-  if found?.kind == :link { io.remove(path) }
+pub fn Spool.open(folder: PullFolder) -> Spool {
+  path = folder.spool_path()
+  match folder.find_spool() {
+    :shared_file => {
+      var copied = Spool.of(folder, io.open(path))  // It needn't be writable.
+      copied.replace_with_copy()
+      return copied
+    }
+    :link => io.remove(path)
+    :nothing | :other => {}
+  }
 
-  // A shared file needn't be writable.
-  was_shared = found is some(about) and about.kind is :file and about.links > 1
-  var file = if was_shared { io.open(path) } else { io.open_to_write(path) }
-  (offsets, end) = read_records(file)
-  if was_shared { file = replace_with_copy(into, file, end) }
-
-  while is_shared(file) { file = replace_with_copy(into, file, end) }
-  file.resize(end)
-  Spool { into, file, offsets, end }
+  var own = Spool.of(folder, io.open_to_write(path))
+  own.drop_broken_end()
+  own
 }
 
-// Lists a spool's pieces, and changes nothing.
-pub fn pieces_in(file: io.File) -> List<Piece> { read_records(file).0.keys() }
+// Lists the pieces that an earlier pull left, if it left a spool, and changes nothing.
+pub fn leftover_pieces(folder: PullFolder) -> List<Piece>? {
+  match folder.find_spool() {
+    :nothing | :link => none
+    :shared_file | :other => Spool.of(folder, folder.open_spool_to_read()).offsets.keys()
+  }
+}
 
-// Returns where each piece is, and where the last one ends.
-fn read_records(file: io.File) -> (Offsets, Size) {
+// Finds where each piece is, and where the last one ends.
+fn Spool.of(folder: PullFolder, take file: io.File) -> Spool {
   var offsets = Offsets(), end: Size = 0
   while read_record(file, end) is some(content) {
     offsets[Piece.of(content)] = end + header_size
     end += header_size + content.size
   }
 
-  (offsets, end)
+  Spool { folder, file, offsets, end }
 }
 
 fn read_record(file: io.File, at: Size) -> List<u8>? {
@@ -51,24 +56,27 @@ fn read_record(file: io.File, at: Size) -> List<u8>? {
   file.read_exact(at + header_size, try PieceSize.of(try header.be32(0)))
 }
 
-// The copy only gets the name `spool` once it's whole, so no piece is lost if the pull is cut off.
-// Until then it's named rootfs.partial, which the next pull would clear away.
-fn replace_with_copy(into: Path, file: io.File, end: Size) -> io.File {
-  folder = io.Folder.open_to_edit(into)
-  discard(folder, "rootfs.partial")
-  writing.write_new(folder, "rootfs.partial", end.ceil_div(piece.max_size), index => {
-    at = index * piece.max_size
-    file.read_exact(at, min(piece.max_size, end - at)) else fail file.error(:changed)
-  })
+fn Spool.drop_broken_end(edit self) {
+  @unshare()
+  @file.resize(@end)
+}
 
-  folder.rename("rootfs.partial", "spool")
-  folder.open_to_write("spool", create: false)
+// A snapshot may give the file another name at any moment, so this comes before each change to it.
+fn Spool.unshare(edit self) {
+  while is_shared(file_details.metadata_of(@file)) { @replace_with_copy() }
+}
+
+fn Spool.replace_with_copy(edit self) {
+  @file = @folder.replace_spool(@end.ceil_div(piece.max_size), index => {
+    at = index * piece.max_size
+    @file.read_exact(at, min(piece.max_size, @end - at)) else fail @file.error(:changed)
+  })
 }
 
 pub fn Spool.has(self, wanted: Piece) -> Bool { @offsets.has(wanted) }
 
 pub fn Spool.add(edit self, content: Checked) {
-  while is_shared(@file) { @file = replace_with_copy(@into, @file, @end) }
+  @unshare()
   @file.write_at(@end, concat([u32(content.piece.size).be_bytes(), content.bytes]))
   @offsets[content.piece] = @end + header_size
   @end += header_size + content.piece.size

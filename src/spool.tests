@@ -7,11 +7,15 @@ fn checked(text: Str) -> Checked {
 }
 
 fn add_all(contents: [Str]) {
-  var received = Spool.open(".")
+  folder = PullFolder.open(".")
+  var received = Spool.open(folder)
   for text in contents { received.add(checked(text)) }
 }
 
-fn can_read(text: Str) -> Bool { Spool.open(".").read(Piece.of(text)) is not none }
+fn can_read(text: Str) -> Bool {
+  folder = PullFolder.open(".")
+  Spool.open(folder).read(Piece.of(text)) is not none
+}
 
 test "wherever a spool is cut, its whole pieces are kept and more can be added" {
   add_all(["one", "two"])
@@ -24,12 +28,15 @@ test "wherever a spool is cut, its whole pieces are kept and more can be added" 
 test "a damaged piece is forgotten, and those after it are kept" {
   add_all(["one", "two"])
   io.save("spool", io.read("spool").replace("one", "eno"))
-  expect not Spool.open(".").has(Piece.of("one")) and can_read("two")
+  expect can_read("two")
+  folder = PullFolder.open(".")
+  expect not Spool.open(folder).has(Piece.of("one"))
 }
 
 test "a snapshot that's taken between two pieces keeps what it had, and so does the spool" {
   contents = ["a".repeat(piece.max_size), "two", "three"]
-  var received = Spool.open("."), snapshots = List<List<u8>>()
+  folder = PullFolder.open(".")
+  var received = Spool.open(folder), snapshots = List<List<u8>>()
   for at, text in contents {
     file_details.make_hard_link("spool", "./snapshot{at}")
     snapshots.push(io.read("spool"))
@@ -37,7 +44,10 @@ test "a snapshot that's taken between two pieces keeps what it had, and so does 
   }
 
   for at, had in snapshots { expect io.read("./snapshot{at}") == had }
-  expect contents.all(text => received.read(Piece.of(text)) is not none and can_read(text))
+  reopened = Spool.open(folder)
+  for text in contents {
+    expect received.read(Piece.of(text)) is not none and reopened.read(Piece.of(text)) is not none
+  }
 }
 
 test "a spool that's shared with a read-only snapshot is resumed" {

@@ -1,8 +1,9 @@
 // Writes files that a snapshot, such as `cp -al` makes, may give another name at any moment.
 import file_details
 import io
+import unix { Metadata }
 
-pub fn is_shared(file: io.File) -> Bool { file_details.metadata_of(file).links > 1 }
+pub fn is_shared(about: Metadata) -> Bool { about.links > 1 }
 
 // Makes a file out of `count` chunks. One that becomes shared is left to its other names as it is,
 // and the work starts again.
@@ -15,7 +16,7 @@ pub fn write_new<E>(
   var file = folder.create_new(name, replacing: none), written: Size = 0
   while written < count {
     chunk = chunk_at(written)
-    if is_shared(file) {
+    if is_shared(file_details.metadata_of(file)) {
       folder.remove(name, durable: false)
       file = folder.create_new(name, replacing: none)
       written = 0
