@@ -49,29 +49,14 @@ pub Failure is Shown {
 }
 
 pub fn pull(job: Job) -> Summary {
-  // What's built is all that isn't excluded of a plan for this image, with no more leeway than the
-  // user gave.
+  // It gathers and builds by its job's plan, with no more leeway than the user gave.
+  claim before plan_for(planned, _) { identical(planned, job) }
+  claim before gather(_, followed, _, _) {
+    last plan_for returned plan and identical(followed, plan)
+  }
+
   claim before building.build(_, survivors, leeway, _) {
-    leeway == job.leeway and any client.request_plan(_, image, _) returned planned {
-      image == job.image
-        and if job.exclude.is_empty() {
-          survivors == planned.survivors
-        } else {
-          excluding.is_rest_of(survivors, planned.survivors, job.exclude)
-        }
-    }
-  }
-
-  // No excluded name is built, and no piece is gathered for the sake of one.
-  claim before building.build(_, survivors, _, _) { excluding.has_none_of(survivors, job.exclude) }
-  claim before gather(_, followed, _, _) {
-    job.exclude.is_empty()
-      or (excluding.has_none_of(followed.survivors, job.exclude)
-        and every part in followed.pieces() { sources.survives(part, followed.survivors) })
-  }
-
-  claim before gather(_, followed, _, _) {
-    last excluding.leave_out returned rest and identical(followed, rest)
+    last plan_for returned plan and survivors == plan.survivors and leeway == job.leeway
   }
 
   // Only a tree that has been built gets the final name, and only on request from an old one.
@@ -105,9 +90,7 @@ pub fn pull(job: Job) -> Summary {
   if has_old_tree { reused.insert(0, Reused.open(folder.tree_path())) }
 
   held = layer_folder.locate(job.held)
-  whole = client.request_plan(job.server, job.image, held.keys())
-  plan = excluding.leave_out(whole, job.exclude)
-
+  plan = plan_for(job, held.keys())
   var supply = Supply { held, reused, spool: Spool.open(folder) }
   summary = gather(job, plan, edit supply, folder)
 
@@ -126,6 +109,32 @@ spec fn has_one_name(file: io.File) -> Bool {
   last file_details.metadata_of<io.File>(seen) returned about
     and identical(seen, file)
     and about.links <= 1
+}
+
+fn plan_for(job: Job, held: [Digest]) -> Plan {
+  // It has all that isn't excluded of a plan for this image.
+  claim if succeeds {
+    any client.request_plan(_, image, _) returned whole {
+      image == job.image
+        and if job.exclude.is_empty() {
+          result.survivors == whole.survivors
+        } else {
+          excluding.is_rest_of(result.survivors, whole.survivors, job.exclude)
+        }
+    }
+  }
+
+  claim if succeeds {
+    last excluding.leave_out returned rest and identical(result, rest)
+  }
+
+  // It has no excluded name, and no piece for the sake of one.
+  claim if succeeds { excluding.has_none_of(result.survivors, job.exclude) }
+  claim if succeeds and not job.exclude.is_empty() {
+    every part in result.pieces() { sources.survives(part, result.survivors) }
+  }
+
+  excluding.leave_out(client.request_plan(job.server, job.image, held), job.exclude)
 }
 
 // Returns whether there's an old tree, and fails if that can't be replaced.
