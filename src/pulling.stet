@@ -7,13 +7,13 @@ import ./client { Plan }
 import ./digest { Digest }
 import ./discarding { discard }
 import ./excluding
-import ./layer_folder { LayerReader }
-import ./piece { Checked, Piece }
+import ./layer_folder
 import ./pull_folder { PullFolder }
 import ./reusing { Reused }
 import ./sources
 import ./spool { Spool }
 import ./store { ImageName }
+import ./supply { Gathered, Supply }
 
 pub data Job {
   server: Peer,
@@ -26,12 +26,12 @@ pub data Job {
   leeway: Leeway,
 }
 
-// The sizes count each distinct piece once.
-pub data Summary { names: Int, fetched: Int, copied: Int, resumed: Int }
+pub data Summary { names: Int, sizes: Gathered }
 
 pub Summary is Shown {
   fn text(self) -> Text {
-    "{@names} names: {@fetched} bytes fetched, {@copied} copied, {@resumed} resumed"
+    Gathered { fetched, copied, resumed } = @sizes
+    "{@names} names: {fetched} bytes fetched, {copied} copied, {resumed} resumed"
   }
 }
 
@@ -51,7 +51,7 @@ pub Failure is Shown {
 pub fn pull(job: Job) -> Summary {
   // It gathers and builds by its job's plan, with no more leeway than the user gave.
   claim before plan_for(planned, _) { identical(planned, job) }
-  claim before gather(_, followed, _, _) {
+  claim before Supply.gather(plan: followed) {
     last plan_for returned plan and identical(followed, plan)
   }
 
@@ -81,8 +81,8 @@ pub fn pull(job: Job) -> Summary {
   claim never uses Disk.truncate_and_reopen
 
   // All that's fetched is chosen by one call of `gather`.
-  claim never uses client.fetch except [gather]
-  claim gather.calls.size <= 1
+  claim never uses client.fetch except [Supply.gather]
+  claim Supply.gather.calls.size <= 1
 
   var reused = open_reused(job)
   folder = PullFolder.open(job.into)
@@ -91,18 +91,21 @@ pub fn pull(job: Job) -> Summary {
 
   held = layer_folder.locate(job.held)
   plan = plan_for(job, held.keys())
-  var supply = Supply { held, reused, spool: Spool.open(folder) }
-  summary = gather(job, plan, edit supply, folder)
+  var on_host = Supply.new(Spool.open(folder), held, reused)
+
+  // The builder checks this too, but by then all of a useless download would have been fetched.
+  job.leeway.check_supported(plan.survivors)
+  sizes = on_host.gather(job.server, job.image, plan, folder)
 
   top = folder.start_tree()
   building.build(
     top,
     plan.survivors,
     job.leeway,
-    wanted => supply.read(plan, wanted) else fail Failure.changed,
+    wanted => on_host.read(plan, wanted) else fail Failure.changed,
   )
   folder.finish_tree(top, has_old_tree)
-  summary
+  Summary { names: plan.survivors.sum(survivor => survivor.names.size), sizes }
 }
 
 spec fn has_one_name(file: io.File) -> Bool {
@@ -164,111 +167,4 @@ fn open_reused(job: Job) -> List<Reused> {
     reused = Reused.open(path)
     if pull_folder.will_clear(job.into, path) { none } else { reused }
   })
-}
-
-// Fetches whatever the host can't supply, which includes any piece that's damaged in a held layer.
-fn gather(job: Job, plan: Plan, edit supply: Supply, folder: PullFolder) -> Summary {
-  // It asks for a piece only if the spool lacks it and reading it from a held layer gave nothing.
-  claim before client.fetch(_, _, asked, _) {
-    every part in asked {
-      not (old supply).spool.has(part) and Supply.read(wanted: part) returned none
-    }
-  }
-
-  // It searches the reused folders for all such pieces, and asks for just those that aren't found,
-  // no more often than the plan lists them.
-  claim before search_reused(_, wanted, _) {
-    every part in plan.pieces() { wanted.has(part) or is_on_host(part, (old supply).spool) }
-  }
-
-  claim before client.fetch(_, _, asked, _) {
-    (last search_reused returned left and asked == left)
-      and every part: Piece { asked.count_of(part) <= plan.pieces().count_of(part) }
-  }
-
-  claim before Supply.read(_, followed, _) { identical(followed, plan) }
-  claim client.fetch.calls.size <= 1
-  claim if succeeds { client.fetch returned _ }
-
-  job.leeway.check_supported(plan.survivors)
-  var lacking = List<Piece>(), copied = 0, resumed = 0
-  pieces = plan.pieces()
-  for at, needed in pieces {
-    // No piece so far has been dropped.
-    invariant every part in pieces[..at] { lacking.has(part) or is_on_host(part, supply.spool) }
-    invariant every part: Piece { lacking.count_of(part) <= pieces[..at].count_of(part) }
-
-    if supply.spool.has(needed) {
-      resumed += needed.size
-    } else if supply.read(plan, needed) is not none {
-      copied += needed.size
-    } else {
-      lacking.push(needed)
-    }
-  }
-
-  unfound = search_reused(edit supply.reused, lacking, folder)
-  client.fetch(job.server, job.image, unfound, content => supply.spool.add(content))
-  fetched = unfound.sum(each => each.size)
-  Summary {
-    names: plan.survivors.sum(survivor => survivor.names.size),
-    fetched,
-    copied: copied + lacking.sum(each => each.size) - fetched,
-    resumed,
-  }
-}
-
-// Returns the pieces that none of the folders has.
-fn search_reused(edit folders: [Reused], wanted: [Piece], folder: PullFolder) -> List<Piece> {
-  claim if succeeds {
-    every part: Piece {
-      result.has(part) == (wanted.has(part) and not is_found(part, folders))
-        and result.count_of(part) <= wanted.count_of(part)
-    }
-  }
-
-  var lacking = copy wanted
-  for at in 0..folders.size {
-    folders[at].search(lacking, skipped: folder.unfinished_work())
-    lacking.retain(part => not folders[at].has(part))
-  }
-
-  lacking
-}
-
-spec fn is_found(part: Piece, folders: [Reused]) -> Bool {
-  any folder in folders { folder.has(part) }
-}
-
-spec fn is_on_host(part: Piece, received: Spool) -> Bool {
-  received.has(part) or Supply.read(wanted: part) returned some(_)
-}
-
-// The pieces that are on this host.
-type Supply {
-  held: Map<Digest, Path>,  // the folder of each held layer
-  reader: LayerReader = LayerReader.new(),
-  reused: List<Reused>,
-  spool: Spool,
-}
-
-fn Supply.read(edit self, plan: Plan, wanted: Piece) -> Checked? {
-  claim if succeeds and result is some(found) { found.piece == wanted }
-
-  // It doesn't give up on a piece of a held layer without trying the place that the plan gives.
-  claim if succeeds and result is none and not @spool.has(wanted) {
-    if plan.local.get(wanted) is some(place) and @held.has(place.layer) {
-      LayerReader.read(_, _, wanted, place) returned none
-    }
-  }
-
-  claim identical(@held, old @held)
-
-  if @spool.has(wanted) { return @spool.read(wanted) }
-  for edit reused in @reused {
-    if reused.read(wanted) is some(content) { return content }
-  }
-
-  place = try plan.local.get(wanted)
-  @reader.read(try @held.get(place.layer), wanted, place)
 }
