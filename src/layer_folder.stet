@@ -2,6 +2,7 @@
 import io
 import ./digest { Digest }
 import ./piece { Checked, Piece }
+import ./piece_reader { PieceReader }
 import ./sources { Place }
 
 // Gives each layer the first of the folders that has it. Files with other names are ignored.
@@ -21,10 +22,7 @@ pub fn locate(folders: [Path]) -> Map<Digest, Path> {
   Map.of_pairs(found)
 }
 
-// It keeps one archive open, since the next piece is usually in the same one.
-pub type LayerReader { latest: OpenLayer? = none }
-
-type OpenLayer { id: Digest, file: io.File }
+pub type LayerReader { archives: PieceReader<Digest> = PieceReader.new() }
 
 pub fn LayerReader.new() -> LayerReader { LayerReader {} }
 
@@ -32,12 +30,5 @@ pub fn LayerReader.new() -> LayerReader { LayerReader {} }
 pub fn LayerReader.read(edit self, folder: Path, wanted: Piece, place: Place) -> Checked? {
   claim if succeeds and result is some(found) { found.piece == wanted }
 
-  if @latest is some(open) and open.id == place.layer {
-    return wanted.read_from(open.file, place.offset)
-  }
-
-  file = io.open("{folder}/{place.layer}")
-  content = wanted.read_from(file, place.offset)
-  @latest = OpenLayer { id: place.layer, file }
-  content
+  @archives.read(wanted, place.layer, place.offset, () => io.open("{folder}/{place.layer}"))
 }

@@ -5,13 +5,16 @@ import system { FsError }
 import unix { Metadata }
 import ./mounts { Mount }
 import ./piece { Checked, Piece, PieceSize }
+import ./piece_reader { PieceReader }
 
-// It keeps one file open, since the next piece is often in the same one.
-pub type Reused { top: io.Folder, places: Map<Piece, Place> = Map(), latest: OpenSource? = none }
+pub type Reused {
+  top: io.Folder,
+  found: Map<Piece, Finding> = Map(),
+  reader: PieceReader<Frozen<Text>> = PieceReader.new(),
+}
 
-data Place { name: Frozen<Text>, offset: Int }
-
-type OpenSource { name: Frozen<Text>, file: io.File }
+// Where a piece was found. The file's name leads from the top of the reused folder.
+data Finding { name: Frozen<Text>, offset: Size }
 
 // Fails unless this user can both list the folder and enter it.
 pub fn Reused.open(path: Path) -> Reused {
@@ -23,7 +26,7 @@ pub fn Reused.open(path: Path) -> Reused {
   Reused { top }
 }
 
-pub fn Reused.has(self, wanted: Piece) -> Bool { @places.has(wanted) }
+pub fn Reused.has(self, wanted: Piece) -> Bool { @found.has(wanted) }
 
 // Notes where the wanted pieces are. It leaves out the files and folders that `skipped` describes.
 pub fn Reused.search(edit self, wanted: [Piece], skipped: [Metadata]) {
@@ -51,7 +54,7 @@ pub fn Reused.search(edit self, wanted: [Piece], skipped: [Metadata]) {
     }
   }
 
-  @places = take search.found
+  @found = take search.found
 }
 
 // Whether the failure is the file's, and not this process's.
@@ -62,7 +65,7 @@ type Search {
   lacking: Set<Piece>,
   sizes: Set<PieceSize>,  // A piece of any other size needn't be read.
   seen: Set<(Int, Int)>,  // by device and inode, so that a file with many names is read once
-  found: Map<Piece, Place> = Map(),
+  found: Map<Piece, Finding> = Map(),
   waiting: Deque<Subtree> = Deque(),
 }
 
@@ -122,7 +125,7 @@ fn Search.cut(edit self, file: io.File, size: Int, name: Frozen<Text>) {
 
     content = file.read_exact(offset, length) else return
     next = Piece.of(content)
-    if @lacking.swap_remove(next) { @found[next] = Place { name, offset } }
+    if @lacking.swap_remove(next) { @found[next] = Finding { name, offset } }
   }
 }
 
@@ -131,20 +134,9 @@ pub fn Reused.read(edit self, wanted: Piece) -> Checked? {
   claim never uses files except [files.read]
   claim if succeeds and result is some(found) { found.piece == wanted }
 
-  place = try @places.get(wanted)
-  @read_at(wanted, place) catch unread {
+  Finding { name, offset } = try @found.get(wanted)
+  @reader.read(wanted, name, offset, () => @top.open(name)) catch unread {
     if not is_unreadable(unread.reason) { fail unread }
     none
   }
-}
-
-fn Reused.read_at(edit self, wanted: Piece, place: Place) -> Checked? {
-  if @latest is some(open) and open.name == place.name {
-    return wanted.read_from(open.file, place.offset)
-  }
-
-  file = @top.open(place.name)
-  content = wanted.read_from(file, place.offset)
-  @latest = OpenSource { name: place.name, file }
-  content
 }
