@@ -14,7 +14,7 @@ import stat
 import tarfile
 import threading
 
-from harness import IS_ROOT, PIECE_SIZE, PORT, add, has_extended_attributes, pull, server
+from harness import IS_ROOT, PIECE_SIZE, PORT, add, has_extended_attributes, pax_records, pull, server
 
 PARTS = ["a", "a.b", "c \"\n\u00e9" + os.fsdecode(b"\xff"), "long" * 30]
 ENTRY_KINDS = ["file"] * 4 + ["link"] * 4 + ["folder", "symlink"] * 2 + ["pipe", "top"]
@@ -104,7 +104,7 @@ class Unpacked:
         os.rename("aside", path)
         self.note_written(path)
 
-    def put(self, entry, content):
+    def put(self, entry, content, extended):
         path = self.locate(entry.name, self.links())
         self.make_folders(os.path.dirname(path))
         if not (entry.isdir() and is_folder(path)):
@@ -121,8 +121,8 @@ class Unpacked:
         else:
             with open(path, "wb") as file:
                 file.write(content)
-        for key, value in entry.pax_headers.items():
-            os.setxattr(path, key.removeprefix("SCHILY.xattr."), value.encode())
+        for key, value in extended.items():
+            os.setxattr(path, key, value)
         if IS_ROOT:
             os.lchown(path, entry.uid, entry.gid)
         if not entry.issym():
@@ -199,9 +199,10 @@ def apply_random_entry(rng, kind, unpacked, contents, is_pax):
             entry.name = os.path.relpath(path, unpacked.root)
         if kind == "file":
             content = rng.choice(contents)
-        if kind in ("file", "folder", "top") and is_pax and HAS_EXTENDED:
-            entry.pax_headers = {f"SCHILY.xattr.{NOTE}": str(rng.random())}
-        unpacked.put(entry, content)
+        has_note = kind in ("file", "folder", "top") and is_pax and HAS_EXTENDED
+        extended = {NOTE: str(rng.random()).encode()} if has_note else {}
+        entry.pax_headers = pax_records(extended)
+        unpacked.put(entry, content, extended)
     unpacked.end_entry()
     entry.size = len(content)
     return entry, content
@@ -215,7 +216,7 @@ def pieces_in(tree):
     return set().union(*(pieces_of(found[0]) for found in tree.values() if isinstance(found[0], bytes)))
 
 
-def write_layer(rng, path, unpacked, contents, is_shuffled):
+def write_random_layer(rng, path, unpacked, contents, is_shuffled):
     """Returns the pieces that the layer has."""
     is_pax, pieces = rng.random() < 0.5, set()
     kinds = rng.choices(["delete", "empty"], k=3) + rng.choices(ENTRY_KINDS, k=20)
@@ -234,19 +235,28 @@ def write_layer(rng, path, unpacked, contents, is_shuffled):
     return pieces
 
 
+def hold(folder, digests):
+    """Makes a folder of held layers, and returns the options that name it."""
+    os.mkdir(folder)
+    for digest in digests:
+        os.link(f"store/layers/{digest}", f"{folder}/{digest}")
+    return ["--held", folder]
+
+
 def check_image(seed, relay_port, is_shuffled):
     rng, unpacked = random.Random(seed), Unpacked(f"expected-{seed}")
     shared = rng.randbytes(PIECE_SIZE)
     contents = [b"", shared, shared + rng.randbytes(99)] + [rng.randbytes(16 + 50 * n) for n in range(20)]
     archives = [f"{seed}-{index}.tar" for index in range(rng.randint(1, 5))]
-    layer_pieces = [write_layer(rng, path, unpacked, contents, is_shuffled) for path in archives]
+    layer_pieces = [write_random_layer(rng, path, unpacked, contents, is_shuffled) for path in archives]
     unpacked.set_folder_times()
     expected = snapshot(unpacked.root)
 
     layers = zip(add(f"random/{seed}", archives), layer_pieces)
     held = {digest: pieces for digest, pieces in layers if rng.random() < 0.3}
+    holding = hold(f"held-{seed}", held)
     sent.clear()
-    pull(f"random/{seed}", f"out-{seed}", held, relay_port)
+    pull(f"random/{seed}", f"out-{seed}", holding, relay_port)
     assert snapshot(f"out-{seed}/rootfs") == expected, f"seed {seed}: the trees differ"
     for made in ["store", f"out-{seed}"]:
         assert stat.S_IMODE(os.stat(made).st_mode) == 0o700, f"{made} isn't private"
@@ -260,11 +270,11 @@ def check_image(seed, relay_port, is_shuffled):
     pull(f"earlier/{seed}", into)
     on_host = set().union(*held.values())
     for edited in [f"{into}/rootfs", f"spare-{seed}"]:
-        write_layer(rng, "edits.tar", Unpacked(edited), contents, is_shuffled)
+        write_random_layer(rng, "edits.tar", Unpacked(edited), contents, is_shuffled)
         on_host |= pieces_in(snapshot(edited))
     spare = snapshot(f"spare-{seed}")
     sent.clear()
-    counts = pull(f"random/{seed}", into, held, relay_port, ["--replace", "--reuse", f"spare-{seed}"])
+    counts = pull(f"random/{seed}", into, holding + ["--replace", "--reuse", f"spare-{seed}"], relay_port)
     assert snapshot(f"{into}/rootfs") == expected, f"seed {seed}: the upgraded tree differs"
     assert os.listdir(into) == ["rootfs"] and snapshot(f"spare-{seed}") == spare, f"seed {seed}"
 
@@ -282,7 +292,7 @@ def check_image(seed, relay_port, is_shuffled):
     lean = snapshot(unpacked.root)
     sent.clear()
     options = [f"--exclude={rng.choice(['', '/', './'])}{name}{rng.choice(['', '/'])}" for name in excluded]
-    counts = pull(f"random/{seed}", f"lean-{seed}", held, relay_port, options)
+    counts = pull(f"random/{seed}", f"lean-{seed}", holding + options, relay_port)
     assert snapshot(f"lean-{seed}/rootfs") == lean, f"seed {seed}: the wrong names were left out"
 
     lacking = pieces_in(lean).difference(*held.values())

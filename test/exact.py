@@ -4,21 +4,17 @@ import itertools
 import os
 import shutil
 import struct
-import subprocess
 import tarfile
 import tempfile
 
-from harness import IS_ROOT, PORT, PROGRAM, add, entry, has_extended_attributes, pull_arguments, run, server, write_layer
+from harness import IS_ROOT, add, entry, has_extended_attributes, pull, refusal, server, write_layer
 
 ACCESS, DEFAULT = "system.posix_acl_access", "system.posix_acl_default"
 PROVENANCE = "com.apple.provenance"
 
 
-def refusal(arguments, into):
-    """Returns the message of a pull that has to fail."""
-    refused = subprocess.run([PROGRAM, *arguments], capture_output=True, text=True)
-    assert refused.returncode == 1 and not os.path.exists(f"{into}/rootfs"), refused
-    return refused.stderr
+def extended_attributes_of(path):
+    return {key: os.getxattr(path, key) for key in os.listxattr(path)}
 
 
 def check_time(seconds):
@@ -26,11 +22,11 @@ def check_time(seconds):
     nearest = os.stat(".").st_mtime
     add("timed", [write_layer("timed.tar", [entry("file", mtime=seconds)])])
     into = f"at{seconds}"
-    arguments = pull_arguments("timed", into)
-    if nearest != seconds:
-        assert "didn't keep" in refusal(arguments, into), f"{seconds} became {nearest}"
-        arguments.append("--skip-unsupported")
-    run(*arguments)
+    if nearest == seconds:
+        pull("timed", into)
+    else:
+        assert "didn't keep" in refusal("timed", into), f"{seconds} became {nearest}"
+        pull("timed", into, ["--skip-unsupported"])
     assert os.stat(f"{into}/rootfs/file").st_mtime == nearest
 
 
@@ -59,38 +55,35 @@ def check_acls(listed):
     for name, kind in kinds.items():
         keys = [ACCESS, DEFAULT] if kind == tarfile.DIRTYPE else [ACCESS]
         wanted[name] = {key: acl_for(77) for key in keys if name == listed}
-        records = {f"SCHILY.xattr.{key}": os.fsdecode(acl) for key, acl in wanted[name].items()}
-        entries.append(entry(name, type=kind, mode=0o750, pax_headers=records))
+        entries.append(entry(name, extended=wanted[name], type=kind, mode=0o750))
     add("guarded", [write_layer("guarded.tar", entries)])
 
     into = tempfile.mkdtemp(dir="shared")
-    run(*pull_arguments("guarded", into))
+    pull("guarded", into)
     for name, acls in wanted.items():
-        path = f"{into}/rootfs/{name}"
-        found = {key: os.getxattr(path, key) for key in os.listxattr(path) if key in (ACCESS, DEFAULT)}
-        assert found == acls, f"{name} has other ACLs than its image gives it"
+        found = extended_attributes_of(f"{into}/rootfs/{name}")
+        assert {key: found[key] for key in found.keys() & {ACCESS, DEFAULT}} == acls, \
+            f"{name} has other ACLs than its image gives it"
 
 
 def expect_unprivileged_pull(names):
-    """Each name has a kind, a content, a mode and attributes. Returns what the pulls printed."""
-    entries = [entry(name, content, type=kind, mode=mode,
-                     pax_headers={f"SCHILY.xattr.{key}": os.fsdecode(value) for key, value in extended.items()})
+    """Each name has a kind, a content, a mode and attributes. Returns the pulls' counts."""
+    entries = [entry(name, content, extended, type=kind, mode=mode)
                for name, (kind, content, mode, extended) in names.items()]
     add("owned", [write_layer("owned.tar", entries)])
 
     # Without its capabilities, root is bound by modes as any other owner is.
     can_drop_rights = IS_ROOT and shutil.which("setpriv")
-    printed = set()
-    for prefix in [[], ["setpriv", "--bounding-set=-all", "--inh-caps=-all"]] if can_drop_rights else [[]]:
+    counts = set()
+    for wrapper in [[], ["setpriv", "--bounding-set=-all", "--inh-caps=-all"]] if can_drop_rights else [[]]:
         into = tempfile.mkdtemp(dir="shared")
-        arguments = ["pull", "owned", "--server", f"127.0.0.1:{PORT}", "--into", into, "--unprivileged"]
-        printed.add(subprocess.check_output([*prefix, PROGRAM, *arguments], text=True))
+        counts.add(pull("owned", into, ["--unprivileged"], wrapper=wrapper))
         for name, (_, _, mode, extended) in names.items():
             path = f"{into}/rootfs/{name}"
-            found = {key: os.getxattr(path, key) for key in os.listxattr(path)}
+            found = extended_attributes_of(path)
             assert found == {key: value for key, value in extended.items() if key != "trusted.a"}, (name, found)
             assert os.stat(path).st_mode & 0o7777 == mode, name
-    return printed
+    return counts
 
 
 def check_unprivileged_acls():
@@ -100,7 +93,7 @@ def check_unprivileged_acls():
         "ro": (tarfile.REGTYPE, b"old", 0o440, {ACCESS: readable, "user.k": b"v"}),
         "d": (tarfile.DIRTYPE, b"", 0o755, {DEFAULT: writable}),
         "d/plain": (tarfile.REGTYPE, b"", 0o644, {}),
-    }) == {"5 names: 6 bytes fetched, 0 copied, 0 resumed\n"}
+    }) == {(5, 6, 0, 0)}
 
 
 def check_acls_in_any_order():
@@ -115,38 +108,36 @@ def check_acls_in_any_order():
 
 
 def check_layer_from_a_mac():
-    records = {f"SCHILY.xattr.{PROVENANCE}": "x", "SCHILY.xattr.user.k": "v"}
+    extended = {PROVENANCE: b"x", "user.k": b"v"}
     kept = dict(mode=0o2750, uid=7, gid=8, mtime=1234)
-    entries = [entry("app", type=tarfile.DIRTYPE, pax_headers=records, **kept),
-               entry("app/a", b"1", pax_headers=records, **kept)]
+    entries = [entry("app", type=tarfile.DIRTYPE, extended=extended, **kept),
+               entry("app/a", b"1", extended=extended, **kept)]
     add("mac", [write_layer("mac.tar", entries)])
-    arguments = pull_arguments("mac", "mac")
-    message = refusal(arguments, "mac")
+    message = refusal("mac", "mac")
     assert all(word in message for word in ["app/a", PROVENANCE, "--skip-unsupported"]), message
 
-    run(*arguments, "--skip-unsupported")
+    pull("mac", "mac", ["--skip-unsupported"])
     for path in ["mac/rootfs/app", "mac/rootfs/app/a"]:
-        assert {key: os.getxattr(path, key) for key in os.listxattr(path)} == {"user.k": b"v"}
+        assert extended_attributes_of(path) == {"user.k": b"v"}
         info = os.stat(path)
         assert (info.st_mode & 0o7777, info.st_uid, info.st_gid, info.st_mtime) == tuple(kept.values())
 
 
 def check_excluded_attributes():
-    records = {f"SCHILY.xattr.{PROVENANCE}": "x"}
-    entries = [entry("file", b"1", pax_headers=records),
-               entry("link", type=tarfile.SYMTYPE, linkname="file", pax_headers=records)]
+    extended = {PROVENANCE: b"x"}
+    entries = [entry("file", b"1", extended=extended),
+               entry("link", type=tarfile.SYMTYPE, linkname="file", extended=extended)]
     add("lean", [write_layer("lean.tar", entries)])
-    arguments = pull_arguments("lean", "lean")
     for name in ["file", "link"]:
-        assert PROVENANCE in refusal(arguments + ["--exclude", name], "lean")
-    run(*arguments, "--exclude", "file", "--exclude", "link")
+        assert PROVENANCE in refusal("lean", "lean", ["--exclude", name])
+    pull("lean", "lean", ["--exclude", "file", "--exclude", "link"])
     assert os.listdir("lean/rootfs") == []
 
 
 def check_attribute_that_fails():
     """Linux supports this attribute, but not a value of over 64 KiB."""
-    add("huge", [write_layer("huge.tar", [entry("a", pax_headers={"SCHILY.xattr.user.huge": "x" * 70_000})])])
-    message = refusal(pull_arguments("huge", "huge") + ["--skip-unsupported"], "huge")
+    add("huge", [write_layer("huge.tar", [entry("a", extended={"user.huge": b"x" * 70_000})])])
+    message = refusal("huge", "huge", ["--skip-unsupported"])
     assert "user.huge" in message and "--skip-unsupported" not in message, message
 
 

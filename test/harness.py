@@ -20,12 +20,18 @@ def has_extended_attributes():
         return False
 
 
-def entry(name, content=b"", **fields):
+def pax_records(extended):
+    """Returns the pax records that give an entry these extended attributes."""
+    return {f"SCHILY.xattr.{name}": os.fsdecode(value) for name, value in extended.items()}
+
+
+def entry(name, content=b"", extended=None, **fields):
     """Returns an archive's entry. The fields are those of a TarInfo."""
     header = tarfile.TarInfo(name)
     header.size = len(content)
     for field, value in fields.items():
         setattr(header, field, value)
+    header.pax_headers.update(pax_records(extended or {}))
     return header.tobuf() + content + bytes(-len(content) % 512)
 
 
@@ -36,10 +42,14 @@ def write_layer(path, entries):
     return path
 
 
-def run(*arguments, seconds=None):
-    """`seconds` limits the processor's time, so that a disk which other scripts keep busy doesn't count."""
-    limit = ["sh", "-c", f'ulimit -t {seconds} && exec "$@"', "sh"] if seconds else []
-    return subprocess.run([*limit, PROGRAM, *arguments], check=True, stdout=subprocess.PIPE, text=True).stdout
+def limited(seconds):
+    """Returns a wrapper that limits the processor's time, so a disk that other scripts keep busy doesn't count."""
+    return ["sh", "-c", f'ulimit -t {seconds} && exec "$@"', "sh"]
+
+
+def run(*arguments, wrapper=()):
+    """`wrapper` is a command that starts the program."""
+    return subprocess.check_output([*wrapper, PROGRAM, *arguments], text=True)
 
 
 def add(image, archives):
@@ -47,18 +57,29 @@ def add(image, archives):
     return run("add", "--store", "store", image, *archives).split()
 
 
-def pull_arguments(image, into, held=(), port=PORT):
-    os.makedirs(f"{into}.held", exist_ok=True)
-    for digest in set(held):
-        os.link(f"store/layers/{digest}", f"{into}.held/{digest}")
-    arguments = ["pull", image, "--server", f"127.0.0.1:{port}", "--into", into, "--held", f"{into}.held"]
-    return arguments if IS_ROOT else arguments + ["--unprivileged"]
+def pull_arguments(image, into, options=(), port=PORT):
+    arguments = ["pull", image, "--server", f"127.0.0.1:{port}", "--into", into, *options]
+    return arguments if IS_ROOT or "--unprivileged" in options else arguments + ["--unprivileged"]
 
 
-def pull(image, into, held=(), port=PORT, options=(), seconds=None):
+def counts_in(summary):
     """Returns the number of names, and the bytes fetched, copied and resumed."""
-    summary = run(*pull_arguments(image, into, held, port), *options, seconds=seconds)
-    return tuple(map(int, re.findall(r"\d+", summary)))
+    match = re.fullmatch(r"(\d+) names: (\d+) bytes fetched, (\d+) copied, (\d+) resumed\n", summary)
+    assert match, summary
+    return tuple(map(int, match.groups()))
+
+
+def pull(image, into, options=(), port=PORT, wrapper=()):
+    """Returns the counts of a pull that has to succeed."""
+    return counts_in(run(*pull_arguments(image, into, options, port), wrapper=wrapper))
+
+
+def refusal(image, into, options=()):
+    """Returns the message of a pull that has to fail, and must neither make nor remove a rootfs."""
+    had_tree = os.path.exists(f"{into}/rootfs")
+    refused = subprocess.run([PROGRAM, *pull_arguments(image, into, options)], capture_output=True, text=True)
+    assert refused.returncode == 1 and os.path.exists(f"{into}/rootfs") == had_tree, refused
+    return refused.stderr
 
 
 @contextlib.contextmanager

@@ -19,9 +19,9 @@ def check_many_files():
         path = pathlib.Path(f"many/rootfs/usr/p{n // 10}/f{n}")
         assert path.read_bytes() == b"%08d" % n if n // 10 % 2 else not path.exists()
     add("many", [base])
-    assert pull("many", "many", options=["--replace"]) == (2 + 6000 + 60_000, 30_000 * 8, 30_000 * 8, 0)
+    assert pull("many", "many", ["--replace"]) == (2 + 6000 + 60_000, 30_000 * 8, 30_000 * 8, 0)
     excluded = [f"--exclude=usr/p{n}" for n in range(100, 6000)]
-    assert pull("many", "few", options=excluded) == (2 + 100 + 1000, 1000 * 8, 0, 0)
+    assert pull("many", "few", excluded) == (2 + 100 + 1000, 1000 * 8, 0, 0)
 
 
 def check_killed_pull():
@@ -53,9 +53,9 @@ def check_deepest_name():
     name = "a/" * 2046 + "bc"
     add("deep", [write_layer("deep.tar", [entry(name, b"content")])])
     assert len(name) == 4094 and pull("deep", "deep") == (2048, 7, 0, 0)
-    assert pull("deep", "deep", options=["--replace"]) == (2048, 0, 7, 0) and os.listdir("deep") == ["rootfs"]
+    assert pull("deep", "deep", ["--replace"]) == (2048, 0, 7, 0) and os.listdir("deep") == ["rootfs"]
     assert subprocess.check_output(["cat", name], cwd="deep/rootfs") == b"content"
-    assert pull("deep", "deep/lean", options=["--exclude", name]) == (2047, 0, 0, 0)
+    assert pull("deep", "deep/lean", ["--exclude", name]) == (2047, 0, 0, 0)
     subprocess.run(["rm", "-r", "deep"], check=True)  # It's too deep for many tools to clear away.
 
 
@@ -63,10 +63,10 @@ def check_longest_name_that_isnt_utf8():
     name = b"/".join([b"\xff" * 255] * 15 + [b"\xff" * 254])
     add("raw", [write_layer("raw.tar", [entry(os.fsdecode(name), b"content")])])
     assert len(name) == 4094 and pull("raw", "raw") == (17, 7, 0, 0)
-    assert pull("raw", "raw", options=["--replace"]) == (17, 0, 7, 0) and os.listdir("raw") == ["rootfs"]
-    assert pull("raw", "raw/again", options=["--reuse", "raw"]) == (17, 0, 7, 0)  # It's longer from there.
+    assert pull("raw", "raw", ["--replace"]) == (17, 0, 7, 0) and os.listdir("raw") == ["rootfs"]
+    assert pull("raw", "raw/again", ["--reuse", "raw"]) == (17, 0, 7, 0)  # It's longer from there.
     assert subprocess.check_output(["cat", name], cwd="raw/rootfs") == b"content"
-    assert pull("raw", "raw/lean", options=["--exclude", name]) == (16, 0, 0, 0)
+    assert pull("raw", "raw/lean", ["--exclude", name]) == (16, 0, 0, 0)
     subprocess.run(["rm", "-r", "raw"], check=True)
 
 

@@ -4,7 +4,7 @@ import os
 import pathlib
 import subprocess
 
-from harness import PROGRAM, add, entry, pull, pull_arguments, server, write_layer
+from harness import add, entry, pull, refusal, server, write_layer
 
 
 def contents(root):
@@ -13,10 +13,10 @@ def contents(root):
 
 def check_resumed_pull():
     # No Linux disk takes the first attribute, and the second stops an unprivileged pull too.
-    records = {"SCHILY.xattr.com.apple.provenance": "x", "SCHILY.xattr.user.huge": "x" * 70_000}
-    add("mac", [write_layer("mac.tar", [entry("m", b"mac", pax_headers=records)])])
+    extended = {"com.apple.provenance": b"x", "user.huge": b"x" * 70_000}
+    add("mac", [write_layer("mac.tar", [entry("m", b"mac", extended)])])
     add("more", [write_layer("more.tar", [entry("m", b"mac"), entry("f", b"new")])])
-    assert subprocess.run([PROGRAM, *pull_arguments("mac", "a")], capture_output=True).returncode == 1
+    refusal("mac", "a")
 
     subprocess.run(["cp", "-al", "a", "snap"], check=True)
     before = contents("snap")

@@ -4,16 +4,9 @@ import os
 import pathlib
 import resource
 import stat
-import subprocess
 import tarfile
 
-from harness import IS_ROOT, PIECE_SIZE, PROGRAM, add, entry, pull, pull_arguments, server, write_layer
-
-
-def refusal(image, into, *options):
-    refused = subprocess.run([PROGRAM, *pull_arguments(image, into), *options], capture_output=True, text=True)
-    assert refused.returncode == 1, refused
-    return refused.stderr
+from harness import IS_ROOT, PIECE_SIZE, add, entry, limited, pull, refusal, server, write_layer
 
 
 def details(root):
@@ -27,7 +20,7 @@ def add_versions():
         [entry("bin/tool", b"program"), entry("bin/alias", type=tarfile.LNKTYPE, linkname="bin/tool"),
          entry("etc/conf", b"one"), entry("etc/key", b"secret")],
         [entry("etc/conf", b"two!"), entry("etc/.wh.key")],
-        [entry("mac", b"m", pax_headers={"SCHILY.xattr.com.apple.provenance": "x"})],
+        [entry("mac", b"m", {"com.apple.provenance": b"x"})],
     ]
     paths = [write_layer(f"{index}.tar", entries) for index, entries in enumerate(layers)]
     for count in [1, 2, 3]:
@@ -40,18 +33,18 @@ def check_reused_folders():
     os.symlink(".", "trees/itself")
     os.symlink("trees/1/rootfs", "current")
     before = details("trees/1")
-    assert pull("v2", "trees/2", options=["--reuse", "trees"]) == (6, 4, 7, 0)
-    assert pull("v2", "other", options=["--reuse=current", "--reuse=trees/2/rootfs/etc/"]) == (6, 0, 11, 0)
+    assert pull("v2", "trees/2", ["--reuse", "trees"]) == (6, 4, 7, 0)
+    assert pull("v2", "other", ["--reuse=current", "--reuse=trees/2/rootfs/etc/"]) == (6, 0, 11, 0)
     assert details("trees/1") == before and os.stat("trees/2/rootfs/bin/tool").st_nlink == 2
-    assert "trees/pipe" in refusal("v2", "none", "--reuse", "trees/pipe")
+    assert "trees/pipe" in refusal("v2", "none", ["--reuse", "trees/pipe"])
 
 
 def check_failed_upgrade():
     pull("v1", "a")
     before = details("a/rootfs")
-    assert "com.apple.provenance" in refusal("v3", "a", "--replace")
+    assert "com.apple.provenance" in refusal("v3", "a", ["--replace"])
     assert details("a/rootfs") == before
-    assert pull("v3", "a", options=["--replace", "--skip-unsupported"]) == (7, 0, 7, 5)
+    assert pull("v3", "a", ["--replace", "--skip-unsupported"]) == (7, 0, 7, 5)
     assert os.listdir("a") == ["rootfs"]
 
 
@@ -71,7 +64,7 @@ def check_used_tree():
     tmp.chmod(0o1777)
 
     before = details("trees")
-    assert pull("v2", "used", options=["--replace"]) == (6, 0, 11, 0)
+    assert pull("v2", "used", ["--replace"]) == (6, 0, 11, 0)
     assert os.listdir("used") == ["rootfs"] and not tmp.exists() and details("trees") == before
 
 
@@ -81,7 +74,7 @@ def check_small_change():
     pull("model", "model")
     content[1_000_000:1_000_009] = b"9 changes"
     add("model", [write_layer("model.tar", [entry("renamed", content)])])
-    assert pull("model", "model", options=["--replace"]) == (2, PIECE_SIZE, len(content) - PIECE_SIZE, 0)
+    assert pull("model", "model", ["--replace"]) == (2, PIECE_SIZE, len(content) - PIECE_SIZE, 0)
     assert pathlib.Path("model/rootfs/renamed").read_bytes() == content
 
 
@@ -94,8 +87,8 @@ def check_huge_sparse_file():
         for offset in [0, (292 << 30) - 292]:
             lastlog.seek(offset)
             lastlog.write(b"x" * 292)
-    assert pull("logs2", "beside", options=["--reuse", "logs/rootfs"], seconds=5) == (5, 300_000, 0, 0)
-    assert pull("logs2", "logs", options=["--replace"], seconds=5) == (5, 300_000, 0, 0)
+    assert pull("logs2", "beside", ["--reuse", "logs/rootfs"], wrapper=limited(seconds=5)) == (5, 300_000, 0, 0)
+    assert pull("logs2", "logs", ["--replace"], wrapper=limited(seconds=5)) == (5, 300_000, 0, 0)
 
 
 def check_limits_on_sparse_files():
@@ -106,7 +99,7 @@ def check_limits_on_sparse_files():
         with open("holes/f", "wb") as file:
             file.write(b"a" * letters)
             file.truncate(length)
-        counts = pull("letters", f"from-{letters}-{length}", options=["--reuse", "holes"])
+        counts = pull("letters", f"from-{letters}-{length}", ["--reuse", "holes"])
         assert counts == (2, PIECE_SIZE - copied, copied, 0), (letters, length)
 
 
@@ -128,11 +121,11 @@ def check_nested_folders():
     before = details("trees")
     pull("app", "nested")
     nest("nested/rootfs", "d", 3000)
-    assert pull("app", "nested", options=["--replace"], seconds=10) == (2, 0, 3, 0)
+    assert pull("app", "nested", ["--replace"], wrapper=limited(seconds=10)) == (2, 0, 3, 0)
 
     os.makedirs("left/rootfs.partial")
     nest("left/rootfs.partial", "d", 3000)
-    assert pull("app", "left", seconds=10) == (2, 3, 0, 0)
+    assert pull("app", "left", wrapper=limited(seconds=10)) == (2, 3, 0, 0)
     assert os.listdir("nested") == os.listdir("left") == ["rootfs"] and details("trees") == before
 
 
@@ -146,7 +139,7 @@ def check_largest_nests():
     for shape in [("d", 30_000), ("d" * 255, 5000, add_siblings)]:
         os.mkdir("left/rootfs.partial")
         nest("left/rootfs.partial", *shape)
-        assert pull("app", "left", options=["--replace"], seconds=30) == (2, 0, 3, 0)
+        assert pull("app", "left", ["--replace"], wrapper=limited(seconds=30)) == (2, 0, 3, 0)
         assert os.listdir("left") == ["rootfs"]
 
 
