@@ -243,63 +243,79 @@ def hold(folder, digests):
     return ["--held", folder]
 
 
-def check_image(seed, relay_port, is_shuffled):
-    rng, unpacked = random.Random(seed), Unpacked(f"expected-{seed}")
-    shared = rng.randbytes(PIECE_SIZE)
-    contents = [b"", shared, shared + rng.randbytes(99)] + [rng.randbytes(16 + 50 * n) for n in range(20)]
-    archives = [f"{seed}-{index}.tar" for index in range(rng.randint(1, 5))]
-    layer_pieces = [write_random_layer(rng, path, unpacked, contents, is_shuffled) for path in archives]
-    unpacked.set_folder_times()
-    expected = snapshot(unpacked.root)
+class RandomImage:
+    """An image that's in the store and has been unpacked, and a host that holds some of its layers."""
 
-    layers = zip(add(f"random/{seed}", archives), layer_pieces)
-    held = {digest: pieces for digest, pieces in layers if rng.random() < 0.3}
-    holding = hold(f"held-{seed}", held)
-    sent.clear()
-    pull(f"random/{seed}", f"out-{seed}", holding, relay_port)
-    assert snapshot(f"out-{seed}/rootfs") == expected, f"seed {seed}: the trees differ"
-    for made in ["store", f"out-{seed}"]:
+    def __init__(self, seed, is_shuffled, relay_port):
+        self.seed, self.is_shuffled, self.relay_port = seed, is_shuffled, relay_port
+        self.rng = rng = random.Random(seed)
+        shared = rng.randbytes(PIECE_SIZE)
+        self.contents = [b"", shared, shared + rng.randbytes(99)] + [rng.randbytes(16 + 50 * n) for n in range(20)]
+
+        self.unpacked = Unpacked(f"expected-{seed}")
+        self.archives = [f"{seed}-{index}.tar" for index in range(rng.randint(1, 5))]
+        layer_pieces = [self.apply_new_layer(path, self.unpacked) for path in self.archives]
+        self.pieces = set().union(*layer_pieces)
+        self.unpacked.set_folder_times()
+        self.tree = snapshot(self.unpacked.root)
+
+        layers = zip(add(f"random/{seed}", self.archives), layer_pieces)
+        held = {digest: pieces for digest, pieces in layers if rng.random() < 0.3}
+        self.held_options = hold(f"held-{seed}", held)
+        self.held_pieces = set().union(*held.values())
+
+    def apply_new_layer(self, path, unpacked):
+        return write_random_layer(self.rng, path, unpacked, self.contents, self.is_shuffled)
+
+    def expect_pull(self, into, tree, options=(), reusable=frozenset()):
+        """Checks that a pull gives `tree`, and is sent just the pieces that are neither held nor reusable."""
+        sent.clear()
+        counts = pull(f"random/{self.seed}", into, [*self.held_options, *options], self.relay_port)
+        assert snapshot(f"{into}/rootfs") == tree, f"{into}: the trees differ"
+        assert os.listdir(into) == ["rootfs"], f"{into}: something was left over"
+
+        copied = pieces_in(tree) & (self.held_pieces | reusable)
+        lacking = pieces_in(tree) - copied
+        assert counts == (len(tree), sum(map(len, lacking)), sum(map(len, copied)), 0), f"{into}: {counts}"
+        for piece in self.pieces:
+            assert sent.count(piece) == int(piece in lacking), f"{into}: the wrong bytes were sent"
+
+
+def check_fresh_pull(image):
+    into = f"fresh-{image.seed}"
+    image.expect_pull(into, image.tree)
+    for made in ["store", into]:
         assert stat.S_IMODE(os.stat(made).st_mode) == 0o700, f"{made} isn't private"
 
-    lacking = pieces_in(expected).difference(*held.values())
-    for piece in set().union(*layer_pieces):
-        assert sent.count(piece) == int(piece in lacking), f"seed {seed}: the wrong bytes were sent"
 
-    into = f"upgraded-{seed}"
-    add(f"earlier/{seed}", archives[:rng.randint(1, len(archives))])
-    pull(f"earlier/{seed}", into)
-    on_host = set().union(*held.values())
-    for edited in [f"{into}/rootfs", f"spare-{seed}"]:
-        write_random_layer(rng, "edits.tar", Unpacked(edited), contents, is_shuffled)
-        on_host |= pieces_in(snapshot(edited))
-    spare = snapshot(f"spare-{seed}")
-    sent.clear()
-    counts = pull(f"random/{seed}", into, holding + ["--replace", "--reuse", f"spare-{seed}"], relay_port)
-    assert snapshot(f"{into}/rootfs") == expected, f"seed {seed}: the upgraded tree differs"
-    assert os.listdir(into) == ["rootfs"] and snapshot(f"spare-{seed}") == spare, f"seed {seed}"
+def check_upgrade(image):
+    """It replaces an earlier version's tree, which has been edited, and reuses another tree."""
+    earlier, into, spare = (f"{name}-{image.seed}" for name in ["earlier", "upgraded", "spare"])
+    add(earlier, image.archives[:image.rng.randint(1, len(image.archives))])
+    pull(earlier, into)
+    reusable = set()
+    for edited in [f"{into}/rootfs", spare]:
+        image.apply_new_layer("edits.tar", Unpacked(edited))
+        reusable |= pieces_in(snapshot(edited))
 
-    lacking, copied = pieces_in(expected) - on_host, pieces_in(expected) & on_host
-    assert counts == (len(expected), sum(map(len, lacking)), sum(map(len, copied)), 0), f"seed {seed}"
-    for piece in set().union(*layer_pieces):
-        assert sent.count(piece) == int(piece in lacking), f"seed {seed}: an upgrade was sent the wrong bytes"
+    before = snapshot(spare)
+    image.expect_pull(into, image.tree, ["--replace", "--reuse", spare], reusable)
+    assert snapshot(spare) == before, f"{spare} was changed"
+
+
+def check_excluding(image):
+    """It deletes the excluded names from the unpacked folder, which no other check reads."""
+    rng, unpacked = image.rng, image.unpacked
 
     # The longer names may match nothing, or lead through a link or a file.
-    names = [name for name in expected if name != "."] or PARTS
+    names = [name for name in image.tree if name != "."] or PARTS
     excluded = rng.choices(names, k=2) + [f"{rng.choice(names)}/{part}" for part in PARTS]
-    for name in expected.keys() & excluded:
+    for name in image.tree.keys() & excluded:
         remove(f"{unpacked.root}/{name}")
     unpacked.set_folder_times()
-    lean = snapshot(unpacked.root)
-    sent.clear()
-    options = [f"--exclude={rng.choice(['', '/', './'])}{name}{rng.choice(['', '/'])}" for name in excluded]
-    counts = pull(f"random/{seed}", f"lean-{seed}", holding + options, relay_port)
-    assert snapshot(f"lean-{seed}/rootfs") == lean, f"seed {seed}: the wrong names were left out"
 
-    lacking = pieces_in(lean).difference(*held.values())
-    copied = pieces_in(lean) - lacking
-    assert counts == (len(lean), sum(map(len, lacking)), sum(map(len, copied)), 0), f"seed {seed}"
-    for piece in set().union(*layer_pieces):
-        assert sent.count(piece) == int(piece in lacking), f"seed {seed}: the wrong bytes were left out"
+    options = [f"--exclude={rng.choice(['', '/', './'])}{name}{rng.choice(['', '/'])}" for name in excluded]
+    image.expect_pull(f"lean-{image.seed}", snapshot(unpacked.root), options)
 
 
 HAS_EXTENDED = has_extended_attributes()
@@ -307,5 +323,8 @@ with server(), socketserver.TCPServer(("127.0.0.1", 0), Relay) as relay:
     threading.Thread(target=relay.serve_forever, daemon=True).start()
     # Half of the images have their whiteouts first, as the format advises.
     for seed in range(200):
-        check_image(seed, relay.server_address[1], is_shuffled=seed >= 100)
+        image = RandomImage(seed, is_shuffled=seed >= 100, relay_port=relay.server_address[1])
+        check_fresh_pull(image)
+        check_upgrade(image)
+        check_excluding(image)
     relay.shutdown()
