@@ -7,7 +7,8 @@ import struct
 import tarfile
 import tempfile
 
-from harness import IS_ROOT, add, entry, has_extended_attributes, pull, refusal, server, write_layer
+from harness import (IS_ROOT, accepts_attribute, add, entry, has_extended_attributes, pull, refusal, run_checks,
+                     write_layer)
 
 ACCESS, DEFAULT = "system.posix_acl_access", "system.posix_acl_default"
 PROVENANCE = "com.apple.provenance"
@@ -17,7 +18,7 @@ def extended_attributes_of(path):
     return {key: os.getxattr(path, key) for key in os.listxattr(path)}
 
 
-def check_time(seconds):
+def expect_time(seconds):
     os.utime(".", (0, seconds))
     nearest = os.stat(".").st_mtime
     add("timed", [write_layer("timed.tar", [entry("file", mtime=seconds)])])
@@ -30,6 +31,11 @@ def check_time(seconds):
     assert os.stat(f"{into}/rootfs/file").st_mtime == nearest
 
 
+def check_times():
+    for seconds in [-5, 1 << 40, -1 << 40]:
+        expect_time(seconds)
+
+
 def acl_for(user, mode=0o750, group=5):
     """Returns an ACL, as Linux stores it. The mode's bits for the group are its mask, and the user's rights."""
     anyone, mask = 0xffff_ffff, mode >> 3 & 7
@@ -37,17 +43,21 @@ def acl_for(user, mode=0o750, group=5):
     return struct.pack("<I", 2) + b"".join(struct.pack("<HHI", *rule) for rule in rules)
 
 
-def make_shared_folder(path):
-    os.mkdir(path)
-    try:
-        os.setxattr(path, DEFAULT, acl_for(1234))
+def has_acls():
+    if accepts_attribute(ACCESS, acl_for(1234)):
         return True
-    except OSError:
-        print("this disk has no ACLs, so they aren't tried")
-        return False
+    print("this disk has no ACLs, so they aren't tried")
+    return False
 
 
-def check_acls(listed):
+def new_folder_with_acls():
+    """Returns a folder that has inherited ACLs, and would hand them down to all that's made in it."""
+    parent = tempfile.mkdtemp(dir=".")
+    os.setxattr(parent, DEFAULT, acl_for(1234))
+    return tempfile.mkdtemp(dir=parent)
+
+
+def expect_acls(listed):
     """Only the name `listed` has ACLs in the image, so only it may have any in the tree."""
     kinds = {".": tarfile.DIRTYPE, "etc": tarfile.DIRTYPE, "etc/inner": tarfile.DIRTYPE,
              "etc/shadow": tarfile.REGTYPE, "etc/pipe": tarfile.FIFOTYPE}
@@ -58,12 +68,17 @@ def check_acls(listed):
         entries.append(entry(name, extended=wanted[name], type=kind, mode=0o750))
     add("guarded", [write_layer("guarded.tar", entries)])
 
-    into = tempfile.mkdtemp(dir="shared")
+    into = new_folder_with_acls()
     pull("guarded", into)
     for name, acls in wanted.items():
         found = extended_attributes_of(f"{into}/rootfs/{name}")
         assert {key: found[key] for key in found.keys() & {ACCESS, DEFAULT}} == acls, \
             f"{name} has other ACLs than its image gives it"
+
+
+def check_acls_arent_inherited():
+    for listed in [None, ".", "etc", "etc/shadow"]:
+        expect_acls(listed)
 
 
 def expect_unprivileged_pull(names):
@@ -76,7 +91,7 @@ def expect_unprivileged_pull(names):
     can_drop_rights = IS_ROOT and shutil.which("setpriv")
     counts = set()
     for wrapper in [[], ["setpriv", "--bounding-set=-all", "--inh-caps=-all"]] if can_drop_rights else [[]]:
-        into = tempfile.mkdtemp(dir="shared")
+        into = new_folder_with_acls()
         counts.add(pull("owned", into, ["--unprivileged"], wrapper=wrapper))
         for name, (_, _, mode, extended) in names.items():
             path = f"{into}/rootfs/{name}"
@@ -141,15 +156,8 @@ def check_attribute_that_fails():
     assert "user.huge" in message and "--skip-unsupported" not in message, message
 
 
-with server():
-    for seconds in [-5, 1 << 40, -1 << 40]:
-        check_time(seconds)
-    if IS_ROOT and has_extended_attributes():
-        check_layer_from_a_mac()
-        check_excluded_attributes()
-        check_attribute_that_fails()
-    if make_shared_folder("shared"):
-        for listed in [None, ".", "etc", "etc/shadow"]:
-            check_acls(listed)
-        check_acls_in_any_order()
-        check_unprivileged_acls()
+run_checks(check_times)
+if IS_ROOT and has_extended_attributes():
+    run_checks(check_layer_from_a_mac, check_excluded_attributes, check_attribute_that_fails)
+if has_acls():
+    run_checks(check_acls_arent_inherited, check_acls_in_any_order, check_unprivileged_acls)

@@ -4,6 +4,7 @@ import os
 import re
 import subprocess
 import tarfile
+import tempfile
 
 PROGRAM = os.environ["PROGRAM"]
 PORT = int(os.environ["PORT"])
@@ -11,13 +12,20 @@ PIECE_SIZE = 256 << 10
 IS_ROOT = os.geteuid() == 0
 
 
+def accepts_attribute(name, value):
+    with tempfile.NamedTemporaryFile(dir=".") as probe:
+        try:
+            os.setxattr(probe.name, name, value)
+            return True
+        except OSError:
+            return False
+
+
 def has_extended_attributes():
-    try:
-        os.setxattr(".", "user.probe", b"")
+    if accepts_attribute("user.probe", b""):
         return True
-    except OSError:
-        print("this disk has no extended attributes, so they aren't compared")
-        return False
+    print("this disk has no extended attributes, so they aren't compared")
+    return False
 
 
 def pax_records(extended):
@@ -42,9 +50,10 @@ def write_layer(path, entries):
     return path
 
 
-def limited(seconds):
-    """Returns a wrapper that limits the processor's time, so a disk that other scripts keep busy doesn't count."""
-    return ["sh", "-c", f'ulimit -t {seconds} && exec "$@"', "sh"]
+def limited(seconds, open_files=None):
+    """Returns a wrapper that sets limits. It's the processor's time that counts, and not a busy disk's."""
+    limits = f"ulimit -t {seconds}" + (f" && ulimit -n {open_files}" if open_files else "")
+    return ["sh", "-c", f'{limits} && exec "$@"', "sh"]
 
 
 def run(*arguments, wrapper=()):
@@ -92,3 +101,14 @@ def server():
         finally:
             process.terminate()
     assert process.returncode == 0
+
+
+def run_checks(*checks):
+    """Runs each in a new folder, with a store and a server of its own, so that none can rely on another."""
+    top = os.getcwd()
+    for check in checks:
+        os.mkdir(check.__name__)
+        os.chdir(check.__name__)
+        with server():
+            check()
+        os.chdir(top)

@@ -6,7 +6,7 @@ import pathlib
 import subprocess
 import time
 
-from harness import PIECE_SIZE, PROGRAM, add, entry, pull, pull_arguments, server, write_layer
+from harness import PIECE_SIZE, PROGRAM, add, entry, pull, pull_arguments, run_checks, write_layer
 
 
 def check_many_files():
@@ -70,9 +70,5 @@ def check_longest_name_that_isnt_utf8():
     subprocess.run(["rm", "-r", "raw"], check=True)
 
 
-with server():
-    check_deepest_name()
-    check_longest_name_that_isnt_utf8()
-    check_many_files()
-    check_killed_pull()
-    check_many_hosts()
+run_checks(check_deepest_name, check_longest_name_that_isnt_utf8, check_many_files, check_killed_pull,
+           check_many_hosts)

@@ -4,7 +4,7 @@ import os
 import pathlib
 import subprocess
 
-from harness import add, entry, pull, refusal, server, write_layer
+from harness import add, entry, pull, refusal, run_checks, write_layer
 
 
 def contents(root):
@@ -24,5 +24,4 @@ def check_resumed_pull():
     assert contents("snap") == before and os.listdir("a") == ["rootfs"]
 
 
-with server():
-    check_resumed_pull()
+run_checks(check_resumed_pull)

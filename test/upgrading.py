@@ -2,11 +2,10 @@
 """Tries --reuse and --replace on a real disk."""
 import os
 import pathlib
-import resource
 import stat
 import tarfile
 
-from harness import IS_ROOT, PIECE_SIZE, add, entry, limited, pull, refusal, server, write_layer
+from harness import IS_ROOT, PIECE_SIZE, add, entry, limited, pull, refusal, run_checks, write_layer
 
 
 def details(root):
@@ -27,7 +26,19 @@ def add_versions():
         add(f"v{count}", paths[:count])
 
 
+def add_app():
+    add("app", [write_layer("app.tar", [entry("f", b"new")])])
+
+
+def make_bystander():
+    """Makes a folder for links to lead to, which no pull may change. Returns its whole path."""
+    os.makedirs("bystander/inner")
+    pathlib.Path("bystander/inner/f").write_text("mine")
+    return os.path.abspath("bystander")
+
+
 def check_reused_folders():
+    add_versions()
     pull("v1", "trees/1")
     os.mkfifo("trees/pipe")
     os.symlink(".", "trees/itself")
@@ -40,6 +51,7 @@ def check_reused_folders():
 
 
 def check_failed_upgrade():
+    add_versions()
     pull("v1", "a")
     before = details("a/rootfs")
     assert "com.apple.provenance" in refusal("v3", "a", ["--replace"])
@@ -50,12 +62,14 @@ def check_failed_upgrade():
 
 def check_used_tree():
     """A tree that has been run has other users' files, sockets and the like, in a sticky /tmp."""
+    add_versions()
+    bystander = make_bystander()
     pull("v1", "used")
     tmp = pathlib.Path("used/rootfs/tmp")
     (tmp / "theirs").mkdir(parents=True)
     (tmp / "file").write_text("two!")
     os.link(tmp / "file", tmp / "theirs/alias")
-    os.symlink(os.path.abspath("trees"), tmp / "link")
+    os.symlink(bystander, tmp / "link")
     os.mkfifo(tmp / "pipe")
     os.mknod(tmp / "socket", stat.S_IFSOCK)
     for path in tmp.iterdir():
@@ -63,9 +77,9 @@ def check_used_tree():
     (tmp / "theirs").chmod(0o500)
     tmp.chmod(0o1777)
 
-    before = details("trees")
+    before = details(bystander)
     assert pull("v2", "used", ["--replace"]) == (6, 0, 11, 0)
-    assert os.listdir("used") == ["rootfs"] and not tmp.exists() and details("trees") == before
+    assert os.listdir("used") == ["rootfs"] and not tmp.exists() and details(bystander) == before
 
 
 def check_small_change():
@@ -103,8 +117,8 @@ def check_limits_on_sparse_files():
         assert counts == (2, PIECE_SIZE - copied, copied, 0), (letters, length)
 
 
-def nest(top, name, levels, fill=lambda folder: None):
-    """Calls `fill` with each folder's handle, since the paths are too long to use."""
+def nest(top, link_target, name, levels, fill=lambda folder: None):
+    """Puts a link at the bottom. Calls `fill` with each folder's handle, since the paths are too long to use."""
     folder = os.open(top, os.O_RDONLY)
     for _ in range(levels):
         os.mkdir(name, dir_fd=folder)
@@ -112,21 +126,22 @@ def nest(top, name, levels, fill=lambda folder: None):
         os.close(folder)
         folder = inner
         fill(folder)
-    os.symlink(os.path.abspath("trees"), "elsewhere", dir_fd=folder)
+    os.symlink(link_target, "elsewhere", dir_fd=folder)
     os.close(folder)
 
 
 def check_nested_folders():
-    add("app", [write_layer("app.tar", [entry("f", b"new")])])
-    before = details("trees")
+    add_app()
+    bystander = make_bystander()
+    before = details(bystander)
     pull("app", "nested")
-    nest("nested/rootfs", "d", 3000)
+    nest("nested/rootfs", bystander, "d", 3000)
     assert pull("app", "nested", ["--replace"], wrapper=limited(seconds=10)) == (2, 0, 3, 0)
 
     os.makedirs("left/rootfs.partial")
-    nest("left/rootfs.partial", "d", 3000)
+    nest("left/rootfs.partial", bystander, "d", 3000)
     assert pull("app", "left", wrapper=limited(seconds=10)) == (2, 3, 0, 0)
-    assert os.listdir("nested") == os.listdir("left") == ["rootfs"] and details("trees") == before
+    assert os.listdir("nested") == os.listdir("left") == ["rootfs"] and details(bystander) == before
 
 
 def check_largest_nests():
@@ -135,22 +150,17 @@ def check_largest_nests():
         os.mkdir("a", dir_fd=folder)
         os.mkdir("z", dir_fd=folder)
 
-    resource.setrlimit(resource.RLIMIT_NOFILE, (128, 128))
+    add_app()
+    bystander = make_bystander()
+    pull("app", "left")
     for shape in [("d", 30_000), ("d" * 255, 5000, add_siblings)]:
         os.mkdir("left/rootfs.partial")
-        nest("left/rootfs.partial", *shape)
-        assert pull("app", "left", ["--replace"], wrapper=limited(seconds=30)) == (2, 0, 3, 0)
+        nest("left/rootfs.partial", bystander, *shape)
+        assert pull("app", "left", ["--replace"], wrapper=limited(seconds=30, open_files=128)) == (2, 0, 3, 0)
         assert os.listdir("left") == ["rootfs"]
 
 
-with server():
-    add_versions()
-    check_reused_folders()
-    check_small_change()
-    check_huge_sparse_file()
-    check_limits_on_sparse_files()
-    check_nested_folders()
-    if IS_ROOT:
-        check_failed_upgrade()
-        check_used_tree()
-    check_largest_nests()  # It lowers a limit for good, so it comes last.
+run_checks(check_reused_folders, check_small_change, check_huge_sparse_file, check_limits_on_sparse_files,
+           check_nested_folders, check_largest_nests)
+if IS_ROOT:
+    run_checks(check_failed_upgrade, check_used_tree)
