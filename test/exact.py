@@ -3,6 +3,7 @@
 import itertools
 import os
 import shutil
+import stat
 import struct
 import tarfile
 import tempfile
@@ -36,10 +37,11 @@ def check_times():
         expect_time(seconds)
 
 
-def acl_for(user, mode=0o750, group=5):
-    """Returns an ACL, as Linux stores it. The mode's bits for the group are its mask, and the user's rights."""
+def acl_for(user, mode=0o750, group=5, rights=None):
+    """Returns an ACL, as Linux stores it. The mode's bits for the group are its mask, and the user's usual rights."""
     anyone, mask = 0xffff_ffff, mode >> 3 & 7
-    rules = [(1, mode >> 6, anyone), (2, mask, user), (4, group, anyone), (16, mask, anyone), (32, mode & 7, anyone)]
+    rules = [(1, mode >> 6, anyone), (2, mask if rights is None else rights, user), (4, group, anyone),
+             (16, mask, anyone), (32, mode & 7, anyone)]
     return struct.pack("<I", 2) + b"".join(struct.pack("<HHI", *rule) for rule in rules)
 
 
@@ -122,6 +124,27 @@ def check_acls_in_any_order():
     expect_unprivileged_pull(names)
 
 
+def check_mode_outranks_acl():
+    """The ACL that `tar --acls` adds as text is ignored too."""
+    as_text = {"SCHILY.acl.access": "user::rw-,user:7:rw-,group::---,mask::rw-,other::---"}
+    entries = [entry("f", b"new", {ACCESS: acl_for(7, 0o660, group=0)}, mode=0o640),
+               entry("t", mode=0o660, pax_headers=as_text)]
+    add("masked", [write_layer("masked.tar", entries)])
+    for into, options in [("plain", []), ("unprivileged", ["--unprivileged"])]:
+        assert pull("masked", into, options) == (3, 3, 0, 0)
+        for name, mode, extended in [("f", 0o640, {ACCESS: acl_for(7, 0o640, group=0, rights=6)}), ("t", 0o660, {})]:
+            path = f"{into}/rootfs/{name}"
+            assert (stat.S_IMODE(os.stat(path).st_mode), extended_attributes_of(path)) == (mode, extended), path
+
+
+def check_other_systems_acl():
+    extended = {"system.nfs4_acl": b"x", "user.k": b"v"}
+    add("nfs", [write_layer("nfs.tar", [entry("f", b"new", extended, mode=0o644)])])
+    assert pull("nfs", "a", ["--unprivileged"]) == (2, 3, 0, 0)
+    assert extended_attributes_of("a/rootfs/f") == {"user.k": b"v"}
+    assert "system.nfs4_acl" in refusal("nfs", "b")
+
+
 def check_layer_from_a_mac():
     extended = {PROVENANCE: b"x", "user.k": b"v"}
     kept = dict(mode=0o2750, uid=7, gid=8, mtime=1234)
@@ -158,6 +181,6 @@ def check_attribute_that_fails():
 
 run_checks(check_times)
 if IS_ROOT and has_extended_attributes():
-    run_checks(check_layer_from_a_mac, check_excluded_attributes, check_attribute_that_fails)
+    run_checks(check_other_systems_acl, check_layer_from_a_mac, check_excluded_attributes, check_attribute_that_fails)
 if has_acls():
-    run_checks(check_acls_arent_inherited, check_acls_in_any_order, check_unprivileged_acls)
+    run_checks(check_acls_arent_inherited, check_acls_in_any_order, check_unprivileged_acls, check_mode_outranks_acl)
