@@ -1,7 +1,7 @@
 // Finds pieces in the files of folders that a host already has, and reads them from there.
 import file_trees { WalkAction, WalkEntry }
 import io
-import system { FsError }
+import system
 import unix { Metadata }
 import ./mounts { Mount }
 import ./piece { Checked, Piece, PieceSize }
@@ -49,16 +49,20 @@ pub fn Reused.search(edit self, wanted: [Piece], skipped: [Metadata]) {
 
   search.walk(@top, prefix: "")
   while search.waiting.pop_front() is some(next) {
-    search.walk(next.top, next.prefix) catch unread {
-      if not is_unreadable(unread.reason) { fail unread }
-    }
+    _ = unless_unreadable(() => search.walk(next.top, next.prefix))
   }
 
   @found = take search.found
 }
 
-// Whether the failure is the file's, and not this process's.
-fn is_unreadable(reason: FsError) -> Bool { reason is not :too_many | :canceled }
+// Returns none if `work` meets a file or a folder that can't be read. It still fails if the fault
+// is this process's, and not the file's.
+fn unless_unreadable<T: Owned>(work: fn() -> T fails io.Error) -> T? {
+  some(work()) catch unread {
+    if unread.reason is :too_many | :canceled { fail unread }
+    none
+  }
+}
 
 type Search {
   mount: Mount,
@@ -80,40 +84,55 @@ type Subtree { top: io.Folder, prefix: Text }
 fn Search.walk(edit self, top: io.Folder, prefix: Str) {
   file_trees.walk_in(top, entry => {
     if @lacking.is_empty() { return :stop }
-    @visit(top, prefix, entry) catch unread {
-      if not is_unreadable(unread.reason) { fail unread }
-      :skip
-    }
+    unless_unreadable(() => @visit(top, prefix, entry)) else :skip
   })
 }
 
 fn Search.visit(edit self, top: io.Folder, prefix: Str, entry: WalkEntry) -> WalkAction {
-  if entry.event is :failed(reason) { fail file_trees.error_at(entry, reason) }
-  if entry.event is not :found(:file | :folder) { return :skip }
-
-  about = file_trees.metadata_of(entry) else return :skip
-  if @seen.has((about.device, about.inode)) { return :skip }
-  if about.kind is :folder and about.device != @mount.device { return :skip }
-  if about.kind is not :folder and is_mostly_holes(about) { return :skip }
-
-  opened = file_trees.open_entry(entry) else return :skip
-  if not @mount.has(opened.handle) { return :skip }
-
+  (opened, about) = @open_if_searched(entry) else return :skip
   path = system.decode_file_name(entry.relative_path)
-  if about.kind is :folder {
-    if entry.depth < max_walk_depth or @waiting.size >= max_waiting { return :enter }
-    @waiting.push_back(Subtree { top: top.subfolder(path), prefix: "{prefix}{path}/" })
-    return :skip
-  }
+  if about.kind is :folder { return @enter_or_queue(top, prefix, path, entry.depth) }
 
   @cut(opened, about.size, Frozen.of(prefix + path))
   if about.links > 1 { @seen.add((about.device, about.inode)) }
   :skip
 }
 
-// Holes take as long to search as data does, and a file may have terabytes of them.
+fn Search.enter_or_queue(
+  edit self,
+  top: io.Folder,
+  prefix: Str,
+  path: Str,
+  depth: Int,
+) -> WalkAction {
+  if depth < max_walk_depth or @waiting.size >= max_waiting { return :enter }
+  @waiting.push_back(Subtree { top: top.subfolder(path), prefix: "{prefix}{path}/" })
+  :skip
+}
+
+// Returns none for whatever a search passes over.
+fn Search.open_if_searched(self, entry: WalkEntry) -> (io.File, Metadata)? {
+  if entry.event is :failed(reason) { fail file_trees.error_at(entry, reason) }
+  if entry.event is not :found(:file | :folder) { return none }
+
+  about = try file_trees.metadata_of(entry)
+  if @seen.has((about.device, about.inode)) { return none }
+  if about.kind is :folder and about.device != @mount.device { return none }
+  if about.kind is not :folder and is_mostly_holes(about) { return none }
+
+  opened = try file_trees.open_entry(entry)
+  if @mount.has(opened.handle) { (opened, about) } else { none }
+}
+
+// Holes take as long to search as data does, and a file may have terabytes of them. So a file
+// that's longer than this is only searched if its length is at most so many times its room on disk.
+const max_length_with_any_holes = 64 << 20
+const max_length_per_byte_on_disk = 16
+const block_size = 512  // the unit of `Metadata.blocks`, on any disk
+
 fn is_mostly_holes(about: Metadata) -> Bool {
-  about.size > 64 << 20 and about.blocks < about.size.ceil_div(16 * 512)
+  min_blocks = about.size.ceil_div(max_length_per_byte_on_disk * block_size)
+  about.size > max_length_with_any_holes and about.blocks < min_blocks
 }
 
 // It stops at `size`, so a file that keeps growing can't hold up the pull.
@@ -135,8 +154,5 @@ pub fn Reused.read(edit self, wanted: Piece) -> Checked? {
   claim if succeeds and result is some(found) { found.piece == wanted }
 
   Finding { name, offset } = try @found.get(wanted)
-  @reader.read(wanted, name, offset, () => @top.open(name)) catch unread {
-    if not is_unreadable(unread.reason) { fail unread }
-    none
-  }
+  try unless_unreadable(() => @reader.read(wanted, name, offset, () => @top.open(name)))
 }
