@@ -19,8 +19,19 @@ const empty_acl: [u8; 4] = [2, 0, 0, 0]
 // The ways in which a user may let the tree differ from the image.
 pub data Leeway { unprivileged: Bool = false, skip_unsupported: Bool = false }
 
+// What keeps a node from being made exactly.
+type Obstacle = device | attribute(name: Text)
+
 // The runtime can't make a device, and only sets the extended attributes of what it can open.
-fn is_supported(wanted: Node) -> Bool {
+fn obstacle_to(wanted: Node) -> Obstacle? {
+  match wanted.kind {
+    :file(_) | :folder => none
+    :symlink(_) | :pipe => :attribute((try wanted.attributes.extended.first()).name)
+    :char_device(_, _) | :block_device(_, _) => :device
+  }
+}
+
+spec fn is_supported(wanted: Node) -> Bool {
   match wanted.kind {
     :file(_) | :folder => true
     :symlink(_) | :pipe => wanted.attributes.extended.is_empty()
@@ -28,9 +39,9 @@ fn is_supported(wanted: Node) -> Bool {
   }
 }
 
-pub data Unsupported { name: Text }
+pub data UnsupportedDevice { name: Text }
 
-pub Unsupported is Shown {
+pub UnsupportedDevice is Shown {
   fn text(self) -> LogLine { "can't make the device {@name} (see --skip-unsupported)" }
 }
 
@@ -70,11 +81,12 @@ pub fn Leeway.check_supported(self, survivors: [Survivor]) {
 
   if @skip_unsupported { return }
   for survivor in survivors {
-    if is_supported(survivor.node) { continue }
+    obstacle = obstacle_to(survivor.node) else continue
     name = survivor.names[0]
-    if survivor.node.kind is :char_device(_, _) | :block_device(_, _) { fail Unsupported { name } }
-    first = survivor.node.attributes.extended[0]
-    fail NotSet { path: name, attribute: first.name, reason: :unsupported }
+    match obstacle {
+      :device => fail UnsupportedDevice { name }
+      :attribute(attribute) => fail NotSet { path: name, attribute, reason: :unsupported }
+    }
   }
 }
 
@@ -196,7 +208,7 @@ fn set_attributes(top: io.Folder, path: Str, made: Node, leeway: Leeway) {
   // The access ACL sets the mode too, so it comes after the other attributes.
   for extended in wanted.extended.sorted_by(each => each.name == access_acl) {
     is_allowed = not leeway.unprivileged or may_owner_set(extended.name)
-    if is_allowed and is_supported(made) { set_extended(top, path, made, extended, leeway) }
+    if is_allowed and obstacle_to(made) is none { set_extended(top, path, made, extended, leeway) }
   }
 
   // With the wrong owner, a set-ID bit would lend the rights of whoever pulled the image.

@@ -89,12 +89,12 @@ test "a build fails if the disk accepts an owner, a mode or a time, and doesn't 
 
 test "a device is only left out on request" {
   device = [survivor(["./null", "./void"], :char_device(1, 3))]
-  expect built(device) fails Unsupported { name: "./null" }
+  expect built(device) fails UnsupportedDevice { name: "./null" }
   built(device, Leeway { skip_unsupported: true })
   expect io.list_names("out/top").is_empty()
 }
 
-fn with_extended(take wanted: Survivor, names: [Text]) -> Survivor {
+fn add_extended(take wanted: Survivor, names: [Text]) -> Survivor {
   wanted.node.attributes.extended = names.map(name => Extended { name, value: copy name.bytes })
   wanted
 }
@@ -124,7 +124,7 @@ test "an attribute is left out just if it's unsupported and that was asked, or e
   }
 
   path: Path = if name == "." { "out/top" } else { "out/top/a" }
-  wanted = with_extended(survivor([name], kind, 0o2750), names)
+  wanted = add_extended(survivor([name], kind, 0o2750), names)
   failure = failure_of(wanted, Leeway { skip_unsupported })
   fatal =
     reasons.find_where(why => why is not none and not (skip_unsupported and why == :unsupported))
@@ -146,7 +146,7 @@ test "an unprivileged build treats an ACL that's refused as it does any other at
   reason = each(system.FsError.unsupported, system.FsError.denied)
   leeway = Leeway { unprivileged: true, skip_unsupported: each(false, true) }
   FileControl.set_attribute.answer_next(:failed(reason))
-  failure = failure_of(with_extended(survivor(["./a"], :folder), ["trusted.a", name]), leeway)
+  failure = failure_of(add_extended(survivor(["./a"], :folder), ["trusted.a", name]), leeway)
   if reason is :unsupported and leeway.skip_unsupported {
     expect failure is none
   } else {
@@ -156,7 +156,7 @@ test "an unprivileged build treats an ACL that's refused as it does any other at
 
 test "an attribute is named, and isn't left out, if its file can't be opened to set it" {
   top = io.Folder.open_or_create("out/top")
-  wanted = with_extended(survivor(["./a"], each(:file([]), :folder)), ["user.k"]).node
+  wanted = add_extended(survivor(["./a"], each(:file([]), :folder)), ["user.k"]).node
   leeway = Leeway { skip_unsupported: true }
   expect set_extended(top, "a", wanted, wanted.attributes.extended[0], leeway) fails NotSet {
     attribute: "user.k",
@@ -166,7 +166,7 @@ test "an attribute is named, and isn't left out, if its file can't be opened to 
 }
 
 test "an attribute of a link or a pipe is only left out on request, and is named otherwise" {
-  wanted = with_extended(survivor(["./a"], each(:symlink("x"), :pipe)), ["com.apple.provenance"])
+  wanted = add_extended(survivor(["./a"], each(:symlink("x"), :pipe)), ["com.apple.provenance"])
   expect failure_of(wanted, Leeway {}) is some(message)
     and ["./a", "com.apple.provenance", "--skip-unsupported"].all(word => message.contains(word))
   expect failure_of(wanted, Leeway { skip_unsupported: true }) is none
