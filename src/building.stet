@@ -1,9 +1,9 @@
 // Makes the files, folders and links of a plan on the host's disk.
 import file_details
 import io
-import system
+import system { FileTime }
 import unix { FileControl }
-import ./attributes { Extended }
+import ./attributes { Attributes, Extended }
 import ./layer
 import ./node { Node }
 import ./piece { Checked, Piece }
@@ -181,6 +181,41 @@ fn make_pipe(top: io.Folder, path: Str) {
   })
 }
 
+// The attributes that a build gives a node.
+data Settings {
+  owner: Owner?,
+  extended: List<Extended>,  // in the order in which to set them
+  mode: Int?,                // A symbolic link has none.
+  modified: FileTime,
+}
+
+data Owner { user: Int, group: Int }
+
+fn Settings.of(made: Node) -> Settings {
+  Attributes { mode, user, group, modified, extended } = made.attributes
+
+  // The access ACL sets the mode too, so it comes after the other attributes.
+  in_order = extended.sorted_by(each => each.name == access_acl)
+  Settings {
+    owner: Owner { user, group },
+    extended: if obstacle_to(made) is none { in_order } else { [] },
+    mode: if made.kind is :symlink(_) { none } else { mode },
+    modified,
+  }
+}
+
+fn Settings.drop_privileged(edit self) {
+  @owner = none
+  @extended.retain(each => may_owner_set(each.name))
+
+  // With the wrong owner, a set-ID bit would lend the rights of whoever pulled the image.
+  @mode = @mode.map(bits => bits & 0o1777)
+}
+
+fn may_owner_set(attribute: Str) -> Bool {
+  attribute.starts_with("user.") or attribute == access_acl or attribute == default_acl
+}
+
 // The owner comes first, since changing it clears set-ID bits and capabilities. The mode comes
 // last, since it may forbid the other changes.
 fn set_attributes(top: io.Folder, path: Str, made: Node, leeway: Leeway) {
@@ -193,44 +228,35 @@ fn set_attributes(top: io.Folder, path: Str, made: Node, leeway: Leeway) {
 
   claim if succeeds and is_supported(made) and not leeway.skip_unsupported { has_set_acls(made) }
 
-  wanted = made.attributes
-  if not leeway.unprivileged {
-    file_details.set_metadata(
-      top,
-      path,
-      user: wanted.user,
-      group: wanted.group,
-    ) catch io.Error { reason: :denied, .. } {
-      fail NotPrivileged { path: top.name_of(path) }
+  var wanted = Settings.of(made)
+  if leeway.unprivileged { wanted.drop_privileged() }
+
+  if wanted.owner is some(owner) { set_owner(top, path, owner) }
+  for at, extended in wanted.extended {
+    // Each so far has been tried, and accepted too unless the user let some be left out.
+    invariant every done in wanted.extended[..at] {
+      FileControl.set_attribute(_, done.name, done.value) called
+        and (leeway.skip_unsupported
+          or FileControl.set_attribute(_, done.name, done.value) returned :done)
     }
+
+    set_extended(top, path, made, extended, leeway)
   }
 
-  // The access ACL sets the mode too, so it comes after the other attributes.
-  for extended in wanted.extended.sorted_by(each => each.name == access_acl) {
-    is_allowed = not leeway.unprivileged or may_owner_set(extended.name)
-    if is_allowed and obstacle_to(made) is none { set_extended(top, path, made, extended, leeway) }
-  }
-
-  // With the wrong owner, a set-ID bit would lend the rights of whoever pulled the image.
-  bits = if leeway.unprivileged { wanted.mode & 0o1777 } else { wanted.mode }
-  mode: Int? = if made.kind is :symlink(_) { none } else { bits }
-  file_details.set_metadata(top, path, mode, wanted.modified)
-
-  // A system may round a time or drop a set-ID bit, and report no error.
-  kept = file_details.metadata_in(top, path) else fail top.error(path, :missing)
-  if not leeway.unprivileged and (kept.user != wanted.user or kept.group != wanted.group) {
-    fail NotKept.owner(top.name_of(path))
-  }
-
-  if mode is not none and kept.mode != mode { fail NotKept.mode(top.name_of(path)) }
-
-  if not leeway.skip_unsupported and kept.modified != wanted.modified {
-    fail NotKept.time(top.name_of(path))
-  }
+  file_details.set_metadata(top, path, wanted.mode, wanted.modified)
+  check_kept(top, path, wanted, leeway)
 }
 
-fn may_owner_set(attribute: Str) -> Bool {
-  attribute.starts_with("user.") or attribute == access_acl or attribute == default_acl
+fn set_owner(top: io.Folder, path: Str, owner: Owner) {
+  Owner { user, group } = owner
+  file_details.set_metadata(
+    top,
+    path,
+    user: user,
+    group: group,
+  ) catch io.Error { reason: :denied, .. } {
+    fail NotPrivileged { path: top.name_of(path) }
+  }
 }
 
 fn set_extended(top: io.Folder, path: Str, made: Node, extended: Extended, leeway: Leeway) {
@@ -251,4 +277,18 @@ fn set_extended(top: io.Folder, path: Str, made: Node, extended: Extended, leewa
   :failed(reason) = stored else return
   if reason is :unsupported and leeway.skip_unsupported { return }
   fail NotSet { path: top.name_of(path), attribute: name, reason }
+}
+
+// A system may round a time or drop a set-ID bit, and report no error.
+fn check_kept(top: io.Folder, path: Str, wanted: Settings, leeway: Leeway) {
+  kept = file_details.metadata_in(top, path) else fail top.error(path, :missing)
+  if wanted.owner is some(owner) and (kept.user != owner.user or kept.group != owner.group) {
+    fail NotKept.owner(top.name_of(path))
+  }
+
+  if wanted.mode is some(mode) and kept.mode != mode { fail NotKept.mode(top.name_of(path)) }
+
+  if not leeway.skip_unsupported and kept.modified != wanted.modified {
+    fail NotKept.time(top.name_of(path))
+  }
 }
