@@ -59,12 +59,13 @@ pub fn pull(job: Job) -> Summary {
     last plan_for returned plan and survivors == plan.survivors and leeway == job.leeway
   }
 
-  // Only a tree that has been built gets the final name, and only on request from an old one.
+  // Only a tree that has been built becomes rootfs, and it only replaces an old one on request.
   claim before PullFolder.finish_tree(_, top, has_old_tree) {
     (job.replace or not has_old_tree)
       and any building.build(built, _, _, _) returned _ { identical(built, top) }
   }
 
+  // That's done once, and in no other way. No tree is discarded under the name rootfs.
   claim PullFolder.finish_tree.calls.size <= 1 and (fails or PullFolder.finish_tree returned _)
   claim never uses io.Folder.sync_tree except [PullFolder.finish_tree]
   claim never uses io.Folder.rename_new except [PullFolder.finish_tree]
@@ -93,7 +94,7 @@ pub fn pull(job: Job) -> Summary {
   plan = plan_for(job, held.keys())
   var on_host = Supply.new(Spool.open(folder), held, reused)
 
-  // The builder checks this too, but by then all of a useless download would have been fetched.
+  // The builder checks this too, but a pull that can't succeed shouldn't fetch anything first.
   job.leeway.check_supported(plan.survivors)
   sizes = on_host.gather(job.server, job.image, plan, folder)
 
