@@ -1,92 +1,119 @@
 # Only the Surviving Layers
 
-A TCP server that works out which files survive a container image's stacked layers, and sends only
-the surviving bytes that a host lacks. One program has three commands: `add` stores an image,
-`serve` answers hosts, and `pull` builds an image's tree on a host.
+This program delivers container images to hosts, and sends only the bytes that each host needs.
+
+An image is a stack of layers, each of which adds, replaces or deletes files. An ordinary download
+fetches every layer whole, so it wastes time on files that a higher layer removes, and it hands over
+any secret that was deleted that way. Here a server works out which files survive. It sends just their
+content, less whatever the host already has, and the host builds the same tree that applying every
+layer would give.
+
+There are three commands. `add` stores an image, `serve` answers hosts over TCP, and `pull` builds an
+image's tree on a host.
 
 ## Try it
-Build it with `stet build`, and put tmp/main on your PATH as `layers`. Then, in bash, in an empty
-folder:
+Build the program with `stet build`, and put tmp/main on your PATH as `layers`. Then run this in bash,
+in an empty folder. The first layer has a secret and a program, and the second deletes the secret.
 
 ```sh
 mkdir base update
-echo secret > base/key; echo program > base/tool; ln base/tool base/alias
-echo hello > update/motd; touch update/.wh.key update/.wh.tool  # deletes key and tool
-tar -cf base.tar -C base .; tar -czf update.tgz -C update .
+echo secret > base/key
+echo program > base/tool
+touch update/.wh.key  # A layer deletes a name by listing it with .wh. in front.
+tar -cf base.tar -C base .
+tar -cf update.tar -C update .
 
-layers add --store store app:1 base.tar <(zcat update.tgz)
-layers serve --store store --listen 127.0.0.1:7400 & server=$!; sleep 1
-
-layers pull app:1 --server 127.0.0.1:7400 --into fresh
-
-mkdir held; cp base.tar held/$(sha256sum base.tar | cut -c-64)
-layers pull app:1 --server 127.0.0.1:7400 --into warm --held held
-
-mkdir news; echo goodbye > news/motd; tar -cf news.tar -C news .
-layers add --store store app:2 base.tar <(zcat update.tgz) news.tar
-layers pull app:2 --server 127.0.0.1:7400 --into next --reuse warm/rootfs  # beside the old tree
-layers pull app:2 --server 127.0.0.1:7400 --into fresh --replace           # in its place
-layers pull app:2 --server 127.0.0.1:7400 --into lean --exclude motd       # without that file
-kill $server
+layers add --store store app:1 base.tar update.tar > digests
+layers serve --store store --listen 127.0.0.1:7400 &
+sleep 1
+layers pull app:1 --server 127.0.0.1:7400 --into app
+ls app/rootfs
+kill $!
 ```
 
-The five pulls print:
+It prints:
 
-    3 names: 14 bytes fetched, 0 copied, 0 resumed
-    3 names: 6 bytes fetched, 8 copied, 0 resumed
-    3 names: 8 bytes fetched, 8 copied, 0 resumed
-    3 names: 8 bytes fetched, 8 copied, 0 resumed
+    listening on 127.0.0.1:7400
     2 names: 8 bytes fetched, 0 copied, 0 resumed
+    tool
 
-Each folder's rootfs has `alias`, which outlived `tool`, and all but the last have `motd`. The secret
-never left the server. The second pull copied `alias` from the layer that it holds, and the two
-upgrades from an older tree.
+The tree is in app/rootfs, and its two names are the top folder and `tool`. Only the 8 bytes of `tool`
+were fetched, so the secret never left the server.
 
-- **Layers** are tar files in the OCI layer format, lowest first. Pipe in a compressed one, as above.
-  Adding a name again replaces that image, even while the server runs. An image is refused if a part
-  of a surviving name has over 255 bytes.
-- **Whiteouts** follow the symbolic links of lower layers, as writes do. So a layer that swaps a link
-  for a folder has to list the folder, or delete the link, before anything below that name.
-  If it empties the link first, it empties the link's target.
-- **Held layers** are uncompressed, and named by their SHA-256, as in a store's layers/ folder. Any
-  layer that the store has is of use, even one from another image or an older version. `--held` may
-  be given more than once. If several of its folders have the same layer, only the first is used for it.
-- **`--reuse FOLDER`** copies the pieces that it finds in that folder's regular files, at any depth, and
-  may be given more than once. Each file is cut 256 KiB at a time from its start, and only content
-  counts. Symbolic links, pipes, devices, other file systems and what you can't read are passed over,
-  and so are the pull's own `spool` and `rootfs.partial`. The new tree shares no file with the folder.
-  A file isn't searched if it's longer than 64 MiB and also takes less than a sixteenth of its length on
-  disk, as `du` counts. Its pieces come from elsewhere, or are fetched.
-- **`--replace`** reuses the rootfs that's there, swaps the new one in, in one step, and removes the old
-  one with whatever you added or edited there. **Nothing should be running or mounted in a tree that's
-  being replaced.** If some of it can't be removed, the pull exits with 1 and says where that lies.
-- **`--exclude NAME`** leaves NAME and all that's below it out of the tree, and may be given more than
-  once. What's left out isn't made, fetched, copied or counted, and doesn't need `--skip-unsupported`.
-  - NAME is a path from the top of the finished tree, as in `usr/doc`, `/usr/doc/` or `./usr/doc`. Only
-    whole parts match, there are no wildcards, and matching nothing is no error. If NAME is empty, is
-    the top itself or has `..` as a part, the pull exits with 2 and changes nothing.
-  - Naming a symbolic link leaves out just the link, and a path through one matches nothing.
-  - The folders above NAME stay, with their attributes. So does a hard link elsewhere, with its content.
-  - With `--replace`, the old tree's NAME goes with the rest of that tree. No pull remembers an earlier
-    one's list, so give it again to resume or to upgrade.
-- **The summary** counts each distinct piece once: as resumed if an unfinished pull had fetched it, else
-  as copied if it came from a held layer or a reused file, else as fetched. Its names include any
-  devices that were skipped.
-- **A pull takes over two names in its folder, with no warning.** Whatever is named `rootfs.partial` is
-  removed, with all that's in it, and so is a file or a link named `spool`. That file's other names keep
-  what they had. A `spool` that's a folder, a pipe or a socket fails the pull, and stays.
-- **To resume** a pull that was cut off, run it again. A snapshot of it, as `cp -al` makes, keeps what
-  it had.
-- **A pull is exact, or fails,** but for `tar --acls`, below. That covers owners, modes, times and
-  extended attributes, so most images need root or `--unprivileged`. It can't make devices, or extended
-  attributes on links and pipes. `--skip-unsupported` leaves those out, and each attribute that the disk
-  rejects as unsupported, such as a Mac's. It also accepts the nearest time that the disk can hold.
-- **`--unprivileged`** leaves out owners, set-ID bits, and all extended attributes but `user.` ones and
-  POSIX ACLs (`system.posix_acl_access` and `system.posix_acl_default`). Any attribute on a link or a
-  pipe still needs `--skip-unsupported`.
-- **The ACLs that `tar --acls` adds as text are ignored, which can widen a group's access:** the group
-  gets the rights of the ACL's mask. Make layers with `tar --xattrs`, which keeps ACLs.
-- There's no sign-in or encryption, so serve only on a network that you trust.
+## Publishing an image
+`layers add --store FOLDER NAME LAYER...` stores an image, and prints each layer's SHA-256. The layers
+are tar files in the OCI layer format, lowest first. Pipe in a compressed one, as in `<(zcat layer.tgz)`.
+Adding a name again replaces that image, even while the server runs. An image is refused if a part of a
+surviving name has over 255 bytes.
+
+`layers serve --store FOLDER --listen HOST:PORT` serves every image in the store. **There's no sign-in
+or encryption, so serve only on a network that you trust.** Anyone who reaches the port may pull any image.
+
+Take care over two things when you make layers:
+- **The ACLs that `tar --acls` adds as text are ignored, which can widen a group's access,** since the
+  group gets the rights of the ACL's mask. Make layers with `tar --xattrs`, which keeps ACLs.
+- A *whiteout*, which is an entry that deletes a name or empties a folder, follows the symbolic links of
+  lower layers, as writes do. So a layer that swaps a link for a folder has to list the folder, or delete
+  the link, before anything below that name. **If it empties the link first, it empties the link's target.**
+
+## Pulling an image
+`layers pull NAME --server HOST:PORT --into FOLDER` builds the tree in FOLDER/rootfs. If a pull is cut
+off, run it again, and it resumes. A snapshot of an unfinished pull, as `cp -al` makes, keeps what it had.
+
+Files travel in *pieces* of up to 256 KiB. The summary counts the bytes of each distinct piece once: as
+resumed if an unfinished pull had fetched it, else as copied if the host had it, else as fetched.
+
+**A pull takes over two more names in its folder, with no warning.** It removes whatever is named
+`rootfs.partial`, with all that's in it. It also removes a file or a link named `spool`, though that
+file's other names keep what they had. A `spool` that's a folder, a pipe or a socket fails the pull,
+and stays.
+
+### Upgrading a tree
+A pull refuses a folder that already has a rootfs, unless you give `--replace`. It then reuses the old
+tree's files, swaps the new tree in, in one step, and removes the old one **with whatever you added or
+edited there. Nothing should be running or mounted in a tree that's being replaced.** If some of the old
+tree can't be removed, the pull exits with 1 and says where that lies.
+
+To keep the old tree, pull into another folder with `--reuse OLD/rootfs`.
+
+### Using what the host already has
+Both of these options may be given more than once.
+
+`--held FOLDER` copies pieces from the layers in that folder. They have to be uncompressed, and named by
+their SHA-256 in lower case, as in a store's layers/ folder. Any layer that the store has is of use, even
+one from another image or an older version. If several folders have the same layer, only the first is
+used for it.
+
+`--reuse FOLDER` copies the pieces that it finds in that folder's regular files, at any depth. Each file
+is cut 256 KiB at a time from its start, and only its content counts. The new tree shares no file with
+the folder. The search passes over these, whose pieces come from elsewhere or are fetched:
+- symbolic links, pipes, devices, other file systems, and whatever you can't read
+- the pull's own `spool` and `rootfs.partial`
+- a file that's longer than 64 MiB and also takes less than a sixteenth of its length on disk, as `du` counts
+
+### Leaving names out
+`--exclude NAME` leaves NAME and all that's below it out of the tree, and may be given more than once.
+What's left out isn't made, fetched, copied or counted, and doesn't need `--skip-unsupported`.
+- NAME is a path from the top of the finished tree, as in `usr/doc`, `/usr/doc/` or `./usr/doc`. Only
+  whole parts match, there are no wildcards, and matching nothing is no error. If NAME is empty, is
+  the top itself or has `..` as a part, the pull exits with 2 and changes nothing.
+- Naming a symbolic link leaves out just the link, and a path through one matches nothing.
+- The folders above NAME stay, with their attributes. So does a hard link elsewhere, with its content.
+- With `--replace`, the old tree's NAME goes with the rest of that tree. No pull remembers an earlier
+  one's list, so give it again to resume or to upgrade.
+
+### When the tree can't be made exactly
+A pull gives the image's exact owners, modes, times and extended attributes, or else it fails. The one
+exception is the text that `tar --acls` adds, as above. So most images need root, and even root can't
+pull a device, or an extended attribute on a link or a pipe. Two options let the tree differ:
+- `--unprivileged` leaves out owners and set-ID bits. Of the extended attributes, it keeps only the
+  `user.` ones and the two POSIX ACLs, `system.posix_acl_access` and `system.posix_acl_default`. So it
+  leaves out other systems' ACLs, such as `system.nfs4_acl`.
+- `--skip-unsupported` leaves out devices, though the summary still counts their names. It leaves out
+  any attribute on a link or a pipe, which `--unprivileged` alone doesn't, and each attribute that the
+  disk rejects as unsupported, such as a Mac's. It also accepts the nearest time that the disk can hold.
+
+NOTES.md has the rules that must always hold, and the finer rules and limits.
 
 ## Protocol
 Each message is one line of JSON. A digest is a SHA-256 in hex. Files are cut into pieces of 256 KiB,
@@ -114,9 +141,13 @@ first. In a name, a byte B that isn't UTF-8 is written as the character U+10FE00
 In place of any line, the server may send `{"refused":WHY}` and close the connection. WHY is
 `"bad_request"`, `"unknown_image"`, `"not_surviving"`, `"store_fault"` or `"busy"`.
 
-## How far it's checked
-**Proved of layers** (src/tree_rules.stet). Where a name leads through symbolic links, which links a
-whiteout follows, and whether a name is too long or loops are only tested.
+## What's proved, and what's only tested
+What's proved holds for every input. `stet prove --thorough` checks the proofs, and
+`stet test --thorough --scripts` runs the tests. Those in src/scenes/ run the whole program on a simulated
+disk and network, and the scripts in test/ run the built program on a real disk.
+
+### Applying layers
+These are proved, by the rules in src/tree_rules.stet:
 - A layer's changes are applied in order, and each does just this:
   - An entry gives its name a new file, and a hard link gives it the very file that its target has.
     Missing folders above the name are made, and anything but a folder removes what was below it.
@@ -130,31 +161,49 @@ whiteout follows, and whether a name is too long or loops are only tested.
 - The list of what survives has each name that the layers leave, once, and no other. Two names are
   listed as hard links just when they're one file, so equal files stay apart.
 
-**Proved of `add`:**
-- Nothing is refused after the image has been saved under its name. But the save itself can fail on a
+Reading archives is only tested. So is where a name leads through symbolic links, which links a whiteout
+follows, and whether a name is too long or loops. The tests compare drawn layers with a plain model of
+the format, and with a plain unpacker.
+
+### Adding and serving
+These are proved:
+- `add` refuses nothing after it has saved the image under its name. But the save itself can fail on a
   disk error and still take effect, so after such an error hosts may get the old image or the new.
 - An image is only saved if no surviving name has a part of over 255 bytes, and that check refuses
   nothing else. That it's run on the tree of this image's layers is only tested.
-
-**Proved of the server.** These proofs trust the store's indexes, which say what each layer holds, and
-stop where a reply is turned into JSON.
 - A request is answered from the layers that its image's name stood for, even from the cache.
 - Every piece that's sent was asked for, and is part of a surviving file.
 - A finished plan lists everything that survives, and each surviving piece, once. A piece is `local`, at
   its place in a held layer, if the store's index of any held layer has it. Only otherwise is it `remote`.
 
-**Proved of a pull.** Reading its options, such as each NAME to exclude, is only tested.
+The server's proofs trust the store's indexes, which say what each layer holds, and stop where a reply
+is turned into JSON. Making those indexes, finding every surviving piece in the store, the wire format
+and the limits on size, time and memory are only tested. The tests also try `add` under simulated
+crashes, power cuts, bad disks and races, time repetitive layers against a plain one, and check that a
+large plan doesn't hold up a small one.
+
+### What a pull fetches
+These are proved:
 - Excluding takes out of a plan just the names at or below an excluded one, and the pieces that no
   remaining file has. Every other name keeps its file, attributes and remaining hard links. Without
-  `--exclude`, the plan is unchanged. It's only tested that a plan which could hide an excluded name by
-  its spelling, as in `usr//doc`, is refused, and that excluding refuses no other plan.
-- It chooses to fetch just the needed pieces that it didn't find in its spool, a held layer or a reused
-  folder, and none more often than the plan lists it. Finding pieces in the spool and in reused folders,
-  and splitting the list into requests, are only tested.
-- Searching a reused folder and reading from it change no file. That the rest of the pull leaves the
-  folder alone is only tested.
-- A search reads no file beyond both 64 MiB and 16 times the room that it takes on disk. That the other
-  files are searched is only tested.
+  `--exclude`, the plan is unchanged.
+- A pull chooses to fetch just the needed pieces that it didn't find in its spool, a held layer or a
+  reused folder, and none more often than the plan lists it.
+- Searching a reused folder and reading from it change no file.
+- A search reads no file beyond both 64 MiB and 16 times the room that it takes on disk.
+
+These are only tested:
+- A pull reads its options rightly, tells the server which layers it holds, finds the pieces that its
+  spool and reused folders have, splits the rest into requests, and counts them in its summary.
+- The rest of the pull leaves a reused folder alone.
+- Excluding refuses a plan that could hide an excluded name by its spelling, and no other plan.
+
+The main test pulls 200 random images in three ways: afresh, in place of an edited tree, and with names
+excluded. It compares each tree with unpacking the layers on a real disk, and the bytes on the wire with
+what the host lacked. Other tests change the image, a held layer, a reused file or the spool during a pull.
+
+### What a pull does to the disk
+These are proved:
 - The tree is built from the named image's plan, with all of its names but the excluded ones. It's built
   with `--unprivileged` or `--skip-unsupported` just if you gave them.
 - Nothing is renamed to rootfs, or swapped, until a tree has been built and synced. Nothing is swapped
@@ -167,35 +216,15 @@ stop where a reply is turned into JSON.
 - Without `--skip-unsupported`, a build only succeeds once the disk has accepted each POSIX ACL in its
   plan, even with `--unprivileged`. That each is on the right file, and stays there, is only tested.
 
-**Checked on every use:**
-- A piece's digest, before the server sends it and before a host writes it, and the digests of plans and
-  of the store's indexes. These catch damage, but not a server that lies.
-- That a file has no other name, before a pull writes to it or cuts it short. It's proved that no write
-  skips this check.
-- That the disk kept each owner, mode and time. Owners aren't checked with `--unprivileged`, and times
-  aren't with `--skip-unsupported`.
+That the builder makes the right tree, and stays inside its folder, is only tested. The tests give it
+hostile plans, and times and attributes that a disk can't hold. They try pulling, replacing and resuming
+under simulated crashes, power cuts, bad disks and races, and with files hard-linked to the pull's own
+names. Mounts, and a user who isn't root, are only tried on a simulated disk.
 
-**Only tested:** reading archives into indexes, following symbolic links, that the server finds
-every surviving piece in its store, the wire format, the limits on size, time and memory, which
-layers a host says it holds, and building the tree inside its folder.
-- The names are compared with a plain model of the layer format, and with a plain unpacker on drawn
-  layers that mix symbolic links, hard links and whiteouts in any order. Drawn files are also deleted
-  through links that are listed again, and have to be gone.
-- Pulls of 200 random images are compared with unpacking their layers on a real disk, and the bytes
-  on the wire with what each host lacked. Half have whiteouts anywhere in a layer.
-- Pulls and adds are tried under simulated crashes, power cuts, bad disks and races, and the builder
-  on hostile plans. Pulls are also tried while their image, held layers or spool change.
-- Each of those random images also replaces an edited tree, with another reused, and the tree and the
-  bytes on the wire are compared again. Replacing is tried under the same simulated faults, and reuse
-  with a file that changes at each step. Mounts, and a user who isn't root, are tried on a simulated disk.
-- Each is also pulled with names excluded, and compared with deleting those from the unpacked tree, as
-  are the bytes on the wire. Excluding is tried on hostile plans, and with a list that changes after a fault.
-- Sound and damaged layers are drawn into several held folders, and compared with holding them in one.
-- Files with drawn contents are hard-linked to each of the pull's own names, and have to stay as they
-  were. Snapshots are also taken between two writes, and resumed from under simulated faults.
-- Pulls are tried with times and attributes that a real disk can't hold, and below a folder with a
-  default ACL. The builder is tried with drawn answers to each attribute, and its messages are read.
-  ACLs are pulled in every order with other attributes, also by root with no capabilities.
-- Parts of 255 and 256 bytes are drawn in several spellings and kinds of entry, then added and pulled.
-- Old trees of drawn shapes are removed, and the calls counted. A real disk gets one of 30,000 levels.
-- Repetitive layers are timed against a plain one, and a small plan while a large one is worked out.
+### Checked on every use
+- A piece's digest is checked before the server sends it, and before a host writes it. So are the digests
+  of plans and of the store's indexes. These catch damage, but not a server that lies.
+- A pull checks that a file has no other name before it writes to it or cuts it short. It's proved that no
+  write skips this check.
+- A pull checks that the disk kept each owner, mode and time. It doesn't check owners with
+  `--unprivileged`, or times with `--skip-unsupported`.
