@@ -139,6 +139,7 @@ pub fn sources_on_host(images: Store, wanted: Image, held: [Digest]) -> Sources 
   var on_host = Sources.of(wanted.survivors, () => pacer.step())
   distinct = Set.of(held)
   for id in distinct {
+    // Each place that has been found so far is where a held layer has that piece.
     invariant has_true_places(on_host)
 
     // A held layer may be far larger than the image. Each takes a turn of its own, so that a host
